@@ -1,4 +1,5 @@
 // The three layers of the fable, and the rule for which of them the father answers from.
+import json { Json }
 
 pub const max_comfort = 10
 
@@ -12,6 +13,8 @@ pub table Layer | depth: Depth | least_comfort: Comfort | place: Str {
   wood          | 1            | 4                      | "the wood"
   pantry        | 2            | 0                      | "the pantry"
 }
+
+pub Layer is Json
 
 pub fn Layer.is_bearable(self, comfort: Comfort) -> Bool { comfort >= @least_comfort }
 

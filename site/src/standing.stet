@@ -1,0 +1,119 @@
+// Where the two of them stand, and how one remark changes that.
+import ./layer { Comfort, Layer, answering_layer, max_comfort }
+import ./remark { Move, Remark }
+
+pub const max_nerve = 10
+
+// Hearing him admit it, even through a puppet, gives her this much nerve.
+pub const heartening = 2
+
+pub type Nerve = Int where 0 <= it <= max_nerve
+pub type Weight = Int where 0 <= it <= 10
+pub type Turns = Int where 0 <= it <= 12
+
+// How much has to have sunk in before he'll admit it in each layer.
+pub data Needs { pantry: Weight, wood: Weight, room: Weight }
+
+pub fn Needs.of(self, layer: Layer) -> Weight {
+  match layer {
+    :pantry => @pantry
+    :wood => @wood
+    :room => @room
+  }
+}
+
+pub data Standing {
+  comfort: Comfort,
+  nerve: Nerve,
+  turns_left: Turns,
+  needs: Needs,
+  sunk_in: Weight = 0,
+  // This is the shallowest layer in which he has made his admission.
+  admitted_in: Layer? = none,
+  said: List<Remark> = [],
+}
+
+pub type Reply =
+  | heard
+  | dismissed
+  // Too little has sunk in, so he keeps to his old story.
+  | denied
+  // He's further out than the admission has come, so he changes the subject.
+  | evaded
+  // He has gone back to a layer in which he has already admitted it.
+  | repeated
+  | admitted
+  | walked_out
+
+pub data Exchange { move: Move, layer: Layer, reply: Reply, after: Standing }
+
+pub type Obstacle = evening_over | already_said | too_little_nerve
+
+// The layer that the admission has to reach next. It moves outward one layer at a time.
+pub fn Standing.next_layer(self) -> Layer {
+  match @admitted_in {
+    none => :pantry
+    :pantry => :wood
+    :wood | :room => :room
+  }
+}
+
+pub fn Standing.is_over(self) -> Bool { @admitted_in is :room or @comfort == 0 or @turns_left == 0 }
+
+pub fn Standing.obstacle_to(self, move: Move) -> Obstacle? {
+  if @is_over() { return :evening_over }
+  if move.remark != :question and @said.has(move.remark) { return :already_said }
+  if move.nerve_cost() > @nerve { return :too_little_nerve }
+  none
+}
+
+// Returns none if she can't make this move.
+pub fn Standing.respond(self, move: Move) -> Exchange? {
+  claim (result is none) == (@obstacle_to(move) is not none)
+  claim if result is some(exchange) { exchange.move == move and follows(self, exchange) }
+
+  if @obstacle_to(move) is not none { return none }
+  var after = copy self
+  after.comfort = (@comfort + move.warmth()).clamp(0, max_comfort)
+  after.turns_left -= 1
+  after.said.push(move.remark)
+
+  layer = answering_layer(after.comfort)
+  reply = if after.comfort == 0 { Reply.walked_out } else { @reply_to(move, layer) }
+  gained = if reply == :admitted { heartening } else { 0 }
+  after.nerve = min(@nerve - move.nerve_cost() + gained, max_nerve)
+  if reply == :heard { after.sunk_in = min(@sunk_in + move.weight(), @needs.room) }
+  if reply == :admitted { after.admitted_in = layer }
+  Exchange { move, layer, reply, after }
+}
+
+fn Standing.reply_to(self, move: Move, layer: Layer) -> Reply {
+  if move.is_dismissed_from(layer) { return :dismissed }
+  if move.remark != :question { return :heard }
+  if layer.depth > @next_layer().depth { return :repeated }
+  if layer.depth < @next_layer().depth { return :evaded }
+  if @sunk_in < @needs.of(layer) { :denied } else { :admitted }
+}
+
+// What has to be true of every exchange, given how things stood before it.
+pub spec fn follows(before: Standing, exchange: Exchange) -> Bool {
+  after = exchange.after
+  was_depth = before.admitted_in?.depth else 3
+  is_earned = exchange.move.remark == :question
+    and exchange.move.voice.depth <= exchange.layer.depth
+    and exchange.layer.depth == was_depth - 1
+    and before.sunk_in >= before.needs.of(exchange.layer)
+    and after.comfort > 0
+
+  exchange.layer == answering_layer(after.comfort)
+    and (exchange.reply == :admitted) == is_earned
+    and after.admitted_in == (if is_earned { some(exchange.layer) } else { before.admitted_in })
+    and (exchange.reply != :dismissed or after.sunk_in == before.sunk_in)
+    and after.turns_left == before.turns_left - 1
+}
+
+// However badly it has gone, she's never left with nothing that she dares to say.
+pub proof fn she_can_always_ask_the_smaller_puppet(standing: Standing) {
+  claim standing.is_over()
+    or standing.obstacle_to(Move { remark: :question, voice: :pantry }) is none
+}
