@@ -1,0 +1,67 @@
+.composer { display: flex; flex: 1; flex-direction: column; gap: 0.6rem }
+
+.voices, .remarks { display: grid; grid-template-columns: repeat(3, 1fr); gap: 0.4rem; outline: none }
+
+.voice, .remark {
+  border: 1px solid var(--edge);
+  border-radius: var(--radius);
+  background: var(--panel);
+  color: var(--ink);
+  transition: background 0.15s, border-color 0.15s;
+}
+
+.voice:hover, .remark:enabled:hover { background: var(--raised) }
+
+.voice {
+  display: flex;
+  align-items: center;
+  justify-content: center;
+  gap: 0.4rem;
+  min-height: 2.9rem;
+  padding: 0 0.4rem;
+  border-radius: 2rem;
+  font-size: 0.9rem;
+  font-weight: 600;
+  white-space: nowrap;
+}
+
+.voice[aria-pressed="true"] { border-color: var(--layer); background: var(--layer); color: var(--night) }
+
+.remark {
+  display: flex;
+  flex-direction: column;
+  align-items: start;
+  justify-content: space-between;
+  gap: 0.2rem;
+  padding: 0.45rem 0.55rem;
+  border-left: 3px solid var(--tone);
+  text-align: start;
+}
+
+.warm { --tone: var(--gain) }
+.hard { --tone: var(--hurt) }
+.owning_up { --tone: #8fc7e8 }
+.asking { --tone: var(--room) }
+
+.remark[aria-pressed="true"] { border-color: var(--tone); background: color-mix(in srgb, var(--tone) 18%, var(--panel)) }
+.remark.daunting { border-style: dashed dashed dashed solid; color: var(--faint) }
+.remark:disabled { opacity: 0.35 }
+.remark:disabled .title { text-decoration: line-through }
+.title { font: 600 0.95rem / 1.15 var(--font-heading) }
+
+.rehearsal {
+  display: flex;
+  flex: 1;
+  flex-direction: column;
+  gap: 0.4rem;
+  margin: 0;
+  padding: 0.8rem 0.9rem;
+  border: 1px solid color-mix(in srgb, var(--layer, var(--edge)) 45%, transparent);
+  border-radius: var(--radius);
+  background: var(--panel);
+}
+
+.blank { justify-content: center; border-style: dashed; background: none; color: var(--faint); text-align: center }
+
+.say { margin-top: auto }
+.say:enabled { background: var(--layer); color: var(--night) }

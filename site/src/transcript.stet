@@ -1,0 +1,30 @@
+// Everything that has been said this evening.
+import ./cast { Figure }
+import ./game
+import ./line { Line }
+import ./wording { speaker_name }
+import ./words { Words }
+
+pub view Transcript() {
+  <div
+    class="transcript"
+    role="log"
+    aria-label="The conversation"
+    tabindex="0"
+    follow={game.talk.exchanges.size}
+  >
+    <p class="prologue">{game.night.script().prologue}</p>
+    <Speech speaker={:father} line={game.night.greeting()}/>
+    for i, exchange in game.talk.exchanges key i {
+      <Speech speaker={:daughter} line={game.night.her_line(exchange.move)}/>
+      <Speech speaker={:father} line={game.night.his_line(exchange)}/>
+    }
+  </div>
+}
+
+view Speech(speaker: Figure, line: Line) {
+  <div class="speech {speaker.name}" data-layer={line.layer.name}>
+    <b class="speaker">{speaker_name(speaker, line.layer)}</b>
+    <Words line={line}/>
+  </div>
+}
