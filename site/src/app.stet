@@ -1,4 +1,5 @@
 import ./composer { Composer }
+import ./meters { Meters }
 import ./transcript { Transcript }
 
 view Page() {
@@ -11,6 +12,7 @@ view Page() {
         <Transcript/>
       </div>
       <div class="desk">
+        <Meters/>
         <Composer/>
       </div>
     </main>

@@ -49,6 +49,10 @@
 .remark:disabled .title { text-decoration: line-through }
 .title { font: 600 0.95rem / 1.15 var(--font-heading) }
 
+.effects { display: flex; flex-wrap: wrap; gap: 0 0.5rem; min-height: 1.2rem; font-size: 0.78rem }
+.effect { position: relative; display: inline-flex; align-items: center; gap: 0.1rem; color: var(--gain) }
+.effect.loss { color: var(--hurt) }
+
 .rehearsal {
   display: flex;
   flex: 1;
@@ -63,5 +67,8 @@
 
 .blank { justify-content: center; border-style: dashed; background: none; color: var(--faint); text-align: center }
 
-.say { margin-top: auto }
+.forecast { margin: auto 0 0; color: var(--hurt); font-size: 0.875rem }
+.forecast.heard { color: var(--faint) }
+.forecast.admitted { color: var(--room); font-weight: 600 }
+
 .say:enabled { background: var(--layer); color: var(--night) }

@@ -1,14 +1,15 @@
 // Where the player chooses a remark and a voice, and says it.
+import icons { Icon }
 import ./game
-import ./layer { Layer }
+import ./layer { outward }
 import ./remark { Move, Remark }
-import ./wording { manner, voice_name }
+import ./wording { manner, signed, voice_name }
 import ./words { Words }
 
 pub view Composer() {
   <section class="composer" aria-label="Nell's next remark">
     <div class="voices" role="group" aria-label="Who says it">
-      for voice in Layer.all {
+      for voice in outward {
         <button
           class="plain voice"
           data-layer={voice.name}
@@ -38,17 +39,38 @@ view RemarkCard(move: Move) {
     class="plain remark {move.remark.tone.name}"
     class.daunting={@obstacle == :too_little_nerve}
     aria-label={@title}
+    aria-describedby="effects-{move.remark.name}"
     aria-pressed={game.remark == move.remark}
     disabled={@obstacle is :already_said | :evening_over}
     on.click={game.choose_remark(move.remark)}
   >
     <span class="title">{@title}</span>
+    <span class="effects" id="effects-{move.remark.name}">
+      <Effect icon={icons.heart} name="comfort" change={move.warmth()}/>
+      <Effect icon={icons.anchor} name="sunk in" change={move.weight()}/>
+      <Effect icon={icons.flame} name="nerve" change={-move.nerve_cost()}/>
+    </span>
   </button>
+}
+
+view Effect(icon: icons.Drawing, name: Str, change: Int) {
+  if change != 0 {
+    <span class="effect" class.loss={change < 0}>
+      <Icon name={icon}/>
+      <span class="sr-only">"{name} "</span>
+      {signed(change)}
+    </span>
+  }
 }
 
 view Rehearsal(move: Move) {
   <div class="rehearsal" data-layer={move.voice.name}>
     <Words line={game.night.her_line(move)}/>
+    if game.forecast is some(exchange) {
+      <p class="forecast {exchange.reply.name}" role="status">{wording.forecast(exchange)}</p>
+    } else {
+      <p class="forecast" role="status">{wording.shortfall(move, game.talk.now)}</p>
+    }
     <button class="primary say" disabled={game.forecast is none} on.click={game.say()}>
       "Say it {manner(:daughter, move.voice)}"
     </button>

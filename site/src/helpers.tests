@@ -13,3 +13,6 @@ pub fn speakers(tab: BrowserTab) -> List<Text> { tab.texts(css(".speech .speaker
 pub fn last_words(tab: BrowserTab) -> Text {
   tab.texts(css(".speech .words")).last() else panic("nobody has spoken")
 }
+
+// His comfort, what has sunk in, and her nerve.
+pub fn figures(tab: BrowserTab) -> List<Text> { tab.texts(css(".gauge .figure")) }

@@ -16,6 +16,8 @@ pub table Layer | depth: Depth | least_comfort: Comfort | place: Str {
 
 pub Layer is Json
 
+pub const outward: List<Layer> = [:pantry, :wood, :room]
+
 pub fn Layer.is_bearable(self, comfort: Comfort) -> Bool { comfort >= @least_comfort }
 
 pub fn answering_layer(comfort: Comfort) -> Layer {
@@ -27,6 +29,19 @@ pub fn answering_layer(comfort: Comfort) -> Layer {
 
   if Layer.room.is_bearable(comfort) { return :room }
   if Layer.wood.is_bearable(comfort) { :wood } else { :pantry }
+}
+
+// The least and the most comfort at which he stays at the table and answers from this layer.
+pub fn Layer.comfort_span(self) -> (Int, Int) {
+  claim every comfort: Comfort {
+    (result.0 <= comfort <= result.1) == (comfort > 0 and answering_layer(comfort) == self)
+  }
+
+  match self {
+    :room => (@least_comfort, max_comfort)
+    :wood => (@least_comfort, Layer.room.least_comfort - 1)
+    :pantry => (1, Layer.wood.least_comfort - 1)
+  }
 }
 
 // Putting him at his ease never drives him further into the fable.

@@ -58,6 +58,10 @@ pub fn Standing.next_layer(self) -> Layer {
   }
 }
 
+pub fn Standing.has_admitted_in(self, layer: Layer) -> Bool {
+  @admitted_in is some(shallowest) and shallowest.depth <= layer.depth
+}
+
 pub fn Standing.is_over(self) -> Bool { @admitted_in is :room or @comfort == 0 or @turns_left == 0 }
 
 pub fn Standing.obstacle_to(self, move: Move) -> Obstacle? {

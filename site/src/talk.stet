@@ -14,7 +14,7 @@ pub type Talk { pub readonly now: Standing, pub readonly exchanges: List<Exchang
   claim @exchanges.is_empty() or @now == @exchanges[@exchanges.size - 1].after
   // The admission has come as far as a layer only if he has made it there, and in every deeper one.
   claim every layer: Layer {
-    ((@now.admitted_in?.depth else 3) <= layer.depth)
+    @now.has_admitted_in(layer)
       == any exchange in @exchanges { exchange.reply == :admitted and exchange.layer == layer }
   }
 

@@ -23,8 +23,15 @@
 .daughter { align-self: start; border-top-left-radius: 3px }
 .father { align-self: end; border-top-right-radius: 3px }
 
+.admission {
+  border-color: var(--layer);
+  background: color-mix(in srgb, var(--layer) 20%, var(--panel));
+}
+
+.cue { display: flex; align-items: baseline; gap: 0.6rem; margin-bottom: 0.2rem }
+.direction { color: var(--faint); font-size: 0.78rem }
+
 .speaker {
-  margin-bottom: 0.2rem;
   color: var(--layer);
   font-size: 0.7rem;
   letter-spacing: 0.08em;

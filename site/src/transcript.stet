@@ -17,14 +17,22 @@ pub view Transcript() {
     <Speech speaker={:father} line={game.night.greeting()}/>
     for i, exchange in game.talk.exchanges key i {
       <Speech speaker={:daughter} line={game.night.her_line(exchange.move)}/>
-      <Speech speaker={:father} line={game.night.his_line(exchange)}/>
+      <Speech
+        speaker={:father}
+        line={game.night.his_line(exchange)}
+        direction={wording.direction(exchange)}
+        is_admission={exchange.reply == :admitted}
+      />
     }
   </div>
 }
 
-view Speech(speaker: Figure, line: Line) {
-  <div class="speech {speaker.name}" data-layer={line.layer.name}>
-    <b class="speaker">{speaker_name(speaker, line.layer)}</b>
+view Speech(speaker: Figure, line: Line, direction: Str? = none, is_admission: Bool = false) {
+  <div class="speech {speaker.name}" class.admission={is_admission} data-layer={line.layer.name}>
+    <div class="cue">
+      <b class="speaker">{speaker_name(speaker, line.layer)}</b>
+      if direction is some(how) { <i class="direction">{how}</i> }
+    </div>
     <Words line={line}/>
   </div>
 }

@@ -2,6 +2,8 @@
 import ./cast { Figure, counterpart }
 import ./layer { Layer }
 import ./line { capitalized }
+import ./remark { Move }
+import ./standing { Exchange, Standing }
 
 pub fn speaker_name(figure: Figure, layer: Layer) -> Text {
   capitalized(counterpart(figure, layer))
@@ -14,4 +16,51 @@ pub fn manner(figure: Figure, layer: Layer) -> Text {
 
 pub fn voice_name(figure: Figure, layer: Layer) -> Text {
   if layer == :room { "Bare hands" } else { speaker_name(figure, layer) }
+}
+
+// A change to a meter, such as "+2" or "−1".
+pub fn signed(change: Int) -> Text {
+  if change < 0 { "−{change.abs()}" } else { "+{change}" }
+}
+
+// What the player has to do next.
+pub fn advice(now: Standing) -> Text {
+  layer = now.next_layer()
+  (low, high) = layer.comfort_span()
+  missing = now.needs.of(layer) - now.sunk_in
+  start = if missing > 0 { "Let {missing} more sink in, then ask" } else { "Ask" }
+  "{start} the question so that it leaves his comfort at {low} to {high}."
+}
+
+pub fn forecast(exchange: Exchange) -> Text {
+  answer = "He'll answer {manner(:father, exchange.layer)}"
+  match exchange.reply {
+    :heard if exchange.move.remark == :confession and exchange.move.voice != :room =>
+      "{answer}. Nell's admission won't count, from a puppet."
+    :heard => "{answer}."
+    :dismissed => "{answer}, and wave it off as only a story."
+    :denied => "{answer}, and deny it. Too little has sunk in."
+    :evaded => "{answer}, and dodge. Someone smaller has to say it first."
+    :repeated => "{answer}, who has admitted it already."
+    :admitted => "{answer}, and admit it."
+    :walked_out => "It's more than he can bear. He'll leave the table."
+  }
+}
+
+pub fn shortfall(move: Move, now: Standing) -> Text {
+  "That takes {move.nerve_cost()} nerve {manner(:daughter, move.voice)}, and she has {now.nerve}."
+}
+
+// A stage direction for a reply that needs one.
+pub fn direction(exchange: Exchange) -> Str? {
+  match exchange.reply {
+    :heard => none
+    :dismissed => "waving it off"
+    :denied => "denying it"
+    :evaded => "dodging"
+    :repeated => "going no further"
+    :admitted if exchange.layer == :room => "admitting it, and it counts"
+    :admitted => "admitting it, in the story"
+    :walked_out => "leaving"
+  }
 }

@@ -1,0 +1,70 @@
+import test_tabs { BrowserTab, css, open_tab }
+import ./helpers { figures, say }
+
+with test_tabs
+
+fn forecast(tab: BrowserTab, title: Str, voice: Str) -> Text {
+  tab.click(title)
+  tab.click(voice)
+  tab.texts(css(".forecast")).join("")
+}
+
+test "the meters preview a remark, and then show what it did" {
+  tab = open_tab("/")
+  expect figures(tab) == ["3", "0", "6"] and tab.is_visible("12 remarks until midnight")
+  expect forecast(tab, "She stopped writing", "The Fox") == "He'll answer through the Moth."
+  expect figures(tab) == ["3 → 2", "0 → 2", "6 → 5"]
+  expect (tab.count(css(".cell.lost")), tab.count(css(".cell.gained"))) == (2, 2)
+
+  say(tab, "She stopped writing", "The Fox")
+  expect figures(tab) == ["2", "2", "5"] and tab.is_visible("11 remarks until midnight")
+  expect tab.count(css("[aria-label='His comfort'] .full")) == 2
+  expect tab.count(css("[aria-label='Sunk in'] [data-layer=wood] .full")) == 1
+  expect tab.count(css("[aria-label='Her nerve'] .full")) == 5
+}
+
+test "the comfort gauge marks where each of his voices begins" {
+  tab = open_tab("/")
+  cells = outward.map(layer => {
+    tab.count(css("[aria-label='His comfort'] [data-layer={layer.name}] .cell"))
+  })
+
+  expect cells == [3, 3, 4]
+}
+
+test "a remark's card gives its numbers for the chosen voice" {
+  tab = open_tab("/")
+  tab.click("Bare hands")
+  expect tab.texts(css("#effects-wound .effect")) == ["comfort −4", "sunk in +5", "nerve −3"]
+  tab.click("The Mouse")
+  expect tab.texts(css("#effects-wound .effect")) == ["comfort −2", "sunk in +3", "nerve −1"]
+  expect tab.texts(css("#effects-joke .effect")) == ["nerve +2"]
+}
+
+test "the forecast warns of each way that a remark can fail" {
+  tab = open_tab("/")
+  expect forecast(tab, "Row C", "Bare hands").ends_with("He'll leave the table.")
+  expect forecast(tab, "Did you read it?", "The Mouse").ends_with("Too little has sunk in.")
+  expect forecast(tab, "She left it out", "The Fox").ends_with("won't count, from a puppet.")
+  say(tab, "Why she came", "Bare hands")
+  expect forecast(tab, "Row C", "The Mouse")
+    == "He'll answer with bare hands, and wave it off as only a story."
+  expect forecast(tab, "Did you read it?", "Bare hands")
+    == "He'll answer through the Bear, and dodge. Someone smaller has to say it first."
+  expect forecast(tab, "She left it out", "Bare hands")
+    == "That takes 4 nerve with bare hands, and she has 3."
+  expect tab.is_disabled("Say it with bare hands")
+}
+
+test "the steps and the advice follow the admission outward" {
+  tab = open_tab("/")
+  expect tab.texts(css(".advice"))
+    == ["Let 1 more sink in, then ask the question so that it leaves his comfort at 1 to 3."]
+  say(tab, "She stopped writing", "The Fox")
+  expect tab.count(css(".steps .made")) == 0
+  say(tab, "Did you read it?", "The Mouse")
+  expect tab.texts(css(".steps .made")) == ["The Moth"]
+  expect tab.texts(css(".steps [aria-current]")) == ["The Bear"]
+  expect tab.texts(css(".advice")) == ["Ask the question so that it leaves his comfort at 4 to 6."]
+  expect tab.texts(css(".admission .direction")) == ["admitting it, in the story"]
+}
