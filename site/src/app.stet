@@ -1,5 +1,6 @@
 import ./composer { Composer }
 import ./meters { Meters }
+import ./stage/stage { Stage }
 import ./transcript { Transcript }
 
 view Page() {
@@ -9,6 +10,7 @@ view Page() {
     </header>
     <main>
       <div class="play">
+        <Stage/>
         <Transcript/>
       </div>
       <div class="desk">
