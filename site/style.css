@@ -24,3 +24,7 @@ body { background: var(--night); color: var(--ink) }
 [data-layer="room"] { --layer: var(--room) }
 [data-layer="wood"] { --layer: var(--wood) }
 [data-layer="pantry"] { --layer: var(--pantry) }
+
+@media (prefers-reduced-motion: reduce) {
+  * { animation: none !important; transition: none !important }
+}

@@ -1,4 +1,4 @@
-import test_tabs { css, open_tab }
+import test_tabs { css, open_tab, wait }
 import ./helpers { last_words, say, speakers }
 
 with test_tabs
@@ -27,6 +27,7 @@ test "a remark is used up, even by a double click, but the question isn't" {
   tab = open_tab("/")
   tab.click("His packing")
   tab.double_click(css(".say"))
+  wait(5s)
   say(tab, "Did you read it?", "The Mouse")
   expect speakers(tab).size == 5
   expect tab.is_disabled("His packing") and not tab.is_disabled("Did you read it?")

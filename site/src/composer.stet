@@ -25,6 +25,8 @@ pub view Composer() {
     </div>
     if game.move is some(move) {
       <Rehearsal move={move}/>
+    } else if game.unanswered is not none {
+      <p class="rehearsal blank">"He's listening…"</p>
     } else {
       <p class="rehearsal blank">"Choose a remark, and try it in each voice before you say it."</p>
     }

@@ -1,8 +1,13 @@
 // The page's state, and everything that changes it.
 import storage
+import ./cast { Figure }
 import ./layer { Layer }
 import ./progress { Progress }
 import ./remark { Move, Remark }
+import ./talk { Talk }
+
+const her_speaking_time = 1.5s
+const his_speaking_time = 2s
 
 live saved = storage.slot("smaller-puppet", Progress {}, on.outside_change: settle())
 
@@ -11,19 +16,65 @@ pub live talk = @saved.value.talk(@night)
 
 pub var voice = Layer.wood
 pub var remark: Remark? = none
+pub var speaker: Figure? = none
+
+// This is whom the camera is on. With none, it takes in the whole room.
+pub var watched: Figure? = none
+
+// A move is saved at once, but its answer is kept from the screen while she's still speaking.
+pub live unanswered = if @speaker == :daughter { @talk.moves().last() } else { none }
+pub live shown = if @unanswered is none { @talk } else { before_last_move(@talk) }
 
 // The move that she's thinking of making, and how it would go if she's able to.
-pub live move = @remark.map(remark => Move { remark, voice: @voice })
+pub live move = if @unanswered is none {
+  @remark.map(remark => Move { remark, voice: @voice })
+} else {
+  none
+}
+
 pub live forecast = if @move is some(move) { @talk.now.respond(move) } else { none }
 
-pub fn choose_voice(chosen: Layer) { @voice = chosen }
+fn before_last_move(whole: Talk) -> Talk {
+  Talk.replayed(@night.script().terms, whole.moves()[..whole.exchanges.size - 1])
+}
 
-pub fn choose_remark(chosen: Remark) { @remark = chosen }
+pub fn choose_voice(chosen: Layer) {
+  @voice = chosen
+  @watched = :daughter
+}
+
+pub fn choose_remark(chosen: Remark) {
+  @remark = chosen
+  @watched = :daughter
+}
 
 pub fn say() {
   spoken = @move else return
-  if @saved.change(it => it.say(spoken)) { @remark = none }
+  if not @saved.change(it => it.say(spoken)) { return }
+  @remark = none
+  perform()
+}
+
+action perform() {
+  restart if running
+
+  give_floor_to(:daughter)
+  await sleep(her_speaking_time)
+  give_floor_to(:father)
+  await sleep(his_speaking_time)
+  @speaker = none
+  if @talk.now.is_over() { @watched = none }
+}
+
+fn give_floor_to(figure: Figure) {
+  @speaker = figure
+  @watched = figure
 }
 
 // Drops whatever was half done, since the talk that it belonged to has changed.
-fn settle() { @remark = none }
+fn settle() {
+  perform.stop()
+  @remark = none
+  @speaker = none
+  @watched = none
+}

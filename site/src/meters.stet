@@ -24,7 +24,7 @@ fn weight_zones(needs: Needs) -> List<Zone> {
 }
 
 pub view Meters() {
-  live now = game.talk.now
+  live now = game.shown.now
   live next = game.forecast?.after else @now
 
   <section class="meters" aria-label="How things stand">

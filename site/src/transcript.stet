@@ -15,7 +15,7 @@ pub view Transcript() {
   >
     <p class="prologue">{game.night.script().prologue}</p>
     <Speech speaker={:father} line={game.night.greeting()}/>
-    for i, exchange in game.talk.exchanges key i {
+    for i, exchange in game.shown.exchanges key i {
       <Speech speaker={:daughter} line={game.night.her_line(exchange.move)}/>
       <Speech
         speaker={:father}
@@ -23,6 +23,9 @@ pub view Transcript() {
         direction={wording.direction(exchange)}
         is_admission={exchange.reply == :admitted}
       />
+    }
+    if game.unanswered is some(move) {
+      <Speech speaker={:daughter} line={game.night.her_line(move)}/>
     }
   </div>
 }

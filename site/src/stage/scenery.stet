@@ -98,9 +98,9 @@ view Portrait() {
 }
 
 pub view Table() {
-  <rect y="488" width="1200" height="72" fill="#6f452b"/>
-  <path d="M0 489h1200" stroke="#96633d" stroke-width="4"/>
-  <path d="M0 516h420M560 522h640M180 544h760" stroke="#5e3922" stroke-width="2"/>
+  <rect y="488" width="1200" height="72" fill="#a5744a"/>
+  <path d="M0 489h1200" stroke="#c08f5f" stroke-width="4"/>
+  <path d="M0 516h420M560 522h640M180 544h760" stroke="#916239" stroke-width="2"/>
 }
 
 // This is a toy theatre on the table.
@@ -111,7 +111,7 @@ pub view Wood(is_lit: Bool) {
   for x in [420, 478, 528, 676, 728, 784] {
     <path
       transform="translate({x} {214 + x % 5 * 9})"
-      d="M0 0l22 48h-10l20 44h-12l20 48h-35v60h-10v-60h-35l20-48h-12l20-44h-10z"
+      d="M0 0l22 48h-10l20 44h-12l20 48h-35v90h-10v-90h-35l20-48h-12l20-44h-10z"
       fill="#173837"
     />
   }

@@ -1,5 +1,5 @@
-import test_tabs { css, open_tab }
-import ../helpers { say }
+import test_tabs { BrowserTab, css, open_tab, wait }
+import ../helpers { say, speakers }
 
 with test_tabs
 
@@ -17,4 +17,43 @@ test "a set lights up when he has admitted it there, and not before" {
   expect tab.count(css(".lit")) == 0
   say(tab, "Did you read it?", "The Mouse")
   expect tab.count(css(".lit")) == 1 and tab.count(css(".lit.pantry")) == 1
+}
+
+fn layer_of(tab: BrowserTab, selector: Str) -> Text? { tab.attribute(css(selector), "data-layer") }
+
+test "each of them holds up the puppet that they speak through" {
+  tab = open_tab("/")
+  expect (layer_of(tab, ".nell"), layer_of(tab, ".dad")) == ("wood", "pantry")
+  expect tab.count(css(".puppet-head.limp")) == 1 and tab.count(css(".dad .mouth.wretched")) == 1
+  say(tab, "Why she came", "Bare hands")
+  expect (layer_of(tab, ".nell"), layer_of(tab, ".dad")) == ("room", "room")
+  expect tab.count(css(".puppet-head.limp")) == 4 and tab.count(css(".dad .mouth.easy")) == 1
+}
+
+test "the camera goes to her as she speaks, and then to him as he answers" {
+  tab = open_tab("/")
+  expect layer_of(tab, ".camera") == "room"
+  tab.click("His hands")
+  tab.click("The Mouse")
+  tab.click(css(".say"))
+  expect layer_of(tab, ".camera") == "pantry" and layer_of(tab, ".dad") == "pantry"
+  expect tab.count(css(".nell .finger-puppet .talking")) == 1 and speakers(tab).size == 2
+  wait(2s)
+  expect layer_of(tab, ".camera") == "wood" and layer_of(tab, ".dad") == "wood"
+  expect tab.count(css(".dad .glove > .talking")) == 1 and speakers(tab).size == 3
+  wait(3s)
+  expect tab.count(css(".talking")) == 0
+}
+
+test "nothing more can be said until he has answered" {
+  tab = open_tab("/")
+  tab.click("His hands")
+  tab.click(css(".say"))
+  tab.click("Row C")
+  tab.click("Bare hands")
+  expect tab.count(css(".say")) == 0 and layer_of(tab, ".nell") == "wood"
+  wait(2s)
+  tab.click("Say it with bare hands")
+  wait(5s)
+  expect speakers(tab) == ["The Moth", "The Fox", "The Bear", "Nell", "The Moth"]
 }
