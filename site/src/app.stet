@@ -1,6 +1,10 @@
+import widgets/dialog
 import ./composer { Composer }
+import ./curtain { Curtain }
+import ./game
 import ./meters { Meters }
 import ./stage/stage { Stage }
+import ./toolbar { Toolbar }
 import ./transcript { Transcript }
 
 view Page() {
@@ -15,8 +19,10 @@ view Page() {
       </div>
       <div class="desk">
         <Meters/>
-        <Composer/>
+        if game.shown.ending() is some(ending) { <Curtain ending={ending}/> } else { <Composer/> }
+        <Toolbar/>
       </div>
     </main>
+    <dialog.ConfirmDialog/>
   </div>
 }

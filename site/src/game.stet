@@ -1,5 +1,6 @@
 // The page's state, and everything that changes it.
 import storage
+import widgets/dialog
 import ./cast { Figure }
 import ./layer { Layer }
 import ./progress { Progress }
@@ -52,7 +53,30 @@ pub fn say() {
   spoken = @move else return
   if not @saved.change(it => it.say(spoken)) { return }
   @remark = none
+  Window.focus("remarks")
   perform()
+}
+
+// The move that's taken back is left chosen, ready to try in another voice.
+pub fn take_back() {
+  last = @talk.moves().last() else return
+  @saved.change(it => it.take_back())
+  settle()
+  @remark = last.remark
+  @voice = last.voice
+}
+
+// An evening that has been lost is the only kind that isn't worth asking about.
+pub action start_over() {
+  skip if running
+
+  evening = @night
+  is_lost = @talk.ending() is :walked_out | :midnight
+  detail = "Everything that was said on {evening.day} will be unsaid."
+  if is_lost or await dialog.confirm("Start {evening.day} over?", detail, accept: "Unsay it all") {
+    @saved.change(it => it.start_over(evening))
+    settle()
+  }
 }
 
 action perform() {

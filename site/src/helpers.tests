@@ -16,3 +16,16 @@ pub fn last_words(tab: BrowserTab) -> Text {
 
 // His comfort, what has sunk in, and her nerve.
 pub fn figures(tab: BrowserTab) -> List<Text> { tab.texts(css(".gauge .figure")) }
+
+pub fn carry_friday_to_the_bear(tab: BrowserTab) {
+  say(tab, "She stopped writing", "Bare hands")
+  say(tab, "Did you read it?", "The Mouse")
+  say(tab, "Nine days of rain", "Bare hands")
+  say(tab, "Did you read it?", "The Fox")
+}
+
+pub fn win_friday(tab: BrowserTab) {
+  carry_friday_to_the_bear(tab)
+  say(tab, "Why she came", "Bare hands")
+  say(tab, "Did you read it?", "Bare hands")
+}

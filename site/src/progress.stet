@@ -18,3 +18,11 @@ pub fn Progress.say(edit self, move: Move) -> Bool {
   @moves[@night] = talk.moves()
   true
 }
+
+pub fn Progress.take_back(edit self) {
+  var moves = @talk(@night).moves()
+  _ = moves.pop()
+  @moves[@night] = moves
+}
+
+pub fn Progress.start_over(edit self, night: Night) { @moves[night] = [] }

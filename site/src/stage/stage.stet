@@ -8,7 +8,10 @@ import ./puppeteer { Pose, Puppeteer }
 import ./scenery
 
 live now = game.shown.now
-live her_layer = game.unanswered?.voice else game.voice
+
+// Once the evening is over, she stays as she last spoke.
+live held_move = if @now.is_over() { game.talk.moves().last() } else { game.unanswered }
+live her_layer = @held_move?.voice else game.voice
 live his_layer = answering_layer(@now.comfort)
 
 live camera = match game.watched {

@@ -1,0 +1,36 @@
+import test_tabs { css, open_tab, wait }
+import ./helpers { figures, say, speakers }
+
+with test_tabs
+
+test "a remark that's taken back is ready to try in another voice" {
+  tab = open_tab("/")
+  expect tab.is_disabled("Take it back")
+  say(tab, "His hands", "The Mouse")
+  say(tab, "He knew she was lonely", "Bare hands")
+  tab.click("Take it back")
+  expect speakers(tab) == ["The Moth", "The Mouse", "The Bear"]
+  expect figures(tab) == ["4 → 0", "0", "7 → 4"] and tab.is_visible("Say it with bare hands")
+}
+
+test "a remark that's taken back while she's speaking is never answered" {
+  tab = open_tab("/")
+  say(tab, "His packing", "The Fox")
+  tab.click("His hands")
+  tab.click(css(".say"))
+  tab.click("Take it back")
+  expect speakers(tab) == ["The Moth", "The Fox", "The Bear"]
+  wait(2s)
+  expect speakers(tab).size == 3 and tab.count(css(".talking")) == 0
+}
+
+test "starting over asks first" {
+  tab = open_tab("/")
+  say(tab, "His hands", "The Fox")
+  tab.click("Start over")
+  tab.press("escape")
+  expect speakers(tab).size == 3
+  tab.click("Start over")
+  tab.click("Unsay it all")
+  expect speakers(tab) == ["The Moth"] and figures(tab) == ["3", "0", "6"]
+}
