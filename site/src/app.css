@@ -13,7 +13,14 @@
 header { display: flex; flex-wrap: wrap; align-items: center; gap: 0.25rem 1.5rem }
 h1 { margin: 0; font-size: 1.5rem; font-style: italic; font-weight: 500 }
 
-main { display: grid; grid-template-columns: minmax(0, 1fr) 30rem; gap: 1.25rem; min-height: 0 }
+.evening {
+  display: grid;
+  grid-template: minmax(0, 1fr) / minmax(0, 1fr) 30rem;
+  gap: 1.25rem;
+  height: 100%;
+  margin: 0;
+  padding: 0;
+}
 
 .play, .desk { display: flex; flex-direction: column; min-height: 0 }
 .desk { gap: 0.6rem; overflow-y: auto }

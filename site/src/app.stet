@@ -1,8 +1,10 @@
 import widgets/dialog
+import widgets/tabs
 import ./composer { Composer }
 import ./curtain { Curtain }
 import ./game
 import ./meters { Meters }
+import ./night_tabs { NightTabs }
 import ./stage/stage { Stage }
 import ./toolbar { Toolbar }
 import ./transcript { Transcript }
@@ -11,17 +13,20 @@ view Page() {
   <div class="page dark">
     <header>
       <h1>"Ask the Smaller Puppet"</h1>
+      <NightTabs/>
     </header>
     <main>
-      <div class="play">
-        <Stage/>
-        <Transcript/>
-      </div>
-      <div class="desk">
-        <Meters/>
-        if game.shown.ending() is some(ending) { <Curtain ending={ending}/> } else { <Composer/> }
-        <Toolbar/>
-      </div>
+      <tabs.Panel id="nights" class="evening">
+        <div class="play">
+          <Stage/>
+          <Transcript key={game.night.name}/>
+        </div>
+        <div class="desk">
+          <Meters/>
+          if game.shown.ending() is some(ending) { <Curtain ending={ending}/> } else { <Composer/> }
+          <Toolbar/>
+        </div>
+      </tabs.Panel>
     </main>
     <dialog.ConfirmDialog/>
   </div>

@@ -58,6 +58,8 @@ pub view Curtain(ending: Ending) {
     <p class="verdict">{verdict(game.talk)}</p>
     if not game.talk.now.has_admitted_in(:room) {
       <button class="primary" on.click={game.start_over()}>"Try the evening again"</button>
+    } else if game.night.following() is some(next) {
+      <button class="primary" on.click={game.open(next)}>"Go on to {next.day}"</button>
     }
   </section>
 }

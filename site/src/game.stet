@@ -5,6 +5,7 @@ import ./cast { Figure }
 import ./layer { Layer }
 import ./progress { Progress }
 import ./remark { Move, Remark }
+import ./story/night { Night }
 import ./talk { Talk }
 
 const her_speaking_time = 1.5s
@@ -37,6 +38,14 @@ pub live forecast = if @move is some(move) { @talk.now.respond(move) } else { no
 
 fn before_last_move(whole: Talk) -> Talk {
   Talk.replayed(@night.script().terms, whole.moves()[..whole.exchanges.size - 1])
+}
+
+pub fn talk_on(evening: Night) -> Talk { @saved.value.talk(evening) }
+
+pub fn open(evening: Night) {
+  if evening == @night { return }
+  @saved.change(it => it.night = evening)
+  settle()
 }
 
 pub fn choose_voice(chosen: Layer) {

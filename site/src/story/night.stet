@@ -5,24 +5,30 @@ import ../line { Line }
 import ../remark { Move, Remark }
 import ../standing { Exchange }
 import ./friday
+import ./saturday
 import ./script { Beat, Script }
 import ./stock
 
 pub table Night | day: Str {
   friday        | "Friday"
+  saturday      | "Saturday"
 }
 
 pub Night is Json
 
+pub fn Night.following(self) -> Night? { Night.all.get(Int(self) + 1) }
+
 pub fn Night.script(self) -> Script {
   match self {
     :friday => friday.evening
+    :saturday => saturday.evening
   }
 }
 
 pub fn Night.beat(self, remark: Remark) -> Beat {
   match self {
     :friday => friday.beat(remark)
+    :saturday => saturday.beat(remark)
   }
 }
 

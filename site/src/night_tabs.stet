@@ -1,0 +1,40 @@
+// A tab for each evening, with a hand for each admission that counts.
+import icons { Icon }
+import widgets/tabs
+import ./game
+import ./story/night { Night }
+import ./talk { Ending }
+
+table admissions_that_count(ending: Ending?) -> Int {
+  :both_admitted => 2
+  :he_admitted   => 1
+  else           => 0
+}
+
+pub view NightTabs() {
+  <tabs.Tabs
+    id="nights"
+    class="nights"
+    aria-label="Evenings"
+    items={Night.all}
+    selected={game.night}
+    on.select={game.open(value)}
+  >
+    view label(night) {
+      count = admissions_that_count(game.talk_on(night).ending())
+      <span class="night {night.name}">
+        {night.day}
+        <span class="subtitle">{night.script().title}</span>
+        if count > 0 {
+          <span
+            class="hands"
+            role="img"
+            aria-label="{count.with_noun("admission counts", "admissions count")}"
+          >
+            for _ in 0..count { <Icon name={icons.hand}/> }
+          </span>
+        }
+      </span>
+    }
+  </tabs.Tabs>
+}
