@@ -21,6 +21,7 @@
 h2 { margin: 0; outline: none; font: italic 2rem / 1.1 var(--font-heading) }
 p { margin: 0 }
 .epilogue { font: 1.075rem / 1.45 var(--font-heading) }
+.tally { color: var(--faint); font-size: 0.85rem }
 .verdict { color: var(--room); font-size: 0.85rem }
 
 @keyframes appear { from { opacity: 0 } }

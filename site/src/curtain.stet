@@ -1,5 +1,6 @@
 // How the evening ended. This takes the place of the remarks.
 import ./game
+import ./story/night { Night }
 import ./story/script { Script }
 import ./talk { Ending, Talk }
 import ./wording
@@ -49,6 +50,11 @@ fn verdict(talk: Talk) -> Text {
   "{his} {hers}"
 }
 
+fn tally() -> Text {
+  count = Night.all.sum(night => game.talk_on(night).admissions_that_count())
+  "The end. Of the weekend's {Night.all.size * 2} admissions, {count} came without a puppet."
+}
+
 pub view Curtain(ending: Ending) {
   <section class="curtain {ending.name}" aria-labelledby="ending">
     <h2 id="ending" tabindex="-1" autofocus>{headline(ending)}</h2>
@@ -60,6 +66,8 @@ pub view Curtain(ending: Ending) {
       <button class="primary" on.click={game.start_over()}>"Try the evening again"</button>
     } else if game.night.following() is some(next) {
       <button class="primary" on.click={game.open(next)}>"Go on to {next.day}"</button>
+    } else {
+      <p class="tally">{tally()}</p>
     }
   </section>
 }

@@ -3,13 +3,6 @@ import icons { Icon }
 import widgets/tabs
 import ./game
 import ./story/night { Night }
-import ./talk { Ending }
-
-table admissions_that_count(ending: Ending?) -> Int {
-  :both_admitted => 2
-  :he_admitted   => 1
-  else           => 0
-}
 
 pub view NightTabs() {
   <tabs.Tabs
@@ -21,7 +14,7 @@ pub view NightTabs() {
     on.select={game.open(value)}
   >
     view label(night) {
-      count = admissions_that_count(game.talk_on(night).ending())
+      count = game.talk_on(night).admissions_that_count()
       <span class="night {night.name}">
         {night.day}
         <span class="subtitle">{night.script().title}</span>

@@ -1,5 +1,7 @@
 import test_tabs { css, open_tab, wait }
 import ./helpers { carry_friday_to_the_bear, figures, say, speakers, win_friday }
+import ./story/plays { best_play }
+import ./wording { voice_name }
 
 with test_tabs
 
@@ -18,7 +20,7 @@ test "each evening keeps its own conversation, even when it's left in mid-senten
   expect speakers(tab) == ["The Moth", "The Fox", "The Bear"]
 }
 
-test "an evening gets a hand only when his admission counts, and leads on to the next" {
+test "an evening gets a hand only when an admission counts, and leads on to the next" {
   tab = open_tab("/")
   carry_friday_to_the_bear(tab)
   expect tab.count(css(".night .hands")) == 0
@@ -28,4 +30,18 @@ test "an evening gets a hand only when his admission counts, and leads on to the
   tab.click("Go on to Saturday")
   expect tab.attribute(css(".friday .hands"), "aria-label") == "1 admission counts"
   expect tab.count(css(".night .hands svg")) == 1 and tab.is_visible("10 remarks until midnight")
+}
+
+test "Sunday's ending adds up the weekend" {
+  set_time_limit(2m)
+  tab = open_tab("/")
+  say(tab, "She left it out", "Bare hands")
+  tab.click(css(".night.sunday"))
+  for (remark, voice) in best_play(:sunday) {
+    say(tab, Night.sunday.beat(remark).title, voice_name(:daughter, voice))
+  }
+
+  expect tab.texts(css(".tally"))
+    == ["The end. Of the weekend's 6 admissions, 3 came without a puppet."]
+  expect tab.count(css(".sunday .hands svg")) == 2 and tab.count(css(".saturday .hands")) == 0
 }

@@ -70,3 +70,8 @@ pub fn Talk.ending(self) -> Ending? {
   if @now.comfort == 0 { return :walked_out }
   if @now.turns_left == 0 { :midnight } else { none }
 }
+
+// There are two to be had in an evening, his and hers.
+pub fn Talk.admissions_that_count(self) -> Int {
+  [@now.admitted_in, @confessed_in()].count(layer => layer is :room)
+}

@@ -44,3 +44,9 @@ test "any talk is the same when its moves are replayed" (moves: List<Move>) {
   for move in moves { _ = talk.say(move) }
   expect Talk.replayed(terms, talk.moves()) == talk
 }
+
+test "each admission that was made with bare hands is counted, even if the other wasn't" {
+  expect played(up_to_the_bear + [(:confession, :wood)]).admissions_that_count() == 0
+  expect played(up_to_the_bear + [(:confession, :room)]).admissions_that_count() == 1
+  expect played(up_to_the_bear + [(:care, :room), (:question, :room)]).admissions_that_count() == 1
+}

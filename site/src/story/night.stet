@@ -8,10 +8,12 @@ import ./friday
 import ./saturday
 import ./script { Beat, Script }
 import ./stock
+import ./sunday
 
 pub table Night | day: Str {
   friday        | "Friday"
   saturday      | "Saturday"
+  sunday        | "Sunday"
 }
 
 pub Night is Json
@@ -22,6 +24,7 @@ pub fn Night.script(self) -> Script {
   match self {
     :friday => friday.evening
     :saturday => saturday.evening
+    :sunday => sunday.evening
   }
 }
 
@@ -29,6 +32,7 @@ pub fn Night.beat(self, remark: Remark) -> Beat {
   match self {
     :friday => friday.beat(remark)
     :saturday => saturday.beat(remark)
+    :sunday => sunday.beat(remark)
   }
 }
 

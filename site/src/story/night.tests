@@ -2,6 +2,7 @@ import ../cast { Figure, counterpart }
 import ../layer { Layer }
 import ../line { Telling }
 import ../talk { Talk }
+import ./plays { best_play }
 
 fn tellings(night: Night) -> List<Telling> {
   var all: List<Telling> = [night.script().greeting, night.script().admission]
@@ -67,5 +68,12 @@ test "each of them speaks in the layer that the rules gave" (night: Night, moves
 test "no two of an evening's remarks have the same title" {
   for night in Night.all {
     expect Set.of(Remark.all.map(remark => night.beat(remark).title)).size == Remark.all.size
+  }
+}
+
+test "every evening can end with both admissions made" {
+  for night in Night.all {
+    moves = best_play(night).map(((remark, voice)) => Move { remark, voice })
+    expect Talk.replayed(night.script().terms, moves).ending() == :both_admitted
   }
 }
