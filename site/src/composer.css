@@ -15,10 +15,8 @@
 .voice {
   display: flex;
   align-items: center;
-  justify-content: center;
-  gap: 0.4rem;
-  min-height: 2.9rem;
-  padding: 0 0.4rem;
+  gap: 0.5rem;
+  padding: 0.25rem;
   border-radius: 2rem;
   font-size: 0.9rem;
   font-weight: 600;

@@ -3,6 +3,7 @@ import icons { Icon }
 import ./game
 import ./layer { outward }
 import ./remark { Move, Remark }
+import ./stage/portrait { VoicePortrait }
 import ./wording { manner, signed, voice_name }
 import ./words { Words }
 
@@ -16,6 +17,7 @@ pub view Composer() {
           aria-pressed={game.voice == voice}
           on.click={game.choose_voice(voice)}
         >
+          <VoicePortrait voice={voice}/>
           {voice_name(:daughter, voice)}
         </button>
       }

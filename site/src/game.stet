@@ -2,6 +2,7 @@
 import storage
 import widgets/dialog
 import ./cast { Figure }
+import ./hint { Hint }
 import ./layer { Layer }
 import ./progress { Progress }
 import ./remark { Move, Remark }
@@ -19,6 +20,7 @@ pub live talk = @saved.value.talk(@night)
 pub var voice = Layer.wood
 pub var remark: Remark? = none
 pub var speaker: Figure? = none
+pub var whisper: Hint? = none
 
 // This is whom the camera is on. With none, it takes in the whole room.
 pub var watched: Figure? = none
@@ -62,8 +64,17 @@ pub fn say() {
   spoken = @move else return
   if not @saved.change(it => it.say(spoken)) { return }
   @remark = none
+  @whisper = none
   Window.focus("remarks")
   perform()
+}
+
+pub fn ask_the_mouse() {
+  @whisper = hint.hint(@night.script().terms, @talk.moves())
+  if @whisper is :say(suggested) {
+    choose_remark(suggested.remark)
+    choose_voice(suggested.voice)
+  }
 }
 
 // The move that's taken back is left chosen, ready to try in another voice.
@@ -109,5 +120,6 @@ fn settle() {
   perform.stop()
   @remark = none
   @speaker = none
+  @whisper = none
   @watched = none
 }

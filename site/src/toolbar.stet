@@ -1,11 +1,37 @@
 // The buttons that step outside the conversation.
 import icons { Icon }
 import ./game
+import ./hint { Hint }
+import ./stage/portrait { VoicePortrait }
+import ./wording { manner }
+
+fn whispered(hint: Hint) -> Text {
+  match hint {
+    :say(move) =>
+      "Psst. Try “{game.night.beat(move.remark).title}” {manner(:daughter, move.voice)}."
+    :take_back(count) =>
+      "It can't be done from here. Take back {count.with_noun("remark", "remarks")}."
+  }
+}
 
 pub view Toolbar() {
   live is_fresh = game.talk.exchanges.is_empty()
 
+  <div class="whisper" role="status">
+    if game.whisper is some(hint) {
+      <VoicePortrait voice={:pantry}/>
+      <p>{whispered(hint)}</p>
+    }
+  </div>
   <div class="toolbar">
+    <button
+      class="ghost small"
+      disabled={game.talk.now.has_admitted_in(:room)}
+      on.click={game.ask_the_mouse()}
+    >
+      <Icon name={icons.rat}/>
+      "Ask the smaller puppet"
+    </button>
     <button class="ghost small" disabled={@is_fresh} on.click={game.take_back()}>
       <Icon name={icons.undo_2}/>
       "Take it back"

@@ -34,3 +34,27 @@ test "starting over asks first" {
   tab.click("Unsay it all")
   expect speakers(tab) == ["The Moth"] and figures(tab) == ["3", "0", "6"]
 }
+
+test "the smaller puppet picks a remark and a voice, and its advice wins the evening" {
+  set_time_limit(2m)
+  tab = open_tab("/")
+  tab.click("Ask the smaller puppet")
+  expect tab.texts(css(".whisper p")) == ["Psst. Try “She stopped writing” with bare hands."]
+  for _ in 0..6 {
+    tab.click("Ask the smaller puppet")
+    tab.click(css(".say"))
+    expect tab.count(css(".whisper p")) == 0
+    wait(4s)
+  }
+
+  expect tab.is_visible("He said it himself") and tab.is_disabled("Ask the smaller puppet")
+}
+
+test "the smaller puppet says when the evening can't be saved" {
+  tab = open_tab("/")
+  say(tab, "Row C", "Bare hands")
+  tab.click("Ask the smaller puppet")
+  expect tab.is_visible("It can't be done from here. Take back 1 remark.")
+  tab.click("Take it back")
+  expect tab.count(css(".whisper p")) == 0
+}
