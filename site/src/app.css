@@ -12,6 +12,7 @@
 
 header { display: flex; flex-wrap: wrap; align-items: center; gap: 0.25rem 1.5rem }
 h1 { margin: 0; font-size: 1.5rem; font-style: italic; font-weight: 500 }
+.leaflets { display: flex; margin-inline-start: auto }
 
 .evening {
   display: grid;

@@ -1,33 +1,54 @@
+// Ask the Smaller Puppet. This file only lays the page out.
+import icons { Icon }
 import widgets/dialog
 import widgets/tabs
 import ./composer { Composer }
 import ./curtain { Curtain }
 import ./game
+import ./keys
 import ./meters { Meters }
 import ./night_tabs { NightTabs }
+import ./programme { Leaflet, Programme }
 import ./stage/stage { Stage }
 import ./toolbar { Toolbar }
 import ./transcript { Transcript }
 
 view Page() {
-  <div class="page dark">
+  var leaflet: Leaflet? = none
+
+  <div class="page dark" on.keydown={keys.press(event)}>
     <header>
       <h1>"Ask the Smaller Puppet"</h1>
       <NightTabs/>
+      <div class="leaflets">
+        <button class="ghost small" on.click={@leaflet = :whos_who}>
+          <Icon name={icons.drama}/>
+          "Who's who"
+        </button>
+        <button class="ghost small" on.click={@leaflet = :how_to_play}>
+          <Icon name={icons.book_open}/>
+          "How to play"
+        </button>
+      </div>
     </header>
-    <main>
-      <tabs.Panel id="nights" class="evening">
-        <div class="play">
-          <Stage/>
-          <Transcript key={game.night.name}/>
-        </div>
-        <div class="desk">
-          <Meters/>
-          if game.shown.ending() is some(ending) { <Curtain ending={ending}/> } else { <Composer/> }
-          <Toolbar/>
-        </div>
-      </tabs.Panel>
-    </main>
+    <main><Evening/></main>
+    if @leaflet is some(leaflet) {
+      <Programme leaflet={leaflet} on.close={@leaflet = none}/>
+    }
     <dialog.ConfirmDialog/>
   </div>
+}
+
+view Evening() {
+  <tabs.Panel id="nights" class="evening">
+    <div class="play">
+      <Stage/>
+      <Transcript key={game.night.name}/>
+    </div>
+    <div class="desk">
+      <Meters/>
+      if game.shown.ending() is some(ending) { <Curtain ending={ending}/> } else { <Composer/> }
+      <Toolbar/>
+    </div>
+  </tabs.Panel>
 }

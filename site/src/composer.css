@@ -30,8 +30,8 @@
   flex-direction: column;
   align-items: start;
   justify-content: space-between;
-  gap: 0.2rem;
-  padding: 0.45rem 0.55rem;
+  gap: 0.12rem;
+  padding: 0.4rem 0.55rem 0.25rem;
   border-left: 3px solid var(--tone);
   text-align: start;
 }
@@ -45,7 +45,8 @@
 .remark.daunting { border-style: dashed dashed dashed solid; color: var(--faint) }
 .remark:disabled { opacity: 0.35 }
 .remark:disabled .title { text-decoration: line-through }
-.title { font: 600 0.95rem / 1.15 var(--font-heading) }
+.tone { color: var(--tone); font-size: 0.62rem; line-height: 1; letter-spacing: 0.06em; text-transform: uppercase }
+.title { flex: 1; font: 600 0.95rem / 1.15 var(--font-heading) }
 
 .effects { display: flex; flex-wrap: wrap; gap: 0 0.5rem; min-height: 1.2rem; font-size: 0.78rem }
 .effect { position: relative; display: inline-flex; align-items: center; gap: 0.1rem; color: var(--gain) }
@@ -64,6 +65,8 @@
 }
 
 .blank { justify-content: center; border-style: dashed; background: none; color: var(--faint); text-align: center }
+.welcome p { margin: 0; font: 1rem / 1.35 var(--font-heading) }
+.welcome b { color: var(--ink) }
 
 .forecast { margin: auto 0 0; color: var(--hurt); font-size: 0.875rem }
 .forecast.heard { color: var(--faint) }

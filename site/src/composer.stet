@@ -2,10 +2,17 @@
 import icons { Icon }
 import ./game
 import ./layer { outward }
-import ./remark { Move, Remark }
+import ./remark { Move, Remark, Tone }
 import ./stage/portrait { VoicePortrait }
 import ./wording { manner, signed, voice_name }
 import ./words { Words }
+
+table tone_name(tone: Tone) -> Str {
+  :warm      => "Warm"
+  :hard      => "Hard"
+  :owning_up => "Her admission"
+  :asking    => "The question"
+}
 
 pub view Composer() {
   <section class="composer" aria-label="Nell's next remark">
@@ -29,10 +36,23 @@ pub view Composer() {
       <Rehearsal move={move}/>
     } else if game.unanswered is not none {
       <p class="rehearsal blank">"He's listening…"</p>
+    } else if game.talk.exchanges.is_empty() {
+      <Welcome/>
     } else {
       <p class="rehearsal blank">"Choose a remark, and try it in each voice before you say it."</p>
     }
   </section>
+}
+
+view Welcome() {
+  <div class="rehearsal blank welcome">
+    <p>
+      "You are Nell. " <b>"Choose a remark, and who says it:"</b>
+      " you, your Fox, or the Fox's tiny Mouse. The smaller the puppet, the safer it is to hear, "
+      "and the easier to wave off."
+    </p>
+    <p>"Dad hides behind a Bear, who hides behind a Moth. Nothing that they admit counts."</p>
+  </div>
 }
 
 view RemarkCard(move: Move) {
@@ -48,6 +68,7 @@ view RemarkCard(move: Move) {
     disabled={@obstacle is :already_said | :evening_over}
     on.click={game.choose_remark(move.remark)}
   >
+    <small class="tone">{tone_name(move.remark.tone)}</small>
     <span class="title">{@title}</span>
     <span class="effects" id="effects-{move.remark.name}">
       <Effect icon={icons.heart} name="comfort" change={move.warmth()}/>

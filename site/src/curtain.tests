@@ -45,7 +45,7 @@ test "at midnight, what only the puppets said doesn't count" {
 
 test "he walks out if she pushes too hard, and the evening can be tried again" {
   tab = open_tab("/")
-  say(tab, "He knew she was lonely", "Bare hands")
+  say(tab, "Six nights a week", "Bare hands")
   expect outcome(tab)
     == ["He has gone up to bed", "He admitted nothing. Nell kept her own to herself."]
   expect tab.count(css(".stage.alone")) == 1

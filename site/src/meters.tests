@@ -59,12 +59,12 @@ test "the forecast warns of each way that a remark can fail" {
 test "the steps and the advice follow the admission outward" {
   tab = open_tab("/")
   expect tab.texts(css(".advice"))
-    == ["Let 1 more sink in, then ask the question so that it leaves his comfort at 1 to 3."]
+    == ["Let 1 more sink in, then ask the question, leaving his comfort at 1 to 3."]
   say(tab, "She stopped writing", "The Fox")
   expect tab.count(css(".steps .made")) == 0
   say(tab, "Did you read it?", "The Mouse")
   expect tab.texts(css(".steps .made")) == ["The Moth"]
   expect tab.texts(css(".steps [aria-current]")) == ["The Bear"]
-  expect tab.texts(css(".advice")) == ["Ask the question so that it leaves his comfort at 4 to 6."]
+  expect tab.texts(css(".advice")) == ["Ask the question, leaving his comfort at 4 to 6."]
   expect tab.texts(css(".admission .direction")) == ["admitting it, in the story"]
 }

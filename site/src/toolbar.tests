@@ -7,7 +7,7 @@ test "a remark that's taken back is ready to try in another voice" {
   tab = open_tab("/")
   expect tab.is_disabled("Take it back")
   say(tab, "His hands", "The Mouse")
-  say(tab, "He knew she was lonely", "Bare hands")
+  say(tab, "Six nights a week", "Bare hands")
   tab.click("Take it back")
   expect speakers(tab) == ["The Moth", "The Mouse", "The Bear"]
   expect figures(tab) == ["4 → 0", "0", "7 → 4"] and tab.is_visible("Say it with bare hands")

@@ -29,7 +29,7 @@ pub fn advice(now: Standing) -> Text {
   (low, high) = layer.comfort_span()
   missing = now.needs.of(layer) - now.sunk_in
   start = if missing > 0 { "Let {missing} more sink in, then ask" } else { "Ask" }
-  "{start} the question so that it leaves his comfort at {low} to {high}."
+  "{start} the question, leaving his comfort at {low} to {high}."
 }
 
 pub fn forecast(exchange: Exchange) -> Text {

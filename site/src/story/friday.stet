@@ -106,7 +106,7 @@ pub table beat(remark: Remark) -> Beat {
     },
   }
   :wound      => Beat {
-    title: "He knew she was lonely",
+    title: "Six nights a week",
     says: Telling {
       room: "You knew exactly how lonely I was. You told [audience], six nights a week, and never once asked me.",
       wood: "[father] knew every way that [daughter] was lonely. He showed [audience] nightly, and walked home past her den.",

@@ -1,0 +1,79 @@
+// The two dialogs in the header: how to play, and who stands for whom.
+import fields
+import extra/data_table
+import widgets/dialog
+import widgets/shortcuts
+import ./cast { Figure }
+import ./keys
+import ./layer { Layer }
+import ./line { capitalized }
+import ./standing { heartening }
+
+pub type Leaflet = how_to_play | whos_who
+
+pub view Programme(leaflet: Leaflet, on.close) {
+  <dialog.Dialog class="programme" aria-labelledby="leaflet" on.close={on.close()}>
+    match leaflet {
+      :how_to_play => <HowToPlay/>
+      :whos_who => <WhosWho/>
+    }
+    <footer><button class="primary" on.click={on.close()}>"Back to the table"</button></footer>
+  </dialog.Dialog>
+}
+
+view HowToPlay() {
+  <h2 id="leaflet" tabindex="-1" autofocus>"How to play"</h2>
+  <p>
+    "You are Nell. Each evening your father has one thing to admit, and it only counts if he says "
+    "it with bare hands, before midnight."
+  </p>
+  <dl class="rules">
+    <dt>"Choose a voice"</dt>
+    <dd>
+      "Each puppet in the way takes one off all that a remark does, and one off the nerve that it "
+      "costs. Only the question can be said more than once."
+    </dd>
+    <dt>"Watch his comfort"</dt>
+    <dd>
+      "He answers with bare hands from {Layer.room.least_comfort} up, through the Bear from "
+      "{Layer.wood.least_comfort}, and through the Bear's Moth below that. At 0 he goes to bed."
+    </dd>
+    <dt>"Let it sink in"</dt>
+    <dd>
+      "Hard things have to sink in before he'll admit anything. If you speak from deeper in the "
+      "fable than he answers, he waves off all but a warm word."
+    </dd>
+    <dt>"Ask three times"</dt>
+    <dd>
+      "The Moth has to admit it first, then the Bear, and then the man. Each time, Nell gets "
+      "{heartening} nerve. If he's too comfortable too soon, he dodges."
+    </dd>
+    <dt>"Own up too"</dt>
+    <dd>
+      "Nell has an admission of her own. For the best ending, make it with bare hands before he does."
+    </dd>
+  </dl>
+  <shortcuts.Sheet class="keys" commands={keys.commands}/>
+}
+
+data Part { room: Text, wood: Text, pantry: Text }
+Part is fields.Fields
+
+const parts: List<Part> = Figure.all.map(figure => Part {
+  room: capitalized(figure.room),
+  wood: capitalized(figure.wood),
+  pantry: capitalized(figure.pantry),
+})
+
+view WhosWho() {
+  live columns = [
+    data_table.column("room", "In the room", sortable: false, cell_class: "wrap"),
+    data_table.column("wood", "In the wood", sortable: false, cell_class: "wrap"),
+    data_table.column("pantry", "In the pantry", sortable: false, cell_class: "wrap"),
+  ]
+  live table = data_table.table(parts, part => part.room, @columns, is_paged: false)
+
+  <h2 id="leaflet" tabindex="-1" autofocus>"Who's who"</h2>
+  <p>"Everyone and everything has one counterpart in each layer of the fable, all weekend."</p>
+  <data_table.Table table={@table} label="Counterparts" cards={false}/>
+}

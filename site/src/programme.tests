@@ -1,0 +1,41 @@
+import test_tabs { css, open_tab, wait }
+import ./helpers { speakers }
+
+with test_tabs
+
+test "who's who lists each figure beside its two counterparts" {
+  tab = open_tab("/")
+  tab.click("Who's who")
+  cells = tab.texts(css("dialog td"))
+  expect cells.size == 15 * 3
+  expect cells[..9] == [
+    "Nell", "The Fox", "The Mouse", "Dad", "The Bear", "The Moth", "Mum", "The Heron", "The Candle",
+  ]
+  tab.click("Back to the table")
+  expect tab.count(css("dialog td")) == 0
+}
+
+test "the keys do what the help says, but not while it's open" {
+  tab = open_tab("/")
+  tab.click("His hands")
+  tab.click("How to play")
+  expect tab.has_text(css(".rules"), "bare hands from 7 up, through the Bear from 4")
+  tab.press("s")
+  tab.press("escape")
+  expect speakers(tab) == ["The Moth"]
+
+  for (key, manner) in [
+    ("3", "with bare hands"), ("2", "through the Fox"), ("1", "through the Mouse"),
+  ] {
+    tab.press(key)
+    expect tab.is_visible("Say it {manner}")
+  }
+
+  tab.press("s")
+  tab.press("s")
+  wait(5s)
+  expect speakers(tab) == ["The Moth", "The Mouse", "The Bear"]
+  tab.press("u")
+  tab.press("h")
+  expect speakers(tab) == ["The Moth"] and tab.count(css(".whisper p")) == 1
+}
