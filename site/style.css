@@ -18,6 +18,11 @@
   --pantry: #bdb0f7;
 }
 
+/* Side by side, the stage and the remarks are scaled to fill the window without scrolling. */
+@media (min-width: 56.01rem) {
+  :root { font-size: clamp(0.8125rem, min(1.25vw, 2vh), 1.5rem) }
+}
+
 body { background: var(--night); color: var(--ink) }
 
 /* Each layer has one color, wherever on the page it comes up. */

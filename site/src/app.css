@@ -2,7 +2,7 @@
   display: grid;
   grid-template-rows: auto minmax(0, 1fr);
   gap: 0.6rem;
-  max-width: 92rem;
+  max-width: 84rem;
   height: 100dvh;
   margin: auto;
   padding: 0.6rem 1.25rem 1rem;
@@ -24,4 +24,20 @@ h1 { margin: 0; font-size: 1.5rem; font-style: italic; font-weight: 500 }
 }
 
 .play, .desk { display: flex; flex-direction: column; min-height: 0 }
-.desk { gap: 0.6rem; overflow-y: auto }
+
+/* The padding leaves room for a focus ring, which the scrolling box would otherwise cut off. */
+.desk { gap: 0.6rem; margin: -4px; padding: 4px; overflow-y: auto }
+
+@media (max-width: 56rem) {
+  .page { display: block; max-width: 44rem; height: auto; padding: 0.6rem }
+  header { gap: 0.1rem 0.75rem; margin-bottom: 0.6rem }
+  h1 { font-size: 1.35rem }
+  .evening { display: flex; flex-direction: column; gap: 0.6rem }
+  .desk { overflow: visible }
+}
+
+@media (max-width: 36rem) {
+  header { display: grid; grid-template-columns: 1fr auto }
+  .leaflets { grid-area: 1 / 2 }
+  .leaflets span { display: none }
+}

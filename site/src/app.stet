@@ -21,13 +21,13 @@ view Page() {
       <h1>"Ask the Smaller Puppet"</h1>
       <NightTabs/>
       <div class="leaflets">
-        <button class="ghost small" on.click={@leaflet = :whos_who}>
+        <button class="ghost small" aria-label="Who's who" on.click={@leaflet = :whos_who}>
           <Icon name={icons.drama}/>
-          "Who's who"
+          <span>"Who's who"</span>
         </button>
-        <button class="ghost small" on.click={@leaflet = :how_to_play}>
+        <button class="ghost small" aria-label="How to play" on.click={@leaflet = :how_to_play}>
           <Icon name={icons.book_open}/>
-          "How to play"
+          <span>"How to play"</span>
         </button>
       </div>
     </header>
@@ -41,7 +41,7 @@ view Page() {
 
 view Evening() {
   <tabs.Panel id="nights" class="evening">
-    <div class="play">
+    <div class="play" id="play">
       <Stage/>
       <Transcript key={game.night.name}/>
     </div>

@@ -49,3 +49,26 @@ test "two tabs that hold the same remark can't both say it" {
   say(second, "Row C", "The Fox")
   expect speakers(first) == ["The Moth", "The Fox", "The Bear", "The Fox", "The Moth"]
 }
+
+test "on a phone it fits the screen, and goes back up to the stage when she speaks" {
+  tab = open_tab("/")
+  tab.resize(360, 700)
+  tab.click("Six nights a week")
+  expect not tab.overflows_horizontally(css("html"))
+  tab.scroll_by(css("html"), 0, 600)
+  expect tab.bounding_box(css(".stage")).y < -100.0
+  tab.click(css(".say"))
+  wait(1s)
+  expect tab.bounding_box(css(".stage")).y > -1.0
+  wait(4s)
+  expect tab.is_visible("He has gone up to bed") and tab.bounding_box(css(".stage")).y > -1.0
+}
+
+test "on a small laptop, the Say button is in view without scrolling" {
+  tab = open_tab("/")
+  tab.resize(1366, 650)
+  tab.click(css(".night.sunday"))
+  tab.click("The corridor")
+  button = tab.bounding_box(css(".say"))
+  expect button.y + button.height < 650.0
+}

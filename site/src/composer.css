@@ -73,3 +73,11 @@
 .forecast.admitted { color: var(--room); font-weight: 600 }
 
 .say:enabled { background: var(--layer); color: var(--night) }
+
+@media (max-width: 36rem) {
+  .voice { gap: 0.25rem; font-size: 0.76rem }
+  .remark { padding-inline: 0.4rem 0.2rem }
+  .effects { column-gap: 0.2rem; font-size: 0.7rem }
+  .effect { gap: 0 }
+  .rehearsal { min-height: 11rem }
+}

@@ -18,10 +18,15 @@
   background: radial-gradient(circle at top, #5a4029, var(--panel) 75%);
 }
 
-h2 { margin: 0; outline: none; font: italic 2rem / 1.1 var(--font-heading) }
+h2 { margin: 0; font: italic 2rem / 1.1 var(--font-heading) }
 p { margin: 0 }
 .epilogue { font: 1.075rem / 1.45 var(--font-heading) }
 .tally { color: var(--faint); font-size: 0.85rem }
 .verdict { color: var(--room); font-size: 0.85rem }
+
+/* On a phone, the ending comes straight after his last words. */
+@media (max-width: 56rem) {
+  .curtain { order: -1 }
+}
 
 @keyframes appear { from { opacity: 0 } }

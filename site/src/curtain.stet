@@ -57,7 +57,7 @@ fn tally() -> Text {
 
 pub view Curtain(ending: Ending) {
   <section class="curtain {ending.name}" aria-labelledby="ending">
-    <h2 id="ending" tabindex="-1" autofocus>{headline(ending)}</h2>
+    <h2 id="ending">{headline(ending)}</h2>
     for i, paragraph in paragraphs(game.talk, ending, game.night.script()) key i {
       <p class="epilogue">{paragraph}</p>
     }

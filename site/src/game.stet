@@ -48,6 +48,7 @@ pub fn open(evening: Night) {
   if evening == @night { return }
   @saved.change(it => it.night = evening)
   settle()
+  Window.scroll_into_view("play")
 }
 
 pub fn choose_voice(chosen: Layer) {
@@ -66,6 +67,7 @@ pub fn say() {
   @remark = none
   @whisper = none
   Window.focus("remarks")
+  Window.scroll_into_view("play")
   perform()
 }
 

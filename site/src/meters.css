@@ -10,7 +10,7 @@
 h2 { margin: 0; font-size: 1.05rem }
 .time { color: var(--faint); font-size: 0.8rem }
 
-.steps { display: grid; grid-template-columns: repeat(3, 1fr); margin: 0; padding: 0; list-style: none }
+.steps { display: grid; grid-template-columns: repeat(3, 1fr); margin: 0 0 0.25rem; padding: 0; list-style: none }
 
 .steps li {
   display: flex;
@@ -30,7 +30,7 @@ h2 { margin: 0; font-size: 1.05rem }
 .steps [aria-current] { background: color-mix(in srgb, var(--layer) 22%, var(--panel)); color: var(--layer) }
 .steps .made { background: var(--layer); color: var(--night) }
 
-.advice { margin: 0 0 0.25rem; font-size: 0.82rem }
+.advice { margin: -0.25rem 0 0.25rem; font-size: 0.82rem }
 
 .gauge { display: grid; grid-template-columns: 6.4rem 1fr 3.2rem; align-items: start; gap: 0.4rem; font-size: 0.85rem; line-height: 1.1 }
 .label { display: flex; align-items: center; gap: 0.3rem; white-space: nowrap }
@@ -51,3 +51,8 @@ h2 { margin: 0; font-size: 1.05rem }
 .full { background: var(--color) }
 .gained { box-shadow: inset 0 0 0 1.5px var(--color) }
 .lost { background: repeating-linear-gradient(135deg, var(--color) 0 2px, transparent 2px 5px) }
+
+@media (max-width: 36rem) {
+  .meters { padding-inline: 0.6rem }
+  .gauge { grid-template-columns: 5.6rem 1fr 2.9rem; gap: 0.25rem; font-size: 0.78rem }
+}

@@ -37,3 +37,8 @@
   letter-spacing: 0.08em;
   text-transform: uppercase;
 }
+
+@media (max-width: 56rem) {
+  .transcript { height: 21rem }
+  .speech { max-width: 95% }
+}

@@ -1,5 +1,7 @@
-.words { font-family: var(--font-heading); font-size: 1.075rem; line-height: 1.85 }
-.words:not([data-layer="room"]) { font-style: italic }
+.words { font-family: var(--font-heading); font-size: 1.075rem; line-height: 1.5 }
+
+/* A fable's lines are spaced out to leave room for the real names. */
+.words:not([data-layer="room"]) { font-style: italic; line-height: 1.85 }
 
 .counterpart { position: relative; color: var(--layer); white-space: nowrap }
 
@@ -9,6 +11,6 @@
   inset: auto 50% calc(100% - 0.15rem) auto;
   translate: 50%;
   color: var(--room);
-  font: 500 0.625rem / 1 var(--font-sans);
+  font: 500 max(0.625rem, 9px) / 1 var(--font-sans);
   letter-spacing: 0.02em;
 }

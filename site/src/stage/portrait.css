@@ -12,3 +12,7 @@
 }
 
 svg { width: 100%; height: 100% }
+
+@media (max-width: 36rem) {
+  .portrait { width: 1.7rem; height: 1.7rem; margin-block: 0.25rem; font-size: 0.9rem }
+}

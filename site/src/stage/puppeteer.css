@@ -13,4 +13,4 @@
 /* With bare hands, the puppets lie on the table. */
 [data-layer="room"] .forearm { transform: translate(260px, 478px) rotate(0deg) }
 [data-layer="room"] .hand { opacity: 1 }
-[data-layer="room"] .glove { transform: translate(130px, 504px) rotate(-90deg) scale(0.68) }
+[data-layer="room"] .glove { transform: translate(130px, 499px) rotate(-90deg) scale(0.64) }

@@ -2,7 +2,7 @@
 
 /* Each of these brings a layer's middle to the middle of the picture, and then enlarges it. */
 .camera { transform: translate(600px, 280px) scale(1) translate(-600px, -280px); transition: transform 0.9s ease-in-out }
-.camera[data-layer="wood"] { transform: translate(600px, 280px) scale(1.55) translate(-600px, -326px) }
+.camera[data-layer="wood"] { transform: translate(600px, 280px) scale(1.72) translate(-600px, -332px) }
 .camera[data-layer="pantry"] { transform: translate(600px, 280px) scale(4.4) translate(-600px, -364px) }
 
 .seat { transition: translate 2.2s ease-in-out }
