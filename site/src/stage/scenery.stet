@@ -18,16 +18,11 @@ pub view Room(turns_left: Int, is_lit: Bool) {
   <rect width="1200" height="560" fill="url(#wallpaper)"/>
   <ellipse cx="600" cy="300" rx="640" ry="420" fill="url(#glow)" opacity="0.35"/>
   <NightWindow/>
-  <Marionette x={300} drop={62} coat="#b5524a"/>
-  <Marionette x={905} drop={48} coat="#4f7f96"/>
   <WallClock turns_left={turns_left}/>
   <g class="lights room" class.lit={is_lit}>
     <ellipse cx="600" cy="200" rx="700" ry="460" fill="url(#glow)"/>
   </g>
   <Portrait/>
-  <path d="M1090 380h120v120h-120z" fill="#9a7448"/>
-  <path d="M1120 300h90v80h-90z" fill="#ad8452"/>
-  <path d="M1160 300h14v30h-14zM1140 380h16v36h-16z" fill="#d9bd8a"/>
 }
 
 view NightWindow() {
@@ -40,21 +35,6 @@ view NightWindow() {
     stroke="#2c1f26"
     stroke-width="9"
   />
-}
-
-view Marionette(x: Int, drop: Int, coat: Literal) {
-  <g transform="translate({x} {drop})" opacity="0.6" stroke-linecap="round">
-    <path d="M0 -70V-12M-24 -70V34M24 -70V22" stroke="#c9b79c" stroke-width="1"/>
-    <path
-      d="M-8 20l-16 16M8 20l10 14 6-12M-6 50l-3 40M6 50l8 18-4 20"
-      fill="none"
-      stroke="#c9a27a"
-      stroke-width="5"
-    />
-    <path d="M-9 14h18l7 42h-32z" fill={coat}/>
-    <circle r="13" fill="#e3c39c"/>
-    <path d="M-13 -5l16-26 10 26z" fill={coat}/>
-  </g>
 }
 
 view WallClock(turns_left: Int) {

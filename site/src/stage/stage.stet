@@ -4,6 +4,7 @@ import ../layer { Layer, answering_layer }
 import ../standing { Standing }
 import ../wording { manner }
 import ./people { Mood }
+import ./props { Props }
 import ./puppeteer { Pose, Puppeteer }
 import ./scenery
 
@@ -43,6 +44,7 @@ pub view Stage() {
   >
     <g class="camera" data-layer={@camera.name}>
       <scenery.Room turns_left={@now.turns_left} is_lit={@now.has_admitted_in(:room)}/>
+      <Props night={game.night}/>
       <scenery.Table/>
       <scenery.Wood is_lit={@now.has_admitted_in(:wood)}/>
       <scenery.Pantry is_lit={@now.has_admitted_in(:pantry)}/>

@@ -1,5 +1,6 @@
 import test_tabs { BrowserTab, css, open_tab, wait }
 import ../helpers { say, speakers }
+import ../story/night { Night }
 
 with test_tabs
 
@@ -56,4 +57,16 @@ test "nothing more can be said until he has answered" {
   tab.click("Say it with bare hands")
   wait(5s)
   expect speakers(tab) == ["The Moth", "The Fox", "The Bear", "Nell", "The Moth"]
+}
+
+test "the workshop is packed up over the weekend" {
+  tab = open_tab("/")
+  for (night, marionettes, cartons) in [
+    (Night.friday, 2, 1),
+    (Night.saturday, 1, 3),
+    (Night.sunday, 0, 6),
+  ] {
+    tab.click(css(".night.{night.name}"))
+    expect (tab.count(css(".marionette")), tab.count(css(".carton"))) == (marionettes, cartons)
+  }
 }
