@@ -16,6 +16,7 @@ h2 { outline: none; font: italic 1.75rem var(--font-heading) }
 
 .keys { display: grid; grid-template: repeat(3, auto) / 1fr 1fr; grid-auto-flow: column; gap: 0 2rem; color: var(--faint) }
 
+.programme :global(table) { width: 100% !important; min-width: 0 !important; table-layout: fixed }
 .programme :global(td) { height: auto; min-width: 0; padding: 0.3rem 0.5rem 0.3rem 0 }
 .programme :global(th) { min-width: 0; padding-inline: 0 }
 .programme :global(td:nth-child(1)) { color: var(--room) }

@@ -39,3 +39,11 @@ test "the keys do what the help says, but not while it's open" {
   tab.press("h")
   expect speakers(tab) == ["The Moth"] and tab.count(css(".whisper p")) == 1
 }
+
+test "all three of who's who's columns fit on a phone" {
+  tab = open_tab("/")
+  tab.resize(360, 740)
+  tab.click("Who's who")
+  cell = tab.bounding_box(css("td", text: "The Mouse"))
+  expect cell.x + cell.width < 345.0
+}
