@@ -12,7 +12,7 @@
 
 header { display: flex; flex-wrap: wrap; align-items: center; gap: 0.25rem 1.5rem }
 h1 { margin: 0; font-size: 1.5rem; font-style: italic; font-weight: 500 }
-.leaflets { display: flex; margin-inline-start: auto }
+.extras { display: flex; margin-inline-start: auto }
 
 .evening {
   display: grid;
@@ -38,6 +38,6 @@ h1 { margin: 0; font-size: 1.5rem; font-style: italic; font-weight: 500 }
 
 @media (max-width: 36rem) {
   header { display: grid; grid-template-columns: 1fr auto }
-  .leaflets { grid-area: 1 / 2 }
-  .leaflets span { display: none }
+  .extras { grid-area: 1 / 2 }
+  .extras span { display: none }
 }

@@ -7,6 +7,7 @@ import ./curtain { Curtain }
 import ./game
 import ./keys
 import ./meters { Meters }
+import ./music_box
 import ./night_tabs { NightTabs }
 import ./programme { Leaflet, Programme }
 import ./stage/stage { Stage }
@@ -20,7 +21,16 @@ view Page() {
     <header>
       <h1>"Ask the Smaller Puppet"</h1>
       <NightTabs/>
-      <div class="leaflets">
+      <div class="extras">
+        <button
+          class="ghost small"
+          aria-label="Sound"
+          aria-pressed={music_box.is_on}
+          on.click={music_box.toggle()}
+        >
+          <Icon name={if music_box.is_on { icons.volume_2 } else { icons.volume_x }}/>
+          <span>"Sound"</span>
+        </button>
         <button class="ghost small" aria-label="Who's who" on.click={@leaflet = :whos_who}>
           <Icon name={icons.drama}/>
           <span>"Who's who"</span>

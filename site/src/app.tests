@@ -1,4 +1,4 @@
-import test_tabs { css, open_tab, wait }
+import test_tabs { css, open_tab, role, wait }
 import ./helpers { last_words, say, speakers }
 
 with test_tabs
@@ -71,4 +71,14 @@ test "on a small laptop, the Say button is in view without scrolling" {
   tab.click("The corridor")
   button = tab.bounding_box(css(".say"))
   expect button.y + button.height < 650.0
+}
+
+test "the sound is off until it's turned on, and then stays on" {
+  tab = open_tab("/")
+  expect tab.attribute(role(:button, "Sound"), "aria-pressed") == "false"
+  tab.click("Sound")
+  say(tab, "His hands", "The Fox")
+  expect speakers(tab) == ["The Moth", "The Fox", "The Bear"]
+  tab.reload()
+  expect tab.attribute(role(:button, "Sound"), "aria-pressed") == "true"
 }

@@ -4,10 +4,14 @@ import widgets/dialog
 import ./cast { Figure }
 import ./hint { Hint }
 import ./layer { Layer }
+import ./line { Line }
+import ./music_box
 import ./progress { Progress }
 import ./remark { Move, Remark }
+import ./standing { Exchange }
 import ./story/night { Night }
 import ./talk { Talk }
+import ./tune { tune }
 
 const her_speaking_time = 1.5s
 const his_speaking_time = 2s
@@ -64,11 +68,12 @@ pub fn choose_remark(chosen: Remark) {
 pub fn say() {
   spoken = @move else return
   if not @saved.change(it => it.say(spoken)) { return }
+  exchange = @talk.exchanges.last() else panic("a move was saved, but isn't in the talk")
   @remark = none
   @whisper = none
   Window.focus("remarks")
   Window.scroll_into_view("play")
-  perform()
+  perform(exchange)
 }
 
 pub fn ask_the_mouse() {
@@ -101,20 +106,21 @@ pub action start_over() {
   }
 }
 
-action perform() {
+action perform(exchange: Exchange) {
   restart if running
 
-  give_floor_to(:daughter)
+  give_floor_to(:daughter, @night.her_line(exchange.move))
   await sleep(her_speaking_time)
-  give_floor_to(:father)
+  give_floor_to(:father, @night.his_line(exchange))
   await sleep(his_speaking_time)
   @speaker = none
   if @talk.now.is_over() { @watched = none }
 }
 
-fn give_floor_to(figure: Figure) {
+fn give_floor_to(figure: Figure, words: Line) {
   @speaker = figure
   @watched = figure
+  music_box.play(tune(figure, words))
 }
 
 // Drops whatever was half done, since the talk that it belonged to has changed.
