@@ -82,3 +82,42 @@ test "the sound is off until it's turned on, and then stays on" {
   tab.reload()
   expect tab.attribute(role(:button, "Sound"), "aria-pressed") == "true"
 }
+
+test "a remark that another tab takes back while she's speaking is never answered" {
+  first = open_tab("/")
+  second = open_tab("/")
+  first.click("His hands")
+  first.click(css(".say"))
+  second.click("Take it back")
+  wait(2s)
+  expect speakers(first) == ["The Moth"] and first.count(css(".talking")) == 0
+}
+
+test "the evening can be played when nothing can be saved" {
+  tab = open_tab("/")
+  tab.set_storage_full(true)
+  say(tab, "His hands", "The Fox")
+  say(tab, "Row C", "The Fox")
+  expect speakers(tab) == ["The Moth", "The Fox", "The Bear", "The Fox", "The Moth"]
+}
+
+test "a save that can't be read gives a fresh Friday" {
+  tab = open_tab("/")
+  tab.store(:local, "smaller-puppet", `{"night": "monday"}`)
+  tab.reload()
+  expect speakers(tab) == ["The Moth"]
+}
+
+test "a save is only followed as far as the rules allow" {
+  tab = open_tab("/")
+  joke = `{"remark": "joke", "voice": "wood"}`
+  tab.store(:local, "smaller-puppet", `{"moves": [["friday", [` + "{joke}, {joke}]]]\}")
+  tab.reload()
+  say(tab, "Row C", "The Fox")
+  expect speakers(tab) == ["The Moth", "The Fox", "The Bear", "The Fox", "The Moth"]
+}
+
+test "clicking about at random breaks nothing" {
+  set_time_limit(2m)
+  open_tab("/").run_random_steps(80)
+}
