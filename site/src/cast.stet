@@ -1,24 +1,22 @@
 // Every real person, thing and event in the story, with its counterpart in each layer.
 import ./layer { Layer }
 
-pub type Sort = person | thing | event
-
-pub table Figure | sort: Sort | room: Str            | wood: Str               | pantry: Str {
-  daughter       | :person    | "Nell"               | "the Fox"               | "the Mouse"
-  father         | :person    | "Dad"                | "the Bear"              | "the Moth"
-  mother         | :person    | "Mum"                | "the Heron"             | "the Candle"
-  audience       | :person    | "the audience"       | "the crows"             | "the spoons"
-  theatre        | :thing     | "the theatre"        | "the fairground"        | "the street lamp"
-  diary          | :thing     | "the diary"          | "the secret song"       | "the hidden crumb"
-  college        | :thing     | "the college"        | "the far hills"         | "the garden"
-  letter         | :thing     | "the letter"         | "the map"               | "the key"
-  call           | :thing     | "the phone call"     | "the long howl"         | "the small squeak"
-  holiday        | :event     | "the Whitby holiday" | "the blackberry summer" | "the jam spill"
-  premiere       | :event     | "opening night"      | "the midsummer dance"   | "the great feast"
-  death          | :event     | "the last night"     | "the first frost"       | "the cold draught"
-  lost_year      | :event     | "the lost year"      | "the long winter"       | "the dusty spell"
-  leaving        | :event     | "the walkout"        | "the dawn run"          | "the midnight flit"
-  move           | :event     | "the move"           | "the big sleep"         | "the spring clean"
+pub table Figure | room: Str            | wood: Str               | pantry: Str {
+  daughter       | "Nell"               | "the Fox"               | "the Mouse"
+  father         | "Dad"                | "the Bear"              | "the Moth"
+  mother         | "Mum"                | "the Heron"             | "the Candle"
+  audience       | "the audience"       | "the crows"             | "the spoons"
+  theatre        | "the theatre"        | "the fairground"        | "the street lamp"
+  diary          | "the diary"          | "the secret song"       | "the hidden crumb"
+  college        | "the college"        | "the far hills"         | "the garden"
+  letter         | "the letter"         | "the map"               | "the key"
+  call           | "the phone call"     | "the long howl"         | "the small squeak"
+  holiday        | "the Whitby holiday" | "the blackberry summer" | "the jam spill"
+  premiere       | "opening night"      | "the midsummer dance"   | "the great feast"
+  death          | "the last night"     | "the first frost"       | "the cold draught"
+  lost_year      | "the lost year"      | "the long winter"       | "the dusty spell"
+  leaving        | "the walkout"        | "the dawn run"          | "the midnight flit"
+  move           | "the move"           | "the big sleep"         | "the spring clean"
 }
 
 pub table counterpart(figure: Figure, layer: Layer) -> Str {

@@ -8,10 +8,10 @@ pub type Depth = Int where 0 <= it <= 2
 
 // In the room they speak with bare hands. The wood is where their puppets live, and the pantry is
 // where the puppets' puppets live. A layer's depth is the number of puppets in the way.
-pub table Layer | depth: Depth | least_comfort: Comfort | place: Str {
-  room          | 0            | 7                      | "the room"
-  wood          | 1            | 4                      | "the wood"
-  pantry        | 2            | 0                      | "the pantry"
+pub table Layer | depth: Depth | least_comfort: Comfort {
+  room          | 0            | 7
+  wood          | 1            | 4
+  pantry        | 2            | 0
 }
 
 pub Layer is Json

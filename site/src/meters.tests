@@ -65,6 +65,6 @@ test "the steps and the advice follow the admission outward" {
   say(tab, "Did you read it?", "The Mouse")
   expect tab.texts(css(".steps .made")) == ["The Moth"]
   expect tab.texts(css(".steps [aria-current]")) == ["The Bear"]
-  expect tab.texts(css(".advice")) == ["Ask the question, leaving his comfort at 4 to 6."]
+  expect tab.texts(css(".advice")) == ["Ask the question when it will leave his comfort at 4 to 6."]
   expect tab.texts(css(".admission .direction")) == ["admitting it, in the story"]
 }

@@ -121,3 +121,12 @@ pub proof fn she_can_always_ask_the_smaller_puppet(standing: Standing) {
   claim standing.is_over()
     or standing.obstacle_to(Move { remark: :question, voice: :pantry }) is none
 }
+
+// Whatever has gone before, a hard thing from a deeper voice never leaves him less comfortable.
+pub proof fn hiding_never_hurts_him_more(standing: Standing, near: Move, far: Move) {
+  require near.remark == far.remark and near.remark.tone == :hard
+  require near.voice.depth < far.voice.depth
+  claim if standing.respond(near) is some(bold) {
+    standing.respond(far) is some(shy) and shy.after.comfort >= bold.after.comfort
+  }
+}

@@ -73,5 +73,12 @@ pub fn Talk.ending(self) -> Ending? {
 
 // There are two to be had in an evening, his and hers.
 pub fn Talk.admissions_that_count(self) -> Int {
+  spec his = any exchange in @exchanges { exchange.reply == :admitted and exchange.layer == :room }
+  spec hers = any exchange in @exchanges {
+    exchange.move == Move { remark: :confession, voice: :room }
+  }
+
+  claim result <= (if his { 1 } else { 0 }) + (if hers { 1 } else { 0 })
+
   [@now.admitted_in, @confessed_in()].count(layer => layer is :room)
 }

@@ -15,17 +15,16 @@ pub view Transcript() {
   >
     <p class="prologue">{game.night.script().prologue}</p>
     <Speech speaker={:father} line={game.night.greeting()}/>
-    for i, exchange in game.shown.exchanges key i {
+    for i, exchange in game.talk.exchanges key i {
       <Speech speaker={:daughter} line={game.night.her_line(exchange.move)}/>
-      <Speech
-        speaker={:father}
-        line={game.night.his_line(exchange)}
-        direction={wording.direction(exchange)}
-        is_admission={exchange.reply == :admitted}
-      />
-    }
-    if game.unanswered is some(move) {
-      <Speech speaker={:daughter} line={game.night.her_line(move)}/>
+      if i < game.shown.exchanges.size {
+        <Speech
+          speaker={:father}
+          line={game.night.his_line(exchange)}
+          direction={wording.direction(exchange)}
+          is_admission={exchange.reply == :admitted}
+        />
+      }
     }
   </div>
 }

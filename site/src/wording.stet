@@ -28,8 +28,11 @@ pub fn advice(now: Standing) -> Text {
   layer = now.next_layer()
   (low, high) = layer.comfort_span()
   missing = now.needs.of(layer) - now.sunk_in
-  start = if missing > 0 { "Let {missing} more sink in, then ask" } else { "Ask" }
-  "{start} the question, leaving his comfort at {low} to {high}."
+  if missing > 0 {
+    return "Let {missing} more sink in, then ask the question, leaving his comfort at {low} to {high}."
+  }
+
+  "Ask the question when it will leave his comfort at {low} to {high}."
 }
 
 pub fn forecast(exchange: Exchange) -> Text {
