@@ -14,7 +14,7 @@ test "an admission with bare hands ends the evening, and brings them together" {
   expect tab.count(css(".epilogue")) == 1 and tab.count(css(".remark")) == 0
   tab.reload()
   expect tab.count(css(".together .puppeteer[data-layer=room]")) == 2
-  expect tab.count(css(".steps .made")) == 3
+  expect tab.count(css(".steps .made")) == 3 and tab.count(css(".lit")) == 3
 }
 
 test "there's more to the ending if she has made her own admission with bare hands" {

@@ -1,6 +1,7 @@
 import ./layer { Comfort }
 import ./standing { Needs, Nerve }
 import ./story/night { Night }
+import ./story/plays { best_play }
 
 test "doing as the Mouse says wins every evening, in the fewest remarks" {
   set_time_limit(2m)
@@ -18,6 +19,22 @@ test "the Mouse says how far back the evening was lost" {
   expect hint(terms, [stall]) is :say(_)
   expect hint(terms, [stall, stall]) == :take_back(1)
   expect hint(terms, [stall, stall, stall, stall]) == :take_back(3)
+}
+
+test "the Mouse never gives up on an evening that can still be won" {
+  set_time_limit(2m)
+  for night in Night.all {
+    moves = best_play(night).map(((remark, voice)) => Move { remark, voice })
+    for played in 0..moves.size {
+      expect hint(night.script().terms, moves[..played]) is :say(_)
+    }
+  }
+}
+
+test "the search finds a way through when there is no nerve or time to spare" {
+  needs = Needs { pantry: 2, wood: 4, room: 6 }
+  expect best_move(Standing { comfort: 2, nerve: 4, turns_left: 10, needs }) is not none
+  expect best_move(Standing { comfort: 2, nerve: 4, turns_left: 9, needs }) is none
 }
 
 // This tries everything, with no short cuts.

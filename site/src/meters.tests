@@ -23,13 +23,17 @@ test "the meters preview a remark, and then show what it did" {
   expect tab.count(css("[aria-label='Her nerve'] .full")) == 5
 }
 
-test "the comfort gauge marks where each of his voices begins" {
-  tab = open_tab("/")
-  cells = outward.map(layer => {
-    tab.count(css("[aria-label='His comfort'] [data-layer={layer.name}] .cell"))
-  })
+fn zone_sizes(tab: BrowserTab, gauge: Str) -> List<Int> {
+  outward.map(
+    layer => Int(tab.count(css("[aria-label='{gauge}'] [data-layer={layer.name}] .cell")))
+  )
+}
 
-  expect cells == [3, 3, 4]
+test "the gauges mark what each of his voices needs" {
+  tab = open_tab("/")
+  tab.click(css(".night.saturday"))
+  expect zone_sizes(tab, "His comfort") == [3, 3, 4]
+  expect zone_sizes(tab, "Sunk in") == [3, 1, 2]
 }
 
 test "a remark's card gives its numbers for the chosen voice" {

@@ -18,6 +18,10 @@ test "a set lights up when he has admitted it there, and not before" {
   expect tab.count(css(".lit")) == 0
   say(tab, "Did you read it?", "The Mouse")
   expect tab.count(css(".lit")) == 1 and tab.count(css(".lit.pantry")) == 1
+  say(tab, "Nine days of rain", "Bare hands")
+  say(tab, "Did you read it?", "The Fox")
+  expect tab.count(css(".lit")) == 2 and tab.count(css(".lit.wood")) == 1
+  expect tab.count(css(".curtain.closed")) == 0
 }
 
 fn layer_of(tab: BrowserTab, selector: Str) -> Text? { tab.attribute(css(selector), "data-layer") }

@@ -1,0 +1,32 @@
+import test_tabs { BrowserTab, css, open_tab }
+import ./helpers { last_words, say }
+
+with test_tabs
+
+fn reply_to(tab: BrowserTab, title: Str, voice: Str) -> Text {
+  say(tab, title, voice)
+  last_words(tab)
+}
+
+test "each kind of reply has its own words and its own stage direction" {
+  set_time_limit(2m)
+  tab = open_tab("/")
+  ask = "Did you read it?"
+  expect reply_to(tab, ask, "The Mouse")
+    .starts_with("Nobody knows what became of the hidden crumb.")
+  say(tab, "Nine days of rain", "The Mouse")
+  expect reply_to(tab, "She stopped writing", "The Mouse").starts_with("The Bear hears something")
+  expect reply_to(tab, ask, "The Fox").starts_with("The Bear is far too large and comfortable")
+  expect reply_to(tab, "Row C", "The Fox").starts_with("It was noticed that one guest")
+  expect reply_to(tab, ask, "The Mouse").starts_with("It was the Moth who took the hidden crumb.")
+  expect reply_to(tab, ask, "The Mouse").starts_with("The Moth has told that story already.")
+  expect reply_to(tab, ask, "Bare hands").ends_with("Goodnight.")
+  expect tab.texts(css(".direction")) == [
+    "denying it",
+    "waving it off",
+    "dodging",
+    "admitting it, in the story",
+    "going no further",
+    "leaving",
+  ]
+}
