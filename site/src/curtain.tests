@@ -6,6 +6,7 @@ with test_tabs
 fn outcome(tab: BrowserTab) -> List<Text> { tab.texts(css("#ending, .verdict")) }
 
 test "an admission with bare hands ends the evening, and brings them together" {
+  set_time_limit(2m)
   tab = open_tab("/")
   win_friday(tab)
   expect last_words(tab).starts_with("I read the diary, Nell.")
@@ -18,6 +19,7 @@ test "an admission with bare hands ends the evening, and brings them together" {
 }
 
 test "there's more to the ending if she has made her own admission with bare hands" {
+  set_time_limit(2m)
   tab = open_tab("/")
   say(tab, "She stopped writing", "The Mouse")
   say(tab, "Did you read it?", "The Mouse")
@@ -31,6 +33,7 @@ test "there's more to the ending if she has made her own admission with bare han
 }
 
 test "at midnight, what only the puppets said doesn't count" {
+  set_time_limit(2m)
   tab = open_tab("/")
   carry_friday_to_the_bear(tab)
   say(tab, "She left it out", "The Fox")

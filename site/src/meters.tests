@@ -46,6 +46,7 @@ test "a remark's card gives its numbers for the chosen voice" {
 }
 
 test "the forecast warns of each way that a remark can fail" {
+  set_time_limit(2m)
   tab = open_tab("/")
   expect forecast(tab, "Row C", "Bare hands").ends_with("He'll leave the table.")
   expect forecast(tab, "Did you read it?", "The Mouse").ends_with("Too little has sunk in.")

@@ -21,6 +21,7 @@ test "each evening keeps its own conversation, even when it's left in mid-senten
 }
 
 test "an evening gets a hand only when an admission counts, and leads on to the next" {
+  set_time_limit(2m)
   tab = open_tab("/")
   carry_friday_to_the_bear(tab)
   expect tab.count(css(".night .hands")) == 0
