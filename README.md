@@ -15,7 +15,7 @@ It's written in Stet, and needs Node 22.15 or later. Stet's pages are experiment
 
 **Each real person and event keeps one counterpart in each layer.** The script marks a name as `[mother]`, which is looked up in one table of fifteen people, things and events.
 - Proved: everyone in that table has a name in every layer, and no name is used twice.
-- Tested, for each evening's whole script: no line spells out one of those names or borrows another layer's, and a line's three tellings name the same figures. That leaves out Nell and Dad, who are often "I" and "you". Passing details, such as a van or a frog, aren't in the table, and were matched by hand.
+- Tested, for each evening's whole script: no spoken line spells out one of those names or borrows another layer's, and a line's three tellings name the same figures. That leaves out Nell and Dad, who are often "I" and "you". Passing details, such as a van or a frog, aren't in the table, and were matched by hand.
 
 **He answers at the shallowest layer that his present comfort allows.** That's his comfort once he has heard the remark: bare hands from 7, the Bear from 4, and the Moth below that.
 - Proved: this holds for every reply in every conversation, and more comfort never sends him deeper.
