@@ -75,6 +75,7 @@ pub fn Standing.obstacle_to(self, move: Move) -> Obstacle? {
 pub fn Standing.respond(self, move: Move) -> Exchange? {
   claim (result is none) == (@obstacle_to(move) is not none)
   claim if result is some(exchange) { exchange.move == move and follows(self, exchange) }
+  claim if result is some(exchange) { (exchange.reply == :dismissed) == is_only_a_story(exchange) }
 
   if @obstacle_to(move) is not none { return none }
   var after = copy self
@@ -114,6 +115,42 @@ pub spec fn follows(before: Standing, exchange: Exchange) -> Bool {
     and after.admitted_in == (if is_earned { some(exchange.layer) } else { before.admitted_in })
     and (exchange.reply != :dismissed or after.sunk_in == before.sunk_in)
     and after.turns_left == before.turns_left - 1
+}
+
+// If he stays at the table, he waves off a hard thing, her own admission or the question, when it
+// comes from deeper in the fable than he answers.
+pub spec fn is_only_a_story(exchange: Exchange) -> Bool {
+  exchange.move.remark is :complaint | :sorrow | :wound | :confession | :question
+    and exchange.move.voice.depth > exchange.layer.depth
+    and exchange.after.comfort > 0
+}
+
+// The two voices may leave him in different layers, so this compares whole exchanges.
+pub proof fn hiding_is_dismissed_no_less(standing: Standing, near: Move, far: Move) {
+  require near.remark == far.remark and near.voice.depth < far.voice.depth
+  claim if standing.respond(near)?.reply == :dismissed {
+    standing.respond(far)?.reply == :dismissed
+  }
+}
+
+// Every puppet has a price: at some comfort, he'd take from the nearer voice what he waves off
+// from the deeper one.
+pub proof fn hiding_is_sometimes_dismissed_more(standing: Standing, near: Move, far: Move) {
+  require near.remark == far.remark and near.remark.tone != :warm
+  require near.voice.depth < far.voice.depth and standing.obstacle_to(near) is none
+  claim any comfort: Comfort { tells_apart(Standing { ..standing, comfort }, near, far) }
+}
+
+spec fn tells_apart(standing: Standing, near: Move, far: Move) -> Bool {
+  if standing.respond(near) returns bold and standing.respond(far) returns shy {
+    bold is some(taken) and taken.reply is not :dismissed | :walked_out and shy?.reply == :dismissed
+  }
+}
+
+// She's never waved off when she dares to use no puppet, or when she's only being kind.
+pub proof fn bare_hands_and_kindness_get_through(standing: Standing, move: Move) {
+  require move.voice == :room or move.remark.tone == :warm
+  claim standing.respond(move)?.reply != :dismissed
 }
 
 // However badly it has gone, she's never left with nothing that she dares to say.

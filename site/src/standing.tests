@@ -38,6 +38,19 @@ test "a hard thing from deeper than he answers still stings, but doesn't sink in
   expect exchange.reply == :dismissed and figures(exchange) == (5, 6, 0)
 }
 
+test "her own admission can be waved off too, and then doesn't sink in" {
+  exchange = say(at(8), :confession, :wood)
+  expect exchange.reply == :dismissed and figures(exchange) == (9, 2, 0)
+  expect figures(say(at(8), :confession, :room)) == (10, 1, 2)
+  expect figures(say(at(4), :confession, :wood)) == (5, 2, 1)
+}
+
+test "the deeper voice is waved off too, when the two leave him in different layers" {
+  (fox, mouse) = (say(at(6), :confession, :wood), say(at(6), :confession, :pantry))
+  expect (fox.layer, mouse.layer) == (:room, :wood)
+  expect (fox.reply, mouse.reply) == (:dismissed, :dismissed)
+}
+
 test "he admits it only when enough has sunk in, and that gives her nerve" {
   expect say(at(3, sunk_in: 1), :question, :pantry).reply == :denied
   exchange = say(at(3, sunk_in: 2), :question, :pantry)

@@ -1,5 +1,5 @@
 import test_tabs { BrowserTab, css, open_tab }
-import ./helpers { last_words, say }
+import ./helpers { figures, last_words, say }
 
 with test_tabs
 
@@ -29,4 +29,12 @@ test "each kind of reply has its own words and its own stage direction" {
     "going no further",
     "leaving",
   ]
+}
+
+test "he waves off Nell's own admission if it comes from deeper than he answers" {
+  tab = open_tab("/")
+  tab.click(css(".night.saturday"))
+  expect reply_to(tab, "She picked the day", "The Fox")
+    .starts_with("That's a nice bit of business.")
+  expect tab.texts(css(".direction")) == ["waving it off"] and figures(tab) == ["9", "0", "2"]
 }
