@@ -29,6 +29,8 @@ pub Move is Json
 
 // Each puppet in the way muffles a remark by one, for better and for worse.
 fn muffled(amount: Warmth, voice: Layer) -> Warmth {
+  claim result.abs() == max(amount.abs() - voice.depth, 0) and result * amount >= 0
+
   if amount > 0 { max(amount - voice.depth, 0) } else { min(amount + voice.depth, 0) }
 }
 

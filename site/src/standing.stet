@@ -65,6 +65,10 @@ pub fn Standing.has_admitted_in(self, layer: Layer) -> Bool {
 pub fn Standing.is_over(self) -> Bool { @admitted_in is :room or @comfort == 0 or @turns_left == 0 }
 
 pub fn Standing.obstacle_to(self, move: Move) -> Obstacle? {
+  // Only the question can be said twice, and nothing else stops her if she has the nerve.
+  spec is_unsaid = move.remark == :question or every earlier in @said { earlier != move.remark }
+  claim (result is none) == (not @is_over() and is_unsaid and move.nerve_cost() <= @nerve)
+
   if @is_over() { return :evening_over }
   if move.remark != :question and @said.has(move.remark) { return :already_said }
   if move.nerve_cost() > @nerve { return :too_little_nerve }
@@ -76,6 +80,9 @@ pub fn Standing.respond(self, move: Move) -> Exchange? {
   claim (result is none) == (@obstacle_to(move) is not none)
   claim if result is some(exchange) { exchange.move == move and follows(self, exchange) }
   claim if result is some(exchange) { (exchange.reply == :dismissed) == is_only_a_story(exchange) }
+  claim if result is some(exchange) { is_the_right_refusal(self, exchange) }
+  claim if result is some(exchange) { moves_the_meters(self, exchange) }
+  claim never panics
 
   if @obstacle_to(move) is not none { return none }
   var after = copy self
@@ -115,6 +122,35 @@ pub spec fn follows(before: Standing, exchange: Exchange) -> Bool {
     and after.admitted_in == (if is_earned { some(exchange.layer) } else { before.admitted_in })
     and (exchange.reply != :dismissed or after.sunk_in == before.sunk_in)
     and after.turns_left == before.turns_left - 1
+}
+
+// He leaves just when his comfort is gone. If he takes the question seriously and doesn't admit
+// it, his reply gives the true reason, which the forecast passes on to the player.
+spec fn is_the_right_refusal(before: Standing, exchange: Exchange) -> Bool {
+  is_asked = exchange.move.remark == :question
+  depth = exchange.layer.depth
+  was_depth = before.admitted_in?.depth else 3
+
+  (exchange.reply == :walked_out) == (exchange.after.comfort == 0) and match exchange.reply {
+    :heard => not is_asked
+    :repeated => is_asked and depth >= was_depth
+    :evaded => is_asked and depth < was_depth - 1
+    :denied => is_asked and depth == was_depth - 1
+    :admitted | :dismissed | :walked_out => true
+  }
+}
+
+// A remark does what its card says, as far as the meters go, and nothing else changes.
+spec fn moves_the_meters(before: Standing, exchange: Exchange) -> Bool {
+  Exchange { move, reply, after, .. } = exchange
+  gained = if reply == :admitted { heartening } else { 0 }
+  heard = min(before.sunk_in + move.weight(), before.needs.room)
+
+  after.comfort == max(0, min(before.comfort + move.warmth(), max_comfort))
+    and after.nerve == min(before.nerve - move.nerve_cost() + gained, max_nerve)
+    and after.sunk_in == (if reply == :heard { heard } else { before.sunk_in })
+    and after.said == before.said + [move.remark]
+    and after.needs == before.needs
 }
 
 // If he stays at the table, he waves off a hard thing, her own admission or the question, when it
@@ -159,9 +195,18 @@ pub proof fn she_can_always_ask_the_smaller_puppet(standing: Standing) {
     or standing.obstacle_to(Move { remark: :question, voice: :pantry }) is none
 }
 
-// Whatever has gone before, a hard thing from a deeper voice never leaves him less comfortable.
+// A warm word, or her own admission, never costs him any comfort, in any voice.
+pub proof fn kindness_never_drives_him_away(standing: Standing, move: Move) {
+  require move.remark is :joke | :praise | :memory | :care | :confession
+  claim if standing.respond(move) is some(exchange) {
+    exchange.after.comfort >= standing.comfort and exchange.reply != :walked_out
+  }
+}
+
+// Whatever has gone before, a hard thing or the question never leaves him less comfortable from a
+// deeper voice.
 pub proof fn hiding_never_hurts_him_more(standing: Standing, near: Move, far: Move) {
-  require near.remark == far.remark and near.remark.tone == :hard
+  require near.remark == far.remark and near.remark.tone is :hard | :asking
   require near.voice.depth < far.voice.depth
   claim if standing.respond(near) is some(bold) {
     standing.respond(far) is some(shy) and shy.after.comfort >= bold.after.comfort

@@ -83,3 +83,25 @@ test "the meters stop at their ends" {
   expect figures(say(brave, :joke, :pantry)) == (9, 10, 5)
   expect figures(say(brave, :wound, :room)) == (5, 6, 6)
 }
+
+// Each evening's difficulty rests on these, so none of them should change by accident.
+test "each remark has its own effect on his comfort, her nerve and what has sunk in" {
+  expect Remark.all.map(remark => (remark, figures(say(at(5), remark, :room)))) == [
+    (:joke, (7, 5, 0)),
+    (:praise, (8, 4, 0)),
+    (:memory, (9, 3, 0)),
+    (:care, (10, 2, 0)),
+    (:complaint, (2, 4, 3)),
+    (:sorrow, (3, 3, 3)),
+    (:wound, (1, 2, 5)),
+    (:confession, (7, 1, 2)),
+    (:question, (3, 3, 0)),
+  ]
+}
+
+test "nothing more can be said once he has left, admitted it, or the time is up" {
+  ask = Move { remark: :question, voice: :pantry }
+  for over in [at(0), at(8, sunk_in: 6, admitted_in: :room), Standing { ..at(5), turns_left: 0 }] {
+    expect over.obstacle_to(ask) == :evening_over and over.respond(ask) is none
+  }
+}
