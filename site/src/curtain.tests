@@ -55,3 +55,13 @@ test "he walks out if she pushes too hard, and the evening can be tried again" {
   tab.click("Try the evening again")
   expect figures(tab) == ["3", "0", "6"] and tab.count(css(".stage.alone")) == 0
 }
+
+test "if he walks out on the last remark, he has gone to bed, though it's midnight too" {
+  set_time_limit(2m)
+  tab = open_tab("/")
+  for _ in 0..11 { say(tab, "Did you read it?", "The Mouse") }
+  say(tab, "Row C", "Bare hands")
+  expect tab.is_visible("0 remarks until midnight")
+  expect outcome(tab)
+    == ["He has gone up to bed", "He admitted nothing. Nell kept her own to herself."]
+}

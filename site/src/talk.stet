@@ -17,6 +17,19 @@ pub type Talk { pub readonly now: Standing, pub readonly exchanges: List<Exchang
     @now.has_admitted_in(layer)
       == any exchange in @exchanges { exchange.reply == :admitted and exchange.layer == layer }
   }
+  // Only the question is ever said twice, so she can't make her admission again in another voice.
+  claim @now.said == @exchanges.map(exchange => exchange.move.remark)
+  claim every later in 0..@now.said.size {
+    every earlier in 0..later {
+      @now.said[earlier] != @now.said[later] or @now.said[later] == :question
+    }
+  }
+  // His comfort is gone after a remark only if he left at it.
+  claim every exchange in @exchanges {
+    (exchange.reply == :walked_out) == (exchange.after.comfort == 0)
+  }
+  // Once he has said it himself, nothing can drive him from the table.
+  claim if @now.admitted_in is :room { @now.comfort > 0 }
 
 pub fn Talk.new(terms: Terms) -> Talk {
   Terms { comfort, nerve, turns, needs } = terms
@@ -49,18 +62,33 @@ pub fn Talk.moves(self) -> List<Move> { @exchanges.map(exchange => exchange.move
 
 // The voice in which she made her own admission, if she has.
 pub fn Talk.confessed_in(self) -> Layer? {
+  claim every voice: Layer {
+    (result == voice)
+      == any exchange in @exchanges { exchange.move == Move { remark: :confession, voice } }
+  }
+
   @exchanges.first_where(exchange => exchange.move.remark == :confession)?.move.voice
+}
+
+spec fn Talk.he_said_it_himself(self) -> Bool {
+  any exchange in @exchanges { exchange.reply == :admitted and exchange.layer == :room }
+}
+
+spec fn Talk.she_said_it_herself(self) -> Bool {
+  any exchange in @exchanges { exchange.move == Move { remark: :confession, voice: :room } }
 }
 
 // Returns none while the evening goes on.
 pub fn Talk.ending(self) -> Ending? {
-  // An admission counts only once it has been made without a puppet, and his always does then.
-  claim (result is :he_admitted | :both_admitted)
-    == any exchange in @exchanges { exchange.reply == :admitted and exchange.layer == :room }
-  claim if result is :both_admitted {
-    any exchange in @exchanges { exchange.move == Move { remark: :confession, voice: :room } }
-  }
+  // An admission counts only once it has been made without a puppet, and always does then.
+  spec his = @he_said_it_himself()
+  claim (result is :both_admitted) == (his and @she_said_it_herself())
+  claim (result is :he_admitted) == (his and not @she_said_it_herself())
 
+  // If he leaves, that's how it ended, even on the last remark. Midnight finds him at the table.
+  claim if @exchanges.last()?.reply == :walked_out { result is :walked_out }
+  claim (result is :walked_out) == (not his and @now.comfort == 0)
+  claim (result is :midnight) == (not his and @now.comfort > 0 and @now.turns_left == 0)
   claim (result is none) == not @now.is_over()
 
   if @now.admitted_in is :room {
@@ -73,12 +101,9 @@ pub fn Talk.ending(self) -> Ending? {
 
 // There are two to be had in an evening, his and hers.
 pub fn Talk.admissions_that_count(self) -> Int {
-  spec his = any exchange in @exchanges { exchange.reply == :admitted and exchange.layer == :room }
-  spec hers = any exchange in @exchanges {
-    exchange.move == Move { remark: :confession, voice: :room }
-  }
-
-  claim result <= (if his { 1 } else { 0 }) + (if hers { 1 } else { 0 })
+  spec his = if @he_said_it_himself() { 1 } else { 0 }
+  spec hers = if @she_said_it_herself() { 1 } else { 0 }
+  claim result == his + hers
 
   [@now.admitted_in, @confessed_in()].count(layer => layer is :room)
 }

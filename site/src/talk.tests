@@ -25,6 +25,12 @@ test "an admission with bare hands counts, even on the last turn" {
   expect talk.now.turns_left == 0 and talk.ending() == :he_admitted
 }
 
+test "leaving on the last remark isn't midnight" {
+  stalling = List.filled(6, (Remark.question, Layer.pantry))
+  talk = played(stalling + [(:complaint, :room)])
+  expect talk.now.turns_left == 0 and talk.ending() == :walked_out
+}
+
 test "her own admission counts only with bare hands too" {
   bare: List<(Remark, Layer)> = [(:sorrow, :pantry), (:question, :pantry), (:confession, :room)]
   gloved: List<(Remark, Layer)> = [
