@@ -39,18 +39,65 @@ pub fn Talk.new(terms: Terms) -> Talk {
 // Only the moves are saved, so a saved game can't hold anything that the rules wouldn't give. It
 // stops short at a move that they refuse.
 pub fn Talk.replayed(terms: Terms, moves: [Move]) -> Talk {
+  spec played = result.exchanges.size
+  claim result.is_played_from(terms)
+  claim played <= moves.size and every i in 0..played { result.exchanges[i].move == moves[i] }
+  claim played == moves.size or result.now.obstacle_to(moves[played]) is not none
+
   var talk = Talk(terms)
-  for move in moves {
+  for at, move in moves {
+    invariant talk.is_played_from(terms) and talk.exchanges.size == at
+    invariant every i in 0..at { talk.exchanges[i].move == moves[i] }
+
     if not talk.say(move) { break }
   }
 
   talk
 }
 
+// How things stood after this many remarks.
+spec fn Talk.standing_at(self, terms: Terms, count: Int) -> Standing {
+  Terms { comfort, nerve, turns, needs } = terms
+  if count > 0 { return @exchanges[count - 1].after }
+  Standing { comfort, nerve, turns_left: turns, needs }
+}
+
+// The evening began on these terms, and every exchange in it is the one that the rules gave.
+pub spec fn Talk.is_played_from(self, terms: Terms) -> Bool {
+  @now == @standing_at(terms, @exchanges.size) and every i in 0..@exchanges.size {
+    @standing_at(terms, i).respond(@exchanges[i].move) == @exchanges[i]
+  }
+}
+
+// Saving only the moves loses nothing: replaying the first of a talk's moves gives back just those
+// of its exchanges.
+pub proof fn replaying_loses_nothing(terms: Terms, talk: Talk, count: Int) {
+  require talk.is_played_from(terms) and 0 <= count <= talk.exchanges.size
+  claim if talk.moves() returns moves and Talk.replayed(terms, moves[..count]) returns again {
+    again.exchanges == talk.exchanges[..count]
+  }
+
+  if talk.moves() returns moves and Talk.replayed(terms, moves[..count]) returns again {
+    same_moves_same_answers(terms, talk, again, again.exchanges.size)
+  }
+}
+
+proof fn same_moves_same_answers(terms: Terms, a: Talk, b: Talk, count: Int) {
+  require a.is_played_from(terms) and b.is_played_from(terms)
+  require 0 <= count <= min(a.exchanges.size, b.exchanges.size)
+  require every i in 0..count { a.exchanges[i].move == b.exchanges[i].move }
+  claim every i in 0..count { a.exchanges[i] == b.exchanges[i] }
+
+  if count > 0 { same_moves_same_answers(terms, a, b, count - 1) }
+}
+
 // Returns false, and changes nothing, if she can't make this move.
 pub fn Talk.say(edit self, move: Move) -> Bool {
   claim result == ((old @now).obstacle_to(move) is none)
   claim if not result { identical(self, old self) }
+  claim if result {
+    (old @now).respond(move) is some(added) and @exchanges == old @exchanges + [added]
+  }
 
   exchange = @now.respond(move) else return false
   @now = exchange.after
