@@ -24,6 +24,18 @@ test "a remark that's taken back while she's speaking is never answered" {
   expect speakers(tab).size == 3 and tab.count(css(".talking")) == 0
 }
 
+test "taking a remark back leaves the other evenings alone" {
+  tab = open_tab("/")
+  say(tab, "His hands", "The Fox")
+  tab.click(css(".night.saturday"))
+  say(tab, "The plum brandy", "Bare hands")
+  tab.click("Take it back")
+  expect speakers(tab) == ["Dad"]
+  tab.reload()
+  tab.click(css(".night.friday"))
+  expect speakers(tab) == ["The Moth", "The Fox", "The Bear"]
+}
+
 test "starting over asks first" {
   tab = open_tab("/")
   say(tab, "His hands", "The Fox")

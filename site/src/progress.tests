@@ -1,0 +1,39 @@
+import json
+
+const joke = Move { remark: :joke, voice: :wood }
+const praise = Move { remark: :praise, voice: :room }
+
+fn moves_by_night(progress: Progress) -> List<List<Move>> {
+  Night.all.map(night => progress.talk(night).moves())
+}
+
+test "each evening is played on its own terms" {
+  openings = Night.all.map(night => Progress {}.talk(night).now)
+  expect openings.map(now => (Int(now.comfort), Int(now.nerve), Int(now.turns_left)))
+    == [(3, 6, 12), (8, 5, 10), (2, 6, 11)]
+  expect openings.map(now => "{now.needs.pantry} {now.needs.wood} {now.needs.room}")
+    == ["1 2 3", "3 4 6", "2 4 6"]
+}
+
+test "taking back stops at the start of the evening, and never reaches into another" {
+  var progress = Progress {}
+  expect progress.say(joke)
+  progress.night = :saturday
+  expect progress.say(joke) and progress.say(praise)
+  progress.take_back()
+  expect moves_by_night(progress) == [[joke], [joke], []]
+  progress.take_back()
+  progress.take_back()
+  expect moves_by_night(progress) == [[joke], [], []]
+}
+
+test "in a save that breaks the rules, it's the last remark that was heard that's taken back" {
+  var progress = Progress {}
+  progress.moves[:friday] = [praise, joke, joke, praise]
+  progress.take_back()
+  expect moves_by_night(progress) == [[praise], [], []]
+}
+
+test "any progress reads back as it was saved" (progress: Progress) {
+  expect json.decode<Progress>(json.encode(progress)) == progress
+}
