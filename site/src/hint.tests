@@ -69,3 +69,45 @@ test "the search agrees with trying everything" (
     expect standing.respond(first) is some(next) and can_win(next.after)
   }
 }
+
+// How few remarks can win from here. This tries everything too, and only skips exact repeats.
+fn fewest_remarks(start: Standing) -> Int? {
+  var reached = Set.of([start])
+  for count in 1..=start.turns_left {
+    var next = Set<Standing>()
+    for standing in reached {
+      for move in every_move {
+        var after = (standing.respond(move) else continue).after
+        if after.admitted_in is :room { return count }
+        after.said.sort_by(remark => Int(remark))
+        next.add(after)
+      }
+    }
+
+    reached = next
+  }
+
+  none
+}
+
+// Each of these strays from a winning play by one remark, which may or may not lose the evening.
+test "in the real evenings, the Mouse finds a shortest way whenever there is one" {
+  set_time_limit(2m)
+  for night in Night.all {
+    play = best_play(night).map(((remark, voice)) => Move { remark, voice })
+    for played in 1..play.size {
+      for slip in every_move {
+        start = (Talk.replayed(night.script().terms, play[..played]).now.respond(slip)
+          else continue).after
+        if start.is_over() { continue }
+        var now = start, count = 0
+        while best_move(now) is some(move) {
+          now = (now.respond(move) else panic("the Mouse's move was refused")).after
+          count += 1
+        }
+
+        expect (if now.admitted_in is :room { some(count) } else { none }) == fewest_remarks(start)
+      }
+    }
+  }
+}
