@@ -1,6 +1,7 @@
 import ../cast { Figure, counterpart }
 import ../layer { Layer }
 import ../line { Telling }
+import ../standing { Reply, Standing, Turns }
 import ../talk { Talk }
 import ./plays { best_play }
 
@@ -21,6 +22,17 @@ fn others_in(line: Line) -> List<Text> {
     .map(figure => figure.name)
 }
 
+// A character's name gives itself away without its "the" too, as in "old Bear".
+fn names_a_character(text: Str) -> Bool {
+  text.words().list().any(word => {
+    ["Fox", "Mouse", "Bear", "Moth", "Heron", "Candle"].any(name => {
+      word.strip_prefix(name) is some(rest) and (rest.is_empty() or rest[0] is not 'a'..='z')
+    })
+  })
+}
+
+expect names_a_character("the old Bear's den") and not names_a_character("Moths have no ears")
+
 fn expect_only_marked_names(line: Line) {
   expect not line.text().is_blank()
   for piece in line.pieces {
@@ -29,6 +41,7 @@ fn expect_only_marked_names(line: Line) {
       continue
     }
 
+    expect not names_a_character(piece.text)
     for figure in Figure.all {
       for layer in Layer.all {
         expect not piece.text.lower_ascii().contains(counterpart(figure, layer).lower_ascii())
@@ -62,6 +75,67 @@ test "each of them speaks in the layer that the rules gave" (night: Night, moves
     expect night.her_line(exchange.move).layer == exchange.move.voice
     expect night.his_line(exchange).layer == exchange.layer
     expect_only_marked_names(night.his_line(exchange))
+  }
+}
+
+fn answer(night: Night, remark: Remark, reply: Reply, layer: Layer, turns_left: Turns = 1) -> Line {
+  after = Standing { ..Talk(night.script().terms).now, turns_left }
+  night.his_line(Exchange { move: Move { remark, voice: :pantry }, layer, reply, after })
+}
+
+test "each evening is spoken from its own script" {
+  for (night, script, beats) in [
+    (Night.friday, friday.evening, Remark.all.map(friday.beat)),
+    (Night.saturday, saturday.evening, Remark.all.map(saturday.beat)),
+    (Night.sunday, sunday.evening, Remark.all.map(sunday.beat)),
+  ] {
+    expect night.script() == script and Remark.all.map(remark => night.beat(remark)) == beats
+    for layer in Layer.all {
+      expect answer(night, :question, :admitted, layer) == script.admission.told_in(layer)
+      for i, remark in Remark.all {
+        reply = if remark == :question { Reply.denied } else { :heard }
+        expect night.her_line(Move { remark, voice: layer }) == beats[i].says.told_in(layer)
+        expect answer(night, remark, reply, layer) == beats[i].answer.told_in(layer)
+      }
+    }
+  }
+}
+
+// These are all the layers in which the rules can give each of these replies.
+test "each stock reply has the words of the layer that he gives it in" {
+  stock_replies: List<(Reply, Layer, Str)> = [
+    (:evaded, :room, "Just like that, with my own face?"),
+    (:evaded, :wood, "The Bear is far too large"),
+    (:repeated, :wood, "The Bear has said it once, with fur on."),
+    (:repeated, :pantry, "The Moth has told that story already."),
+    (:walked_out, :pantry, "And then the Moth flew into a crack"),
+  ]
+
+  for (reply, layer, opening) in stock_replies {
+    line = answer(:friday, :question, reply, layer)
+    expect line.layer == layer and line.text().starts_with(opening)
+    expect_only_marked_names(line)
+  }
+}
+
+test "whichever words he waves it off with, only the Bear speaks of himself by name" {
+  for turns_left in 0..=12 {
+    for layer in [Layer.room, :wood] {
+      line = answer(:friday, :wound, :dismissed, layer, turns_left)
+      expect line.pieces.any(piece => piece.figure == :father) == (layer == :wood)
+      expect_only_marked_names(line)
+    }
+  }
+}
+
+// The page shows these as they're written.
+test "no title or narration has a mark in it" {
+  for night in Night.all {
+    Script { title, prologue, epilogue, coda, .. } = night.script()
+    for text in [title, prologue, epilogue, coda]
+        + Remark.all.map(remark => night.beat(remark).title) {
+      expect not text.is_blank() and not text.has('[')
+    }
   }
 }
 
