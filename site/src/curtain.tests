@@ -1,5 +1,8 @@
-import test_tabs { BrowserTab, css, open_tab }
-import ./helpers { carry_friday_to_the_bear, figures, last_words, say, win_friday }
+import test_tabs { BrowserTab, css, open_tab, wait }
+import ./helpers { carry_friday_to_the_bear, figures, last_words, open_after, say, win_friday }
+import ./layer { Layer }
+import ./remark { Remark }
+import ./story/plays { best_play }
 
 with test_tabs
 
@@ -12,7 +15,8 @@ test "an admission with bare hands ends the evening, and brings them together" {
   expect last_words(tab).starts_with("I read the diary, Nell.")
   expect outcome(tab)
     == ["He said it himself", "His admission counts. Nell kept her own to herself."]
-  expect tab.count(css(".epilogue")) == 1 and tab.count(css(".remark")) == 0
+  expect tab.texts(css(".epilogue")) == [Night.friday.script().epilogue]
+  expect tab.count(css(".remark")) == 0
   tab.reload()
   expect tab.count(css(".together .puppeteer[data-layer=room]")) == 2
   expect tab.count(css(".steps .made")) == 3 and tab.count(css(".lit")) == 3
@@ -44,6 +48,49 @@ test "at midnight, what only the puppets said doesn't count" {
       + "Nell only made hers through the Fox, so it doesn't count.",
   ]
   expect tab.count(css(".together")) == 0
+  expect tab.has_text(css(".epilogue"), "It very nearly wasn't a story.")
+  expect tab.texts(css(".curtain button")) == ["Try the evening again"]
+}
+
+test "a midnight with nothing admitted says so, and can be tried again without a question" {
+  tab = open_after(:sunday, List.filled(11, (Remark.question, Layer.pantry)))
+  expect outcome(tab) == ["Midnight", "He admitted nothing. Nell kept her own to herself."]
+  expect tab.has_text(css(".epilogue"), "It's as it always was.")
+  expect tab.count(css(".advice")) == 0
+  tab.click("Try the evening again")
+  expect tab.is_visible("11 remarks until midnight") and tab.count(css(".advice")) == 1
+}
+
+test "each evening ends in its own words, and only his last admission is said to count" {
+  set_time_limit(2m)
+  for (night, admission, epilogue, coda) in [
+    (Night.friday, "I read the diary", "He goes to the bench", "She opens it"),
+    (Night.saturday, "The letter came", "He turns the Bear", "They were delighted"),
+    (Night.sunday, "I got the phone call", "Neither of them does", "So neither of them"),
+  ] {
+    tab = open_after(night, best_play(night))
+    expect last_words(tab).starts_with(admission)
+    expect tab.texts(css(".epilogue")) is [first, second]
+      and first.starts_with(epilogue)
+      and second.starts_with(coda)
+    expect tab.texts(css(".admission .speaker")) == ["The Moth", "The Bear", "Dad"]
+    expect tab.texts(css(".admission .direction"))
+      == ["admitting it, in the story", "admitting it, in the story", "admitting it, and it counts"]
+    tab.close()
+  }
+}
+
+test "the page doesn't give away his answer while she's still speaking" {
+  play = best_play(:saturday)
+  tab = open_after(:saturday, play[..play.size - 1])
+  tab.click("Did it ever come?")
+  tab.click("Bare hands")
+  expect figures(tab) == ["9 → 7", "6", "2"]
+  tab.click(css(".say"))
+  expect outcome(tab).is_empty() and figures(tab) == ["9", "6", "2"]
+  expect tab.texts(css(".steps .made")) == ["The Moth", "The Bear"]
+  wait(2s)
+  expect tab.is_visible("Four bare hands") and figures(tab) == ["7", "6", "2"]
 }
 
 test "he walks out if she pushes too hard, and the evening can be tried again" {

@@ -1,4 +1,19 @@
-import test_tabs { BrowserTab, css, wait }
+import json
+import test_tabs { BrowserTab, css, open_tab, wait }
+import ./layer { Layer }
+import ./progress { Progress }
+import ./remark { Move, Remark }
+import ./story/night { Night }
+
+// Opens the page partway through an evening, which is quicker than clicking through it.
+pub fn open_after(night: Night, play: [(Remark, Layer)]) -> BrowserTab {
+  var progress = Progress { night }
+  for (remark, voice) in play { expect progress.say(Move { remark, voice }) }
+  tab = open_tab("/")
+  tab.store(:local, "smaller-puppet", json.encode(progress))
+  tab.reload()
+  tab
+}
 
 // Chooses a remark by its title and a voice by its button, says it, and waits for his answer.
 pub fn say(tab: BrowserTab, title: Str, voice: Str) {

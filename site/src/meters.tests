@@ -1,5 +1,5 @@
 import test_tabs { BrowserTab, css, open_tab }
-import ./helpers { figures, say }
+import ./helpers { figures, open_after, say }
 
 with test_tabs
 
@@ -14,6 +14,7 @@ test "the meters preview a remark, and then show what it did" {
   expect figures(tab) == ["3", "0", "6"] and tab.is_visible("12 remarks until midnight")
   expect forecast(tab, "She stopped writing", "The Fox") == "He'll answer through the Moth."
   expect figures(tab) == ["3 → 2", "0 → 2", "6 → 5"]
+  expect tab.attribute(css("[aria-label='His comfort']"), "aria-valuenow") == "3"
   expect (tab.count(css(".cell.lost")), tab.count(css(".cell.gained"))) == (2, 2)
 
   say(tab, "She stopped writing", "The Fox")
@@ -59,6 +60,19 @@ test "the forecast warns of each way that a remark can fail" {
   expect forecast(tab, "She left it out", "Bare hands")
     == "That takes 4 nerve with bare hands, and she has 3."
   expect tab.is_disabled("Say it with bare hands")
+  expect tab.texts(css(".daunting .title")) == ["She left it out"]
+}
+
+test "the forecast tells an admission from a repeat, and doesn't warn of one that will count" {
+  tab = open_after(:friday, [(:sorrow, :pantry)])
+  expect forecast(tab, "She left it out", "Bare hands") == "He'll answer through the Bear."
+  ask = "Did you read it?"
+  expect forecast(tab, ask, "The Mouse") == "He'll answer through the Moth, and admit it."
+  say(tab, ask, "The Mouse")
+  expect forecast(tab, ask, "The Mouse")
+    == "He'll answer through the Moth, who has admitted it already."
+  expect tab.texts(css(".advice"))
+    == ["Let 1 more sink in, then ask the question, leaving his comfort at 4 to 6."]
 }
 
 test "the steps and the advice follow the admission outward" {
