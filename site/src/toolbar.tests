@@ -1,5 +1,8 @@
 import test_tabs { css, open_tab, wait }
-import ./helpers { figures, say, speakers }
+import ./helpers { figures, open_after, say, speakers }
+import ./layer { Layer }
+import ./remark { Remark }
+import ./story/plays { best_play }
 
 with test_tabs
 
@@ -8,6 +11,7 @@ test "a remark that's taken back is ready to try in another voice" {
   expect tab.is_disabled("Take it back")
   say(tab, "His hands", "The Mouse")
   say(tab, "Six nights a week", "Bare hands")
+  tab.press("1")
   tab.click("Take it back")
   expect speakers(tab) == ["The Moth", "The Mouse", "The Bear"]
   expect figures(tab) == ["4 → 0", "0", "7 → 4"] and tab.is_visible("Say it with bare hands")
@@ -45,6 +49,49 @@ test "starting over asks first" {
   tab.click("Start over")
   tab.click("Unsay it all")
   expect speakers(tab) == ["The Moth"] and figures(tab) == ["3", "0", "6"]
+}
+
+test "an evening that has been won isn't started over without asking" {
+  tab = open_after(:friday, best_play(:friday))
+  tab.click("Start over")
+  expect tab.is_visible("Start Friday over?")
+  tab.press("u")
+  tab.press("escape")
+  expect tab.is_visible("Four bare hands")
+}
+
+test "starting over drops the hint, and the remark that was chosen" {
+  tab = open_after(:friday, [(:joke, :pantry)])
+  tab.click("Ask the smaller puppet")
+  expect tab.count(css(".whisper p, .say")) == 2
+  tab.click("Start over")
+  tab.click("Unsay it all")
+  expect tab.count(css(".whisper p, .say")) == 0
+}
+
+test "it's the evening that was asked about that starts over, though another tab moves on" {
+  first = open_after(:friday, [(:praise, :wood)])
+  second = open_tab("/")
+  first.click("Start over")
+  second.click(css(".night.saturday"))
+  say(second, "The plum brandy", "Bare hands")
+  first.click("Unsay it all")
+  expect speakers(second) == ["Dad", "Nell", "Dad"]
+  second.click(css(".night.friday"))
+  expect speakers(second) == ["The Moth"]
+}
+
+test "the smaller puppet's hint is about the evening that's open" {
+  // Friday could still be won after these, but Sunday has no time for them.
+  tab = open_after(:sunday, List.filled(3, (Remark.question, Layer.pantry)))
+  tab.click("Ask the smaller puppet")
+  expect tab.texts(css(".whisper p")) == ["It can't be done from here. Take back 1 remark."]
+}
+
+test "the smaller puppet names Nell's puppet, when that's who should speak" {
+  tab = open_after(:friday, [(:sorrow, :room)])
+  tab.click("Ask the smaller puppet")
+  expect tab.texts(css(".whisper p")) == ["Psst. Try “Did you read it?” through the Mouse."]
 }
 
 test "the smaller puppet picks a remark and a voice, and its advice wins the evening" {
