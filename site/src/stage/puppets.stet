@@ -15,7 +15,7 @@ pub view Fox(life: Life) {
     stroke-width="2"
     stroke-dasharray="5 4"
   />
-  <g class="puppet-head {life.name}">
+  <g class="puppet-head {life.name}" data-puppet="fox">
     <path d="M2 -58l20-42 14 50z" fill="#b95524"/>
     <path class="jaw" d="M-4 -22l58-4q-8 18-52 22z" fill="#e9dbc2"/>
     <path
@@ -46,7 +46,7 @@ pub view Bear(life: Life) {
     stroke-dasharray="5 4"
   />
   <path d="M-36 -6l-6 18 15-3 6 15 12-11 12 12 8-14 16 6-1-20z" fill="#c2543f"/>
-  <g class="puppet-head {life.name}">
+  <g class="puppet-head {life.name}" data-puppet="bear">
     <circle cx="22" cy="-78" r="14" fill="#6a432b"/>
     <circle cx="-30" cy="-74" r="17" fill="#8d5e3e"/>
     <circle cx="-30" cy="-74" r="8" fill="#d2a67c"/>
@@ -69,7 +69,7 @@ pub view Mouse(life: Life) {
   <path d="M-9 0q-2-18 5-26h8q7 8 5 26q-9 3-18 0z" fill="#c4bfc9"/>
   <ellipse cx="3" cy="-10" rx="4.5" ry="8" fill="#ece6e6"/>
   <g transform="translate(0 -23)">
-    <g class="puppet-head {life.name}">
+    <g class="puppet-head {life.name}" data-puppet="mouse">
       <circle cx="3" cy="-17" r="6" fill="#aaa4b2"/>
       <path class="jaw" d="M0 -4h13q-3 4-12 4z" fill="#ece6e6"/>
       <path d="M-9 -6q0-10 10-10q8 0 17 11q-8 3-13 3q-12 5-14-4z" fill="#d3ced6"/>
@@ -95,7 +95,7 @@ pub view Moth(life: Life) {
   <path d="M-7 -6q7 3 14 0M-7 -12q7 3 14 0" fill="none" stroke="#7d6249" stroke-width="1.2"/>
   <path d="M-8 -22q0 7 4 4q2 5 5 1q4 3 5-2q4 0 1-6z" fill="#f7ecd9"/>
   <g transform="translate(0 -23)">
-    <g class="puppet-head {life.name}">
+    <g class="puppet-head {life.name}" data-puppet="moth">
       <path d="M0 -13q-2-8-8-11M4 -13q2-9 9-11" fill="none" stroke="#e4d0ab" stroke-width="0.7"/>
       <path
         d="M-1 -16q-2-5-7-8M5 -16q2-6 8-8"

@@ -35,6 +35,29 @@ test "each of them holds up the puppet that they speak through" {
   expect tab.count(css(".puppet-head.limp")) == 4 and tab.count(css(".dad .mouth.easy")) == 1
 }
 
+test "each puppet is drawn on its owner's arm, and on its own button" {
+  tab = open_tab("/")
+  for (place, puppet) in [
+    (".nell .glove >", "fox"),
+    (".nell .finger-puppet", "mouse"),
+    (".dad .glove >", "bear"),
+    (".dad .finger-puppet", "moth"),
+    (".voice[data-layer=wood]", "fox"),
+    (".voice[data-layer=pantry]", "mouse"),
+  ] {
+    expect tab.attribute(css("{place} .puppet-head"), "data-puppet") == puppet
+  }
+
+  expect tab.attribute(css(".stage"), "aria-label")
+    == "Nell speaks through the Fox, and Dad through the Moth."
+}
+
+test "the camera draws back to the room when the evening is over" {
+  tab = open_tab("/")
+  say(tab, "Six nights a week", "Bare hands")
+  expect layer_of(tab, ".dad") == "pantry" and layer_of(tab, ".camera") == "room"
+}
+
 test "the camera goes to her as she speaks, and then to him as he answers" {
   tab = open_tab("/")
   expect layer_of(tab, ".camera") == "room"
