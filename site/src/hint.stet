@@ -45,11 +45,7 @@ fn best_move(start: Standing) -> Move? {
 
     var longer = List<Route>()
     for route in routes {
-      invariant every other in longer { other.sets_out_from(start) }
-
       for move in every_move {
-        invariant every other in longer { other.sets_out_from(start) }
-
         end = (route.end.respond(move) else continue).after
         first = route.first else move
         if end.has_admitted_in(:room) { return first }

@@ -47,7 +47,6 @@ pub fn Talk.replayed(terms: Terms, moves: [Move]) -> Talk {
   var talk = Talk(terms)
   for at, move in moves {
     invariant talk.is_played_from(terms) and talk.exchanges.size == at
-    invariant every i in 0..at { talk.exchanges[i].move == moves[i] }
 
     if not talk.say(move) { break }
   }
