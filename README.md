@@ -12,25 +12,42 @@ The page shows what a remark will do before you say it, and any remark can be ta
 It's written in Stet, and needs Node 22.15 or later. Stet's pages are experimental, and this one has only been tried in Chromium.
 
 ## The rules that it keeps
+The proofs are about the rules. None says what the page draws, so that's only tested.
 
 **Each real person and event keeps one counterpart in each layer.** The script marks a name as `[mother]`, which is looked up in one table of fifteen people, things and events.
 - Proved: everyone in that table has a name in every layer, and no name is used twice.
-- Tested, for each evening's whole script: no spoken line spells out one of those names or borrows another layer's, and a line's three tellings name the same figures. That leaves out Nell and Dad, who are often "I" and "you". Passing details, such as a van or a frog, aren't in the table, and were matched by hand.
+- Tested, for each evening's whole script and his stock replies: no spoken line spells out one of those names or borrows another layer's. Each evening is spoken from its own script, and a line's three tellings name the same figures.
+- Matched by hand: Nell and Dad across a line's tellings, since they're often "I" and "you", and passing details such as a van or a frog, which aren't in the table.
+- Checked at run time: a mark that isn't in the table panics.
 
 **He answers at the shallowest layer that his present comfort allows.** That's his comfort once he has heard the remark: bare hands from 7, the Bear from 4, and the Moth below that.
 - Proved: this holds for every reply in every conversation, and more comfort never sends him deeper.
 - Tested: the thresholds, and that the page draws the right puppet and gives it that layer's words.
 
 **An admission counts only once it has been made without a puppet.**
-- Proved: an evening ends well if he has admitted it with bare hands, and never otherwise. The best ending also needs Nell's own admission with bare hands, and an evening's tally never includes one that a puppet made.
-- Proved: he admits it just when he's asked from no deeper than he answers, enough has sunk in, he has some comfort left, and it's the next layer out. So it never skips a layer.
-- Tested: that Nell's admission is counted when it should be, and the words of each ending.
+- Proved: an evening ends well if he has admitted it with bare hands, and never otherwise. It has the best ending just when Nell has made her own with bare hands too. An evening's tally is exactly how many of those two were made with bare hands.
+- Proved: he admits it just when he's asked from no deeper than he answers, enough has sunk in, he has some comfort left, and it's the next layer out. So it never skips a layer. If he denies it, dodges or repeats himself, it's for the reason that goes with that reply.
+- Proved: he leaves just when his comfort is gone, and that's the ending even on the last remark. It's midnight just when the remarks have run out with him at the table, and no admission of his that counts.
+- Tested: the words of each ending, the hands on the tabs, and adding up the weekend.
 
 **Deeper is safer to hear, and easier to dismiss.**
-- Proved: from a deeper voice, a remark takes less nerve, and a hard one stings less and weighs less. It never leaves him less comfortable than the nearer voice would have, and wherever he'd dismiss the nearer voice he'd dismiss this one. Nothing that he dismisses sinks in. Until the evening ends, Nell always has something that she dares to say.
-- Tested: how much each meter moves.
+- Proved: from a deeper voice, a remark takes less nerve, and a hard one stings less and weighs less. A hard remark or the question never leaves him less comfortable than it would have from a nearer voice. A warm word or Nell's admission never costs him comfort.
+- Proved: unless he leaves, he dismisses a remark just when it's a hard one, the question or Nell's admission, and comes from deeper than he answers. Nothing that he dismisses sinks in.
+- Proved: at any point, if he'd dismiss a remark from a nearer voice, he'd dismiss it from a deeper one, even where the two would leave him in different layers. For any two voices and any remark but a warm one, there's some comfort at which he dismisses only the deeper.
+- Proved: while the evening lasts, Nell can say just what she has the nerve for and hasn't used up, and there's always something. Only the question can be said twice. The meters move by the remark's numbers, muffled by one for each puppet, and stop at their ends.
+- Tested: the numbers themselves, for each remark and each evening.
 
-These are only tested too: that every evening can reach its best ending, that the hints win and know when it's too late, saving, the meters and forecasts, the keys, and the layout on a phone. The sound's pitches are tested, but nobody has listened to them.
+**Any remark can be taken back, and nothing else is lost.** Only the moves are saved, and the evening is replayed from them.
+- Proved: replaying gives back the same conversation. Whatever moves a save holds, it's followed just as far as the rules allow, without a panic.
+- Proved: saying a remark adds just that exchange to the open evening, taking back removes just its last one, and starting over empties the evening. None of the three changes another evening.
+- Proved, assuming Stet's experimental model of a page: no handler calls `Progress.start_over` unless it has had a yes from the player, or seen a lost evening. That it's the same evening is only tested.
+- Tested: that the page changes a save only in those ways, and reloads, a second tab, full storage and a save that can't be read.
+
+**The Mouse's hints can be trusted.**
+- Proved: a hint never suggests a remark that Nell can't say, or taking back more than she has said. The search's short cut is safe, since its positions leave out nothing that matters but nerve and time, and more of those never hurts.
+- Tested: that the search takes only that short cut, so that its hints win in the fewest remarks and know when it's too late. It's compared with trying everything, on small evenings and one slip away from a winning play of each real one.
+
+These are only tested too: that every evening can reach its best ending, the meters and forecasts as they're shown, the keys, and the layout on a phone. The sound's pitches are tested, but nobody has listened to them.
 
 ## What the brief left open
 - He can be too comfortable. If he's further out than the admission has come, he dodges, so kindness alone doesn't win.
