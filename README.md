@@ -33,7 +33,7 @@ The proofs are about the rules. None says what the page draws, so that's only te
 **Deeper is safer to hear, and easier to dismiss.**
 - Proved: from a deeper voice, a remark takes less nerve, and a hard one stings less and weighs less. A hard remark or the question never leaves him less comfortable than it would have from a nearer voice. A warm word or Nell's admission never costs him comfort.
 - Proved: unless he leaves, he dismisses a remark just when it's a hard one, the question or Nell's admission, and comes from deeper than he answers. Nothing that he dismisses sinks in.
-- Proved: at any point, if he'd dismiss a remark from a nearer voice, he'd dismiss it from a deeper one, even where the two would leave him in different layers. For any two voices and any remark but a warm one, there's some comfort at which he dismisses only the deeper.
+- Proved: at any point, if he'd dismiss a remark from a nearer voice, he'd dismiss it from a deeper one, even where the two would leave him in different layers. For any remark but a warm one, and any two voices that she can say it in, there's some comfort at which he dismisses only the deeper.
 - Proved: while the evening lasts, Nell can say just what she has the nerve for and hasn't used up, and there's always something. Only the question can be said twice. The meters move by the remark's numbers, muffled by one for each puppet, and stop at their ends.
 - Tested: the numbers themselves, for each remark and each evening.
 
