@@ -5,12 +5,17 @@ import ./progress { Progress }
 import ./remark { Move, Remark }
 import ./story/night { Night }
 
-// Opens the page partway through an evening, which is quicker than clicking through it.
-pub fn open_after(night: Night, play: [(Remark, Layer)]) -> BrowserTab {
+// The save of a game in which this evening is open, and is the only one that has been played.
+pub fn save_after(night: Night, play: [(Remark, Layer)]) -> Text {
   var progress = Progress { night }
   for (remark, voice) in play { expect progress.say(Move { remark, voice }) }
+  json.encode(progress)
+}
+
+// Opens the page partway through an evening, which is quicker than clicking through it.
+pub fn open_after(night: Night, play: [(Remark, Layer)]) -> BrowserTab {
   tab = open_tab("/")
-  tab.store(:local, "smaller-puppet", json.encode(progress))
+  tab.store(:local, "smaller-puppet", save_after(night, play))
   tab.reload()
   tab
 }

@@ -1,0 +1,42 @@
+import test_tabs { BrowserTab, css, open_tab, wait }
+import ./helpers { open_after, save_after, speakers }
+import ./story/plays { best_play }
+
+with test_tabs
+
+// Another tab plays, and this one doesn't hear of it, as happens while it's frozen.
+fn miss(tab: BrowserTab, night: Night, play: [(Remark, Layer)]) {
+  tab.store(:local, "smaller-puppet", save_after(night, play), is_heard: false)
+}
+
+test "trying a lost evening again doesn't erase the win that another tab has made of it" {
+  tab = open_after(:friday, [(:wound, :room)])
+  miss(tab, :friday, best_play(:friday))
+  tab.click("Try the evening again")
+  expect tab.is_visible("Four bare hands")
+}
+
+test "a yes to starting over doesn't erase what another tab has said since the question" {
+  tab = open_after(:friday, [(:joke, :room)])
+  tab.click("Start over")
+  tab.store(:local, "smaller-puppet", save_after(:friday, best_play(:friday)))
+  tab.click("Unsay it all")
+  expect tab.is_visible("Four bare hands")
+}
+
+test "taking back a remark on Friday doesn't undo the Sunday that another tab has won" {
+  tab = open_after(:friday, [(:joke, :room)])
+  miss(tab, :sunday, best_play(:sunday))
+  tab.click("Take it back")
+  expect tab.is_visible("Four bare hands") and tab.count(css(".say")) == 0
+}
+
+test "a remark that was chosen on Friday isn't said on the Sunday that another tab has opened" {
+  tab = open_tab("/")
+  tab.click("Six nights a week")
+  miss(tab, :sunday, [])
+  tab.click(css(".say"))
+  wait(5s)
+  expect speakers(tab) == ["The Moth"] and tab.is_visible("11 remarks until midnight")
+  expect tab.count(css(".say")) == 0
+}
