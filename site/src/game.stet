@@ -67,7 +67,8 @@ pub fn choose_remark(chosen: Remark) {
 
 pub fn say() {
   spoken = @move else return
-  if not @saved.change(it => it.say(spoken)) { return }
+  seen = @saved.value
+  if not @saved.change(it => it.say(spoken, seen)) { return }
   exchange = @talk.exchanges.last() else panic("a move was saved, but isn't in the talk")
   @remark = none
   @whisper = none
@@ -87,7 +88,8 @@ pub fn ask_the_mouse() {
 // The move that's taken back is left chosen, ready to try in another voice.
 pub fn take_back() {
   last = @talk.moves().last() else return
-  @saved.change(it => it.take_back())
+  seen = @saved.value
+  _ = @saved.change(it => it.take_back(seen))
   settle()
   @remark = last.remark
   @voice = last.voice
@@ -97,11 +99,12 @@ pub fn take_back() {
 pub action start_over() {
   skip if running
 
-  evening = @night
+  seen = @saved.value
+  evening = seen.night
   is_lost = @talk.ending() is :walked_out | :midnight
   detail = "Everything that was said on {evening.day} will be unsaid."
   if is_lost or await dialog.confirm("Start {evening.day} over?", detail, accept: "Unsay it all") {
-    @saved.change(it => it.start_over(evening))
+    @saved.change(it => it.start_over(seen))
     settle()
   }
 }

@@ -20,11 +20,15 @@ spec fn changes_only(night: Night, before: Progress, after: Progress) -> Bool {
   }
 }
 
-// Returns false if she can't make this move in the evening that's open.
-pub fn Progress.say(edit self, move: Move) -> Bool {
-  spec before = (old self).talk(old @night)
-  claim changes_only(@night, old self, self)
-  claim result == (before.now.obstacle_to(move) is none)
+// Another tab may have changed the save since the player saw it. So each change to an evening is
+// given what they had `seen`, and is made to that very conversation or not at all.
+
+// Returns false if she can't make this move, or the page is out of date.
+pub fn Progress.say(edit self, move: Move, seen: Progress) -> Bool {
+  spec before = seen.talk(seen.night)
+  spec is_as_seen = old @night == seen.night and (old self).talk(seen.night) == before
+  claim changes_only(seen.night, old self, self)
+  claim result == (is_as_seen and before.now.obstacle_to(move) is none)
   claim if not result { identical(self, old self) }
   claim if result {
     before.now.respond(move) is some(added)
@@ -38,21 +42,28 @@ pub fn Progress.say(edit self, move: Move) -> Bool {
   true
 }
 
-// Unsays the last remark of the evening that's open, if there is one.
-pub fn Progress.take_back(edit self) {
-  spec before = (old self).talk(old @night).exchanges
-  claim changes_only(@night, old self, self)
-  claim @talk(@night).exchanges == before[..max(before.size - 1, 0)]
+// Unsays the last remark, if there is one. Returns false if the page is out of date.
+pub fn Progress.take_back(edit self, seen: Progress) -> Bool {
+  spec before = seen.talk(seen.night)
+  claim changes_only(seen.night, old self, self)
+  claim result == (old @night == seen.night and (old self).talk(seen.night) == before)
+  claim if not result { identical(self, old self) }
+  claim if result {
+    @talk(@night).exchanges == before.exchanges[..max(before.exchanges.size - 1, 0)]
+  }
 
   var moves = @talk(@night).moves()
   _ = moves.pop()
   proof replaying_loses_nothing(@night.script().terms, @talk(@night), moves.size)
   @moves[@night] = moves
+  true
 }
 
-pub fn Progress.start_over(edit self, night: Night) {
-  claim changes_only(night, old self, self)
-  claim @talk(night).exchanges.is_empty()
+// Empties the evening that the player saw, even if another has been opened since.
+pub fn Progress.start_over(edit self, seen: Progress) {
+  spec is_as_seen = (old self).talk(seen.night) == seen.talk(seen.night)
+  claim changes_only(seen.night, old self, self)
+  claim if is_as_seen { @talk(seen.night).exchanges.is_empty() } else { identical(self, old self) }
 
-  @moves[night] = []
+  @moves[seen.night] = []
 }

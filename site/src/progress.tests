@@ -17,20 +17,20 @@ test "each evening is played on its own terms" {
 
 test "taking back stops at the start of the evening, and never reaches into another" {
   var progress = Progress {}
-  expect progress.say(joke)
+  expect progress.say(joke, copy progress)
   progress.night = :saturday
-  expect progress.say(joke) and progress.say(praise)
-  progress.take_back()
+  expect progress.say(joke, copy progress) and progress.say(praise, copy progress)
+  expect progress.take_back(copy progress)
   expect moves_by_night(progress) == [[joke], [joke], []]
-  progress.take_back()
-  progress.take_back()
+  expect progress.take_back(copy progress)
+  expect progress.take_back(copy progress)
   expect moves_by_night(progress) == [[joke], [], []]
 }
 
 test "in a save that breaks the rules, it's the last remark that was heard that's taken back" {
   var progress = Progress {}
   progress.moves[:friday] = [praise, joke, joke, praise]
-  progress.take_back()
+  expect progress.take_back(copy progress)
   expect moves_by_night(progress) == [[praise], [], []]
 }
 
