@@ -40,6 +40,7 @@ The proofs are about the rules. None says what the page draws, so that's only te
 **Any remark can be taken back, and nothing else is lost.** Only the moves are saved, and the evening is replayed from them.
 - Proved: replaying gives back the same conversation. Whatever moves a save holds, it's followed just as far as the rules allow, without a panic.
 - Proved: saying a remark adds just that exchange to the open evening, taking back removes just its last one, and starting over empties the evening. None of the three changes another evening.
+- Proved: each of the three is done to the conversation that the player saw, or not at all. If another tab has changed it since, the press only brings the page up to date. That the page passes on what it showed is only tested.
 - Proved, assuming Stet's experimental model of a page: no handler calls `Progress.start_over` unless it has had a yes from the player, or seen a lost evening. That it's the same evening is only tested.
 - Tested: that the page changes a save only in those ways, and reloads, a second tab, full storage and a save that can't be read.
 

@@ -66,10 +66,13 @@ pub fn choose_remark(chosen: Remark) {
 }
 
 pub fn say() {
-  spoken = @move else return
+  exchange = @forecast else return
   seen = @saved.value
-  if not @saved.change(it => it.say(spoken, seen)) { return }
-  exchange = @talk.exchanges.last() else panic("a move was saved, but isn't in the talk")
+  if not @saved.change(it => it.say(exchange.move, seen)) {
+    settle()
+    return
+  }
+
   @remark = none
   @whisper = none
   Window.focus("remarks")
@@ -89,8 +92,9 @@ pub fn ask_the_mouse() {
 pub fn take_back() {
   last = @talk.moves().last() else return
   seen = @saved.value
-  _ = @saved.change(it => it.take_back(seen))
+  is_unsaid = @saved.change(it => it.take_back(seen))
   settle()
+  if not is_unsaid { return }
   @remark = last.remark
   @voice = last.voice
 }

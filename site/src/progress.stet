@@ -22,6 +22,7 @@ spec fn changes_only(night: Night, before: Progress, after: Progress) -> Bool {
 
 // Another tab may have changed the save since the player saw it. So each change to an evening is
 // given what they had `seen`, and is made to that very conversation or not at all.
+fn Progress.has_talk_of(self, seen: Progress) -> Bool { @talk(seen.night) == seen.talk(seen.night) }
 
 // Returns false if she can't make this move, or the page is out of date.
 pub fn Progress.say(edit self, move: Move, seen: Progress) -> Bool {
@@ -35,6 +36,7 @@ pub fn Progress.say(edit self, move: Move, seen: Progress) -> Bool {
       and @talk(@night).exchanges == before.exchanges + [added]
   }
 
+  if @night != seen.night or not @has_talk_of(seen) { return false }
   var talk = @talk(@night)
   if not talk.say(move) { return false }
   @moves[@night] = talk.moves()
@@ -52,6 +54,7 @@ pub fn Progress.take_back(edit self, seen: Progress) -> Bool {
     @talk(@night).exchanges == before.exchanges[..max(before.exchanges.size - 1, 0)]
   }
 
+  if @night != seen.night or not @has_talk_of(seen) { return false }
   var moves = @talk(@night).moves()
   _ = moves.pop()
   proof replaying_loses_nothing(@night.script().terms, @talk(@night), moves.size)
@@ -65,5 +68,5 @@ pub fn Progress.start_over(edit self, seen: Progress) {
   claim changes_only(seen.night, old self, self)
   claim if is_as_seen { @talk(seen.night).exchanges.is_empty() } else { identical(self, old self) }
 
-  @moves[seen.night] = []
+  if @has_talk_of(seen) { @moves[seen.night] = [] }
 }
