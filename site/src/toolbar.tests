@@ -117,3 +117,11 @@ test "the smaller puppet says when the evening can't be saved" {
   tab.click("Take it back")
   expect tab.count(css(".whisper p")) == 0
 }
+
+test "holding U down takes back one remark, and not the whole evening" {
+  tab = open_after(:friday, best_play(:friday))
+  tab.key_down("u")
+  for _ in 0..10 { tab.key_repeat("u") }
+  tab.key_up("u")
+  expect speakers(tab).size == 11 and tab.is_visible("Say it with bare hands")
+}
