@@ -1,0 +1,25 @@
+import test_tabs { BrowserTab, css, open_tab, wait }
+import ./helpers { save_after }
+import ./story/plays { best_play }
+
+with test_tabs
+
+// What the page shows after a key has been down for this many repeats, with a remark ready to say.
+fn after_holding(tab: BrowserTab, key: Str, repeats: Int) -> Text {
+  tab.store(:local, "smaller-puppet", save_after(:friday, best_play(:friday)[..3]))
+  tab.reload()
+  tab.click("Did you read it?")
+  tab.key_down(key)
+  for _ in 0..repeats { tab.key_repeat(key) }
+  tab.key_up(key)
+  wait(4s)
+  tab.screen()
+}
+
+test "every shortcut does the same when it's held down as when it's pressed once" {
+  set_time_limit(2m)
+  tab = open_tab("/")
+  for command in commands {
+    expect after_holding(tab, command.keys, 3) == after_holding(tab, command.keys, 0)
+  }
+}
