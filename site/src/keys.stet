@@ -18,6 +18,9 @@ var listener = shortcuts.Listener()
 
 pub fn press(event: KeyEvent) {
   shortcut = @listener.press(event, commands) else return
+
+  // A key that's held down would otherwise take back the whole evening, and there's no redo.
+  if event.repeat { return }
   match shortcut {
     :speak_as(voice) => game.choose_voice(voice)
     :say => game.say()
