@@ -93,6 +93,27 @@ test "the page doesn't give away his answer while she's still speaking" {
   expect tab.is_visible("Four bare hands") and figures(tab) == ["7", "6", "2"]
 }
 
+test "nor do the tabs, the cards or the toolbar give away that the evening is won" {
+  play = best_play(:saturday)
+  tab = open_after(:saturday, play[..play.size - 1])
+  tab.click("Did it ever come?")
+  tab.click("Bare hands")
+  tab.click(css(".say"))
+  expect tab.count(css(".hands svg")) == 1
+  expect tab.is_enabled("The silent calls") and tab.is_enabled("Ask the smaller puppet")
+  wait(2s)
+  expect tab.count(css(".hands svg")) == 2 and tab.is_disabled("Ask the smaller puppet")
+}
+
+test "starting over asks first while the page has yet to show that the evening is lost" {
+  tab = open_after(:sunday, List.filled(10, (Remark.question, Layer.pantry)))
+  tab.click("Did they tell you?")
+  tab.click("The Mouse")
+  tab.click(css(".say"))
+  tab.click("Start over")
+  expect tab.is_visible("Start Sunday over?")
+}
+
 test "he walks out if she pushes too hard, and the evening can be tried again" {
   tab = open_tab("/")
   say(tab, "Six nights a week", "Bare hands")
