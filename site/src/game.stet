@@ -19,7 +19,9 @@ const his_speaking_time = 2s
 live saved = storage.slot("smaller-puppet", Progress {}, on.outside_change: settle())
 
 pub live night = @saved.value.night
-pub live talk = @saved.value.talk(@night)
+
+// This has his answer before he has given it, so the views get `shown` instead.
+live talk = @saved.value.talk(@night)
 
 pub var voice = Layer.wood
 pub var remark: Remark? = none
@@ -46,7 +48,7 @@ fn before_last_move(whole: Talk) -> Talk {
   Talk.replayed(@night.script().terms, whole.moves()[..whole.exchanges.size - 1])
 }
 
-pub fn talk_on(evening: Night) -> Talk { @saved.value.talk(evening) }
+fn talk_on(evening: Night) -> Talk { @saved.value.talk(evening) }
 
 pub fn open(evening: Night) {
   if evening == @night { return }
