@@ -36,7 +36,7 @@ pub view Composer() {
       <Rehearsal move={move}/>
     } else if game.unanswered is not none {
       <p class="rehearsal blank">"He's listening…"</p>
-    } else if game.talk.exchanges.is_empty() {
+    } else if game.spoken.is_empty() {
       <Welcome/>
     } else {
       <p class="rehearsal blank">"Choose a remark, and try it in each voice before you say it."</p>
@@ -56,7 +56,8 @@ view Welcome() {
 }
 
 view RemarkCard(move: Move) {
-  live obstacle = game.talk.now.obstacle_to(move)
+  live obstacle = game.shown.now.obstacle_to(move)
+  live is_being_used_up = game.unanswered?.remark == move.remark and move.remark != :question
   live title = game.night.beat(move.remark).title
 
   <button
@@ -65,7 +66,7 @@ view RemarkCard(move: Move) {
     aria-label={@title}
     aria-describedby="effects-{move.remark.name}"
     aria-pressed={game.remark == move.remark}
-    disabled={@obstacle is :already_said | :evening_over}
+    disabled={@obstacle == :already_said or @is_being_used_up}
     on.click={game.choose_remark(move.remark)}
   >
     <small class="tone">{tone_name(move.remark.tone)}</small>
@@ -94,7 +95,7 @@ view Rehearsal(move: Move) {
     if game.forecast is some(exchange) {
       <p class="forecast {exchange.reply.name}" role="status">{wording.forecast(exchange)}</p>
     } else {
-      <p class="forecast" role="status">{wording.shortfall(move, game.talk.now)}</p>
+      <p class="forecast" role="status">{wording.shortfall(move, game.shown.now)}</p>
     }
     <button class="primary say" disabled={game.forecast is none} on.click={game.say()}>
       "Say it {manner(:daughter, move.voice)}"

@@ -51,18 +51,18 @@ fn verdict(talk: Talk) -> Text {
 }
 
 fn tally() -> Text {
-  count = Night.all.sum(night => game.talk_on(night).admissions_that_count())
+  count = Night.all.sum(night => game.shown_on(night).admissions_that_count())
   "The end. Of the weekend's {Night.all.size * 2} admissions, {count} came without a puppet."
 }
 
 pub view Curtain(ending: Ending) {
   <section class="curtain {ending.name}" aria-labelledby="ending">
     <h2 id="ending">{headline(ending)}</h2>
-    for i, paragraph in paragraphs(game.talk, ending, game.night.script()) key i {
+    for i, paragraph in paragraphs(game.shown, ending, game.night.script()) key i {
       <p class="epilogue">{paragraph}</p>
     }
-    <p class="verdict">{verdict(game.talk)}</p>
-    if not game.talk.now.has_admitted_in(:room) {
+    <p class="verdict">{verdict(game.shown)}</p>
+    if not game.shown.now.has_admitted_in(:room) {
       <button class="primary" on.click={game.start_over()}>"Try the evening again"</button>
     } else if game.night.following() is some(next) {
       <button class="primary" on.click={game.open(next)}>"Go on to {next.day}"</button>

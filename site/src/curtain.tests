@@ -1,5 +1,7 @@
 import test_tabs { BrowserTab, css, open_tab, wait }
-import ./helpers { carry_friday_to_the_bear, figures, last_words, open_after, say, win_friday }
+import ./helpers {
+  carry_friday_to_the_bear, figures, last_words, open_after, say, speakers, win_friday,
+}
 import ./layer { Layer }
 import ./remark { Remark }
 import ./story/plays { best_play }
@@ -103,6 +105,16 @@ test "nor do the tabs, the cards or the toolbar give away that the evening is wo
   expect tab.is_enabled("The silent calls") and tab.is_enabled("Ask the smaller puppet")
   wait(2s)
   expect tab.count(css(".hands svg")) == 2 and tab.is_disabled("Ask the smaller puppet")
+}
+
+test "a remark that's chosen while she makes her last one is never said" {
+  tab = open_after(:sunday, List.filled(10, (Remark.question, Layer.pantry)))
+  tab.click("Did they tell you?")
+  tab.click(css(".say"))
+  tab.click("Her reviews")
+  wait(2s)
+  tab.press("s")
+  expect tab.count(css(".dad .puppet-head.talking")) == 1 and speakers(tab).size == 23
 }
 
 test "starting over asks first while the page has yet to show that the evening is lost" {

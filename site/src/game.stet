@@ -31,8 +31,10 @@ pub var whisper: Hint? = none
 // This is whom the camera is on. With none, it takes in the whole room.
 pub var watched: Figure? = none
 
+pub live spoken = @talk.moves()
+
 // A move is saved at once, but its answer is kept from the screen while she's still speaking.
-pub live unanswered = if @speaker == :daughter { @talk.moves().last() } else { none }
+pub live unanswered = if @speaker == :daughter { @spoken.last() } else { none }
 pub live shown = if @unanswered is none { @talk } else { before_last_move(@talk) }
 
 // The move that she's thinking of making, and how it would go if she's able to.
@@ -48,7 +50,9 @@ fn before_last_move(whole: Talk) -> Talk {
   Talk.replayed(@night.script().terms, whole.moves()[..whole.exchanges.size - 1])
 }
 
-fn talk_on(evening: Night) -> Talk { @saved.value.talk(evening) }
+pub fn shown_on(evening: Night) -> Talk {
+  if evening == @night { @shown } else { @saved.value.talk(evening) }
+}
 
 pub fn open(evening: Night) {
   if evening == @night { return }
@@ -83,7 +87,7 @@ pub fn say() {
 }
 
 pub fn ask_the_mouse() {
-  @whisper = hint.hint(@night.script().terms, @talk.moves())
+  @whisper = hint.hint(@night.script().terms, @spoken)
   if @whisper is :say(suggested) {
     choose_remark(suggested.remark)
     choose_voice(suggested.voice)
@@ -92,7 +96,7 @@ pub fn ask_the_mouse() {
 
 // The move that's taken back is left chosen, ready to try in another voice.
 pub fn take_back() {
-  last = @talk.moves().last() else return
+  last = @spoken.last() else return
   seen = @saved.value
   is_unsaid = @saved.change(it => it.take_back(seen))
   settle()
@@ -107,7 +111,7 @@ pub action start_over() {
 
   seen = @saved.value
   evening = seen.night
-  is_lost = @talk.ending() is :walked_out | :midnight
+  is_lost = @shown.ending() is :walked_out | :midnight
   detail = "Everything that was said on {evening.day} will be unsaid."
   if is_lost or await dialog.confirm("Start {evening.day} over?", detail, accept: "Unsay it all") {
     @saved.change(it => it.start_over(seen))

@@ -14,7 +14,7 @@ pub view NightTabs() {
     on.select={game.open(value)}
   >
     view label(night) {
-      count = game.talk_on(night).admissions_that_count()
+      count = game.shown_on(night).admissions_that_count()
       <span class="night {night.name}">
         {night.day}
         <span class="subtitle">{night.script().title}</span>

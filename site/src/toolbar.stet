@@ -15,7 +15,7 @@ fn whispered(hint: Hint) -> Text {
 }
 
 pub view Toolbar() {
-  live is_fresh = game.talk.exchanges.is_empty()
+  live is_fresh = game.spoken.is_empty()
 
   <div class="whisper" role="status">
     if game.whisper is some(hint) {
@@ -26,7 +26,7 @@ pub view Toolbar() {
   <div class="toolbar">
     <button
       class="ghost small"
-      disabled={game.talk.now.has_admitted_in(:room)}
+      disabled={game.shown.now.has_admitted_in(:room)}
       on.click={game.ask_the_mouse()}
     >
       <Icon name={icons.rat}/>

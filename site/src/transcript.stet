@@ -11,13 +11,13 @@ pub view Transcript() {
     role="log"
     aria-label="The conversation"
     tabindex="0"
-    follow={game.talk.exchanges.size}
+    follow={game.spoken.size}
   >
     <p class="prologue">{game.night.script().prologue}</p>
     <Speech speaker={:father} line={game.night.greeting()}/>
-    for i, exchange in game.talk.exchanges key i {
-      <Speech speaker={:daughter} line={game.night.her_line(exchange.move)}/>
-      if i < game.shown.exchanges.size {
+    for i, move in game.spoken key i {
+      <Speech speaker={:daughter} line={game.night.her_line(move)}/>
+      if game.shown.exchanges.get(i) is some(exchange) {
         <Speech
           speaker={:father}
           line={game.night.his_line(exchange)}

@@ -11,7 +11,7 @@ import ./scenery
 live now = game.shown.now
 
 // Once the evening is over, she stays as she last spoke.
-live held_move = if @now.is_over() { game.talk.moves().last() } else { game.unanswered }
+live held_move = if @now.is_over() { game.spoken.last() } else { game.unanswered }
 live her_layer = @held_move?.voice else game.voice
 live his_layer = answering_layer(@now.comfort)
 

@@ -77,6 +77,7 @@ test "nothing more can be said until he has answered" {
   tab = open_tab("/")
   tab.click("His hands")
   tab.click(css(".say"))
+  expect tab.is_disabled("His hands")
   tab.click("Row C")
   tab.click("Bare hands")
   expect tab.count(css(".say")) == 0 and layer_of(tab, ".nell") == "wood"
