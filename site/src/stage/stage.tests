@@ -58,6 +58,13 @@ test "the camera draws back to the room when the evening is over" {
   expect layer_of(tab, ".dad") == "pantry" and layer_of(tab, ".camera") == "room"
 }
 
+test "a voice's key doesn't send the camera back in once the evening is over" {
+  tab = open_tab("/")
+  say(tab, "Six nights a week", "The Fox")
+  tab.press("3")
+  expect layer_of(tab, ".camera") == "room"
+}
+
 test "the camera goes to her as she speaks, and then to him as he answers" {
   tab = open_tab("/")
   expect layer_of(tab, ".camera") == "room"
