@@ -1,6 +1,8 @@
 import test_tabs { BrowserTab, css, open_tab, wait }
-import ./helpers { save_after }
+import ./helpers { open_after, save_after }
+import ./remark { Remark }
 import ./story/plays { best_play }
+import ./story/night { Night }
 
 with test_tabs
 
@@ -21,5 +23,26 @@ test "every shortcut does the same when it's held down as when it's pressed once
   tab = open_tab("/")
   for command in commands {
     expect after_holding(tab, command.keys, 3) == after_holding(tab, command.keys, 0)
+  }
+}
+
+test "whichever shortcut is pressed, an ending is seen from the room" {
+  set_time_limit(2m)
+  endings: List<(Night, List<(Remark, Layer)>)> = [
+    (:friday, best_play(:friday)),
+    (:friday, [(:wound, :wood)]),
+    (:sunday, List.filled(11, (Remark.question, Layer.pantry))),
+  ]
+
+  for (night, play) in endings {
+    tab = open_after(night, play)
+    for command in commands {
+      if command.id == :take_back { continue }
+      tab.press(command.keys)
+      expect tab.count(css("#ending")) == 1
+      expect tab.attribute(css(".camera"), "data-layer") == "room"
+    }
+
+    tab.close()
   }
 }
