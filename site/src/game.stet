@@ -127,7 +127,6 @@ action perform(exchange: Exchange) {
   give_floor_to(:father, @night.his_line(exchange))
   await sleep(his_speaking_time)
   @speaker = none
-  if @talk.now.is_over() { @watched = none }
 }
 
 fn give_floor_to(figure: Figure, words: Line) {

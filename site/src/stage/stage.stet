@@ -15,8 +15,11 @@ live held_move = if @now.is_over() { game.spoken.last() } else { game.unanswered
 live her_layer = @held_move?.voice else game.voice
 live his_layer = answering_layer(@now.comfort)
 
+live has_ended = @now.is_over() and game.speaker is none
+
 live camera = match game.watched {
   none => Layer.room
+  _ if @has_ended => Layer.room
   :daughter => @her_layer
   else => @his_layer
 }
