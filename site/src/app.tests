@@ -73,6 +73,19 @@ test "on a small laptop, the Say button is in view without scrolling" {
   expect button.y + button.height < 650.0
 }
 
+test "in a short, wide window, his answer can be read" {
+  tab = open_tab("/")
+  tab.resize(1280, 360)
+  say(tab, "His hands", "The Fox")
+  expect tab.bounding_box(css(".transcript")).height > 100.0
+}
+
+test "on the narrowest phone, the page doesn't scroll sideways" {
+  tab = open_tab("/")
+  tab.resize(320, 640)
+  expect not tab.overflows_horizontally(css("html"))
+}
+
 test "the sound is off until it's turned on, and then stays on" {
   tab = open_tab("/")
   expect tab.attribute(role(:button, "Sound"), "aria-pressed") == "false"
