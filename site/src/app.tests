@@ -1,5 +1,6 @@
 import test_tabs { css, open_tab, role, wait }
-import ./helpers { last_words, say, speakers }
+import ./helpers { last_words, open_after, say, speakers }
+import ./story/plays { best_play }
 
 with test_tabs
 
@@ -84,6 +85,20 @@ test "on the narrowest phone, the page doesn't scroll sideways" {
   tab = open_tab("/")
   tab.resize(320, 640)
   expect not tab.overflows_horizontally(css("html"))
+}
+
+// The widths include both sides of each point at which the layout changes.
+test "at any size of window, the conversation has room and nothing spills out" {
+  set_time_limit(2m)
+  tab = open_after(:sunday, best_play(:sunday)[..7])
+  tab.click("Did they tell you?")
+  for width in [320, 360, 576, 577, 896, 897, 1280, 2560] {
+    for height in [320, 480, 800, 1400] {
+      tab.resize(width, height)
+      expect tab.bounding_box(css(".transcript")).height > 100.0
+      expect not tab.overflows_horizontally(css("html, .meters, .voices, .remarks, .transcript"))
+    }
+  }
 }
 
 test "the sound is off until it's turned on, and then stays on" {
