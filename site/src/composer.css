@@ -81,3 +81,7 @@
   .effect { gap: 0 }
   .rehearsal { min-height: 11rem }
 }
+
+@media (max-width: 22rem) {
+  .voice { line-height: 1.1; text-align: start; white-space: normal }
+}

@@ -56,3 +56,8 @@ h2 { margin: 0; font-size: 1.05rem }
   .meters { padding-inline: 0.6rem }
   .gauge { grid-template-columns: 5.6rem 1fr 2.9rem; gap: 0.25rem; font-size: 0.78rem }
 }
+
+@media (max-width: 22rem) {
+  .gauge { grid-template-columns: 1fr 2.9rem }
+  .label { grid-column: 1 / -1 }
+}
