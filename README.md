@@ -28,7 +28,7 @@ The proofs are about the rules. None says what the page draws, so that's only te
 - Proved: an evening ends well if he has admitted it with bare hands, and never otherwise. It has the best ending just when Nell has made her own with bare hands too. An evening's tally is exactly how many of those two were made with bare hands.
 - Proved: he admits it just when he's asked from no deeper than he answers, enough has sunk in, he has some comfort left, and it's the next layer out. So it never skips a layer. If he denies it, dodges or repeats himself, it's for the reason that goes with that reply.
 - Proved: he leaves just when his comfort is gone, and that's the ending even on the last remark. It's midnight just when the remarks have run out with him at the table, and no admission of his that counts.
-- Tested: the words of each ending, the hands on the tabs, and adding up the weekend.
+- Tested: how much is enough in each layer, the words of each ending, the hands on the tabs, and adding up the weekend.
 
 **Deeper is safer to hear, and easier to dismiss.**
 - Proved: from a deeper voice, a remark takes less nerve, and a hard one stings less and weighs less. A hard remark or the question never leaves him less comfortable than it would have from a nearer voice. A warm word or Nell's admission never costs him comfort.

@@ -47,6 +47,21 @@ pub fn Move.is_dismissed_from(self, answering: Layer) -> Bool {
   @remark.tone != :warm and @voice.depth > answering.depth
 }
 
+// With bare hands, a remark does just what the table says.
+pub proof fn bare_hands_muffle_nothing(move: Move) {
+  require move.voice == :room
+  claim move.warmth() == move.remark.warmth and move.weight() == move.remark.weight
+  claim move.nerve_cost() == move.remark.daring
+}
+
+// Each puppet brings its warmth and its weight one nearer to nothing, and saves her one nerve.
+pub proof fn each_puppet_takes_one_off(near: Move, far: Move) {
+  require near.remark == far.remark and far.voice.depth == near.voice.depth + 1
+  claim far.warmth() == near.warmth() - near.warmth().clamp(-1, 1)
+  claim far.weight() == max(near.weight() - 1, 0)
+  claim far.nerve_cost() == near.nerve_cost() - 1
+}
+
 pub proof fn deeper_is_safer_and_easier_to_dismiss(near: Move, far: Move, answering: Layer) {
   require near.remark == far.remark and near.voice.depth < far.voice.depth
   claim far.nerve_cost() < near.nerve_cost()
