@@ -39,10 +39,11 @@ The proofs are about the rules. None says what the page draws, so that's only te
 
 **Any remark can be taken back, and nothing else is lost.** Only the moves are saved, and the evening is replayed from them.
 - Proved: replaying gives back the same conversation. Whatever moves a save holds, it's followed just as far as the rules allow, without a panic.
-- Proved: saying a remark adds just that exchange to the open evening, taking back removes just its last one, and starting over empties the evening. None of the three changes another evening.
+- Proved: saying a remark adds just that exchange to the open evening, taking back removes just its last one, and starting over empties the evening. None of the three changes another evening, and opening one changes none.
 - Proved: each of the three is done to the conversation that the player saw, or not at all. If another tab has changed it since, the press only brings the page up to date. That the page passes on what it showed is only tested.
-- Proved, assuming Stet's experimental model of a page: no handler calls `Progress.start_over` unless it has had a yes from the player, or seen a lost evening. That it's the same evening is only tested.
-- Tested: that the page changes a save only in those ways, and reloads, a second tab, full storage and a save that can't be read.
+- Proved, assuming Stet's experimental model of a page: no handler calls `Progress.start_over` unless it has had a yes from the player, or that evening is lost. That the question names the same evening is only tested.
+- Checked by the compiler: no other file can write an evening's moves.
+- Tested: that the page never replaces the whole save, that a key that's held down counts once, and reloads, a second tab, full storage and a save that can't be read.
 
 **The Mouse's hints can be trusted.**
 - Proved: a hint never suggests a remark that Nell can't say, or taking back more than she has said. The search's short cut is safe, since its positions leave out nothing that matters but nerve and time, and more of those never hurts.

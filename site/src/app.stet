@@ -12,14 +12,11 @@ import ./night_tabs { NightTabs }
 import ./programme { Leaflet, Programme }
 import ./progress { Progress }
 import ./stage/stage { Stage }
-import ./talk { Talk }
 import ./toolbar { Toolbar }
 import ./transcript { Transcript }
 
-// No handler starts an evening over unless the player has agreed, or it was lost anyway.
-claim before Progress.start_over(_) {
-  dialog.confirm returned true or Talk.ending returned :walked_out | :midnight
-}
+// No handler starts an evening over unless the player has agreed, or that evening was lost anyway.
+claim before Progress.start_over(_, seen) { dialog.confirm returned true or seen.is_lost() }
 
 view Page() {
   var leaflet: Leaflet? = none

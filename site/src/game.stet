@@ -16,7 +16,7 @@ import ./tune { tune }
 const her_speaking_time = 1.5s
 const his_speaking_time = 2s
 
-live saved = storage.slot("smaller-puppet", Progress {}, on.outside_change: settle())
+live saved = storage.slot("smaller-puppet", Progress(), on.outside_change: settle())
 
 pub live night = @saved.value.night
 
@@ -56,7 +56,7 @@ pub fn shown_on(evening: Night) -> Talk {
 
 pub fn open(evening: Night) {
   if evening == @night { return }
-  @saved.change(it => it.night = evening)
+  @saved.change(it => it.open(evening))
   settle()
   Window.scroll_into_view("play")
 }
@@ -111,7 +111,7 @@ pub action start_over() {
 
   seen = @saved.value
   evening = seen.night
-  is_lost = @shown.ending() is :walked_out | :midnight
+  is_lost = @unanswered is none and seen.is_lost()
   detail = "Everything that was said on {evening.day} will be unsaid."
   if is_lost or await dialog.confirm("Start {evening.day} over?", detail, accept: "Unsay it all") {
     @saved.change(it => it.start_over(seen))

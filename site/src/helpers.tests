@@ -7,7 +7,8 @@ import ./story/night { Night }
 
 // The save of a game in which this evening is open, and is the only one that has been played.
 pub fn save_after(night: Night, play: [(Remark, Layer)]) -> Text {
-  var progress = Progress { night }
+  var progress = Progress()
+  progress.open(night)
   for (remark, voice) in play { expect progress.say(Move { remark, voice }, copy progress) }
   json.encode(progress)
 }

@@ -4,13 +4,29 @@ import ./remark { Move }
 import ./story/night { Night }
 import ./talk { Talk, replaying_loses_nothing }
 
-pub data Progress { night: Night = :friday, moves: Map<Night, List<Move>> = Map() }
+// Other files can't write the fields, so a remark can be lost only by the methods below.
+pub type Progress { pub readonly night: Night = :friday, moves: Map<Night, List<Move>> = Map() }
 pub Progress is Json
+
+pub fn Progress.new() -> Progress { Progress {} }
+
+pub fn Progress.open(edit self, night: Night) {
+  claim @night == night and identical(@moves, old @moves)
+
+  @night = night
+}
 
 pub fn Progress.talk(self, night: Night) -> Talk {
   claim never panics
 
   Talk.replayed(night.script().terms, @moves.get(night) else [])
+}
+
+pub fn Progress.is_lost(self) -> Bool {
+  spec now = @talk(@night).now
+  claim result == (now.is_over() and now.admitted_in is not :room)
+
+  @talk(@night).ending() is :walked_out | :midnight
 }
 
 // The same evening is open, and no other than this one has gained or lost a move.
