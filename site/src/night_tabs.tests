@@ -20,6 +20,13 @@ test "each evening keeps its own conversation, even when it's left in mid-senten
   expect speakers(tab) == ["The Moth", "The Fox", "The Bear"]
 }
 
+test "clicking the evening that's already open drops nothing" {
+  tab = open_tab("/")
+  tab.click("Ask the smaller puppet")
+  tab.click(css(".night.friday"))
+  expect tab.count(css(".whisper p, .say")) == 2
+}
+
 test "an evening gets a hand only when an admission counts, and leads on to the next" {
   set_time_limit(2m)
   tab = open_tab("/")
