@@ -40,3 +40,15 @@ test "a remark that was chosen on Friday isn't said on the Sunday that another t
   expect speakers(tab) == ["The Moth"] and tab.is_visible("11 remarks until midnight")
   expect tab.count(css(".say")) == 0
 }
+
+test "remarks that couldn't be saved can still be taken back, or started over" {
+  tab = open_after(:friday, [(:joke, :wood)])
+  tab.set_storage_full(true)
+  helpers.say(tab, "His hands", "The Fox")
+  helpers.say(tab, "Row C", "The Fox")
+  tab.click("Take it back")
+  expect speakers(tab).size == 5
+  tab.click("Start over")
+  tab.click("Unsay it all")
+  expect speakers(tab) == ["The Moth"]
+}
