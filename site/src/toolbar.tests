@@ -1,4 +1,4 @@
-import test_tabs { css, open_tab, wait }
+import test_tabs { BrowserTab, css, open_tab, wait }
 import ./helpers { figures, open_after, say, speakers }
 import ./layer { Layer }
 import ./remark { Remark }
@@ -107,6 +107,42 @@ test "the smaller puppet picks a remark and a voice, and its advice wins the eve
   }
 
   expect tab.is_visible("He said it himself") and tab.is_disabled("Ask the smaller puppet")
+}
+
+fn ask_the_mouse(tab: BrowserTab) -> Text {
+  tab.click("Ask the smaller puppet")
+  tab.texts(css(".whisper p")).join("")
+}
+
+// Says whatever is hinted until the evening ends. Returns the ending, and how many remarks it took.
+fn follow_the_mouse(tab: BrowserTab) -> (Text, Int) {
+  var count = 0
+  while tab.count(css("#ending")) == 0 {
+    tab.click("Ask the smaller puppet")
+    tab.click(css(".say"))
+    wait(4s)
+    count += 1
+  }
+
+  (tab.texts(css("#ending")).join(""), count)
+}
+
+test "the smaller puppet doesn't spend Nell's admission when the best ending can be had" {
+  set_time_limit(2m)
+  tab = open_after(:sunday, [
+    (:care, :pantry), (:wound, :pantry), (:complaint, :pantry), (:sorrow, :pantry),
+  ])
+  expect ask_the_mouse(tab) == "Psst. Try “Did they tell you?” through the Mouse."
+  expect follow_the_mouse(tab) == ("Four bare hands", 6)
+}
+
+test "the smaller puppet says when the best ending has gone, and still wins his admission" {
+  set_time_limit(2m)
+  tab = open_after(:friday, [(:confession, :wood), (:complaint, :wood)])
+  expect ask_the_mouse(tab)
+    == "Psst. Try “Did you read it?” through the Mouse. "
+      + "The best ending is out of reach unless you take back 2 remarks."
+  expect follow_the_mouse(tab) == ("He said it himself", 5)
 }
 
 test "the smaller puppet says when the evening can't be saved" {
