@@ -2,6 +2,7 @@ import ./layer { Comfort }
 import ./standing { Needs, Nerve }
 import ./story/night { Night }
 import ./story/plays { best_play }
+import ./talk { Ending }
 
 test "doing as the Mouse says wins every evening, in the fewest remarks" {
   set_time_limit(2m)
@@ -70,17 +71,20 @@ test "the search agrees with trying everything" (
   }
 }
 
-// How few remarks can win from here. This tries everything too, and only skips exact repeats.
-fn fewest_remarks(start: Standing) -> Int? {
-  var reached = Set.of([start])
-  for count in 1..=start.turns_left {
-    var next = Set<Standing>()
-    for standing in reached {
+// How few remarks can win from here, with or without her admission counting too. This tries
+// everything as well, and only skips exact repeats.
+fn fewest_remarks(talk: Talk, with_hers: Bool) -> Int? {
+  counted = Move { remark: :confession, voice: :room }
+  var reached = Set.of([(talk.now, talk.moves().has(counted))])
+  for count in 1..=talk.now.turns_left {
+    var next = Set<(Standing, Bool)>()
+    for (standing, had_hers) in reached {
       for move in every_move {
         var after = (standing.respond(move) else continue).after
-        if after.admitted_in is :room { return count }
+        has_hers = had_hers or move == counted
+        if after.admitted_in is :room and (has_hers or not with_hers) { return count }
         after.said.sort_by(remark => Int(remark))
-        next.add(after)
+        next.add((after, has_hers))
       }
     }
 
@@ -90,24 +94,47 @@ fn fewest_remarks(start: Standing) -> Int? {
   none
 }
 
+// How the evening ends for a player who says whatever is hinted, and after how many more remarks.
+fn outcome_of_hints(terms: Terms, start: Talk) -> (Ending?, Int) {
+  var talk = start
+  while hint(terms, talk.moves()) is :say(move) { expect talk.say(move) }
+  (talk.ending(), talk.exchanges.size - start.exchanges.size)
+}
+
+fn expect_the_best_that_is_left(terms: Terms, talk: Talk) {
+  if talk.now.is_over() { return }
+  outcome = outcome_of_hints(terms, talk)
+  if fewest_remarks(talk, true) is some(fewest) {
+    expect outcome == (some(Ending.both_admitted), fewest)
+  } else if fewest_remarks(talk, false) is some(fewest) {
+    expect outcome == (some(Ending.he_admitted), fewest)
+  } else {
+    expect outcome == (none, 0)
+  }
+}
+
 // Each of these strays from a winning play by one remark, which may or may not lose the evening.
-test "in the real evenings, the Mouse finds a shortest way whenever there is one" {
-  set_time_limit(2m)
+test "in the real evenings, the Mouse finds a shortest way to the best ending that's left" {
+  set_time_limit(4m)
   for night in Night.all {
+    terms = night.script().terms
     play = best_play(night).map(((remark, voice)) => Move { remark, voice })
     for played in 1..play.size {
       for slip in every_move {
-        start = (Talk.replayed(night.script().terms, play[..played]).now.respond(slip)
-          else continue).after
-        if start.is_over() { continue }
-        var now = start, count = 0
-        while best_move(now) is some(move) {
-          now = (now.respond(move) else panic("the Mouse's move was refused")).after
-          count += 1
-        }
-
-        expect (if now.admitted_in is :room { some(count) } else { none }) == fewest_remarks(start)
+        var talk = Talk.replayed(terms, play[..played])
+        if talk.say(slip) { expect_the_best_that_is_left(terms, talk) }
       }
     }
   }
+}
+
+test "whatever has been said, the hints lead soonest to the best ending that's left" (
+  night: Night,
+  moves: List<Move>,
+) {
+  set_time_limit(2m)
+  terms = night.script().terms
+  var talk = Talk(terms)
+  for move in moves { _ = talk.say(move) }
+  expect_the_best_that_is_left(terms, talk)
 }
