@@ -15,9 +15,8 @@ It's written in Stet, and needs Node 22.15 or later. Stet's pages are experiment
 The brief doesn't settle these, and no claim rules them out.
 1. **Should a lost evening be erased without asking?** It is now, by "Try the evening again" or "Start over", though taking back a remark might have saved it. If Nell had made her admission with bare hands, its hand goes too. It could always ask.
 2. **Should Nell be able to carry her admission outward, as he does?** Once a puppet has made it, she can't make it again, so it never counts that evening. She could be allowed to repeat it in a nearer voice.
-3. **Should the hints aim for the best ending?** They take the shortest way to his admission. Followed from the start, they never get hers, and now and then they spend it through a puppet.
-4. **May he give himself away without its counting?** Only his answer to the question is an admission. But with bare hands he can say "It was addressed to me, and I reviewed it" on Friday, or "I couldn't give you the letter" on Saturday, and the ending can still be "He admitted nothing." Those lines could be more guarded.
-5. **Does "each real person and event" include the passing ones?** The play, the van in the ford, the two removal men and the ward sister have no fixed counterparts. They could join the table.
+3. **May he give himself away without its counting?** Only his answer to the question is an admission. But with bare hands he can say "It was addressed to me, and I reviewed it" on Friday, or "I couldn't give you the letter" on Saturday, and the ending can still be "He admitted nothing." Those lines could be more guarded.
+4. **Does "each real person and event" include the passing ones?** The play, the van in the ford, the two removal men and the ward sister have no fixed counterparts. They could join the table.
 
 ## The rules that it keeps
 The proofs are about the rules. None says what the page draws, so that's only tested.
@@ -53,9 +52,9 @@ The proofs are about the rules. None says what the page draws, so that's only te
 - Checked by the compiler: no other file can write an evening's moves.
 - Tested: that the page never replaces the whole save, that a key that's held down counts once, and reloads, a second tab, full storage and a save that can't be read.
 
-**The Mouse's hints can be trusted.**
+**Following the Mouse never costs the best ending while it can still be had.** A hint is the first remark of a shortest way to the best ending. Where only his admission is left, it leads to that, and gives the fewest remarks to take back to reopen the best ending. Where neither is left, it gives the fewest to take back to reopen his admission.
 - Proved: a hint never suggests a remark that Nell can't say, or taking back more than she has said. The search's short cut is safe, since its positions leave out nothing that matters but nerve and time, and more of those never hurts.
-- Tested: that the search takes only that short cut, so that its hints win in the fewest remarks and know when it's too late. It's compared with trying everything, on small evenings and one slip away from a winning play of each real one.
+- Tested: that the search takes only that short cut, so that its hints reach the best ending that's left in the fewest remarks, and count back rightly. It's compared with trying everything, on small evenings, on drawn conversations, and one slip away from a winning play of each real one.
 
 These are only tested too: that every evening can reach its best ending, the meters and forecasts as they're shown, that nothing shows his answer before he gives it, the keys, and the layout in windows from 320 pixels each way. The sound's pitches are tested, but nobody has listened to them.
 

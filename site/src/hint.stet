@@ -1,10 +1,23 @@
-// What the Mouse knows: the shortest way from here to an admission with bare hands.
+// What the Mouse knows: the shortest way from here to the best ending that's left.
 import ./layer { Layer }
 import ./remark { Move, Remark }
 import ./standing { Standing }
 import ./talk { Talk, Terms }
 
-pub type Hint = say(Move) | take_back(Int)
+pub type Hint =
+  | say(Move)
+  // This leads to his admission alone. The best ending is open again that many remarks back.
+  | make_do(move: Move, count: Int)
+  | take_back(Int)
+
+pub fn Hint.move(self) -> Move? {
+  match self {
+    :say(move) | :make_do(move, _) => move
+    :take_back(_) => none
+  }
+}
+
+type Goal = best_ending | his_admission
 
 const every_move: List<Move> =
   Remark.all.flat_map(remark => { Layer.all.map(voice => Move { remark, voice }) })
@@ -18,24 +31,41 @@ spec fn Route.sets_out_from(self, start: Standing) -> Bool {
 // Returns none if the evening is already won, or never could have been.
 pub fn hint(terms: Terms, moves: [Move]) -> Hint? {
   // The Mouse never suggests what Nell can't say, or to take back more than she has said.
-  claim if result is :say(move) { Talk.replayed(terms, moves).now.obstacle_to(move) is none }
-  claim if result is :take_back(count) { 1 <= count <= moves.size }
-  claim if Talk.replayed(terms, moves).now.has_admitted_in(:room) { result is none }
+  spec now = Talk.replayed(terms, moves).now
+  claim if result?.move() is some(move) { now.obstacle_to(move) is none }
+  claim if result is :take_back(count) | :make_do(_, count) { 1 <= count <= moves.size }
+  claim if now.has_admitted_in(:room) { result is none }
 
-  now = Talk.replayed(terms, moves).now
-  if now.has_admitted_in(:room) { return none }
-  if best_move(now) is some(move) { return :say(move) }
+  talk = Talk.replayed(terms, moves)
+  if talk.now.has_admitted_in(:room) { return none }
+  if next_move(talk, :best_ending) is some(move) { return :say(move) }
+  if next_move(talk, :his_admission) is some(move) {
+    // On terms that never allowed the best ending, there's none to miss.
+    count = fewest_to_take_back(terms, moves, :best_ending) else return :say(move)
+    return :make_do(move, count)
+  }
+
+  :take_back(try fewest_to_take_back(terms, moves, :his_admission))
+}
+
+fn fewest_to_take_back(terms: Terms, moves: [Move], goal: Goal) -> Int? {
   for count in 1..=moves.size {
     earlier = Talk.replayed(terms, moves[..moves.size - count])
-    if best_move(earlier.now) is not none { return :take_back(count) }
+    if next_move(earlier, goal) is not none { return count }
   }
 
   none
 }
 
+// A standing has what she has said, but only the talk has the voice that she said it in.
+fn next_move(talk: Talk, goal: Goal) -> Move? {
+  if goal == :best_ending and talk.confessed_in() is :wood | :pantry { return none }
+  best_move(talk.now, goal)
+}
+
 // This searches a turn at a time. More nerve and more time never hurt, so a route is dropped if one
 // that's no longer has reached the same position with as much nerve.
-fn best_move(start: Standing) -> Move? {
+fn best_move(start: Standing, goal: Goal) -> Move? {
   claim if result is some(move) { start.obstacle_to(move) is none }
 
   var routes: List<Route> = [Route { first: none, end: start }]
@@ -46,9 +76,14 @@ fn best_move(start: Standing) -> Move? {
     var longer = List<Route>()
     for route in routes {
       for move in every_move {
+        if goal == :best_ending and move.wastes_her_admission() { continue }
         end = (route.end.respond(move) else continue).after
         first = route.first else move
-        if end.has_admitted_in(:room) { return first }
+        if end.has_admitted_in(:room) {
+          if goal == :his_admission or end.said.has(:confession) { return first }
+          continue
+        }
+
         edit nerve = most_nerve.get_or_insert(position_of(end), -1)
         if end.nerve <= nerve { continue }
         nerve = end.nerve

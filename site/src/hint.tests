@@ -4,13 +4,13 @@ import ./story/night { Night }
 import ./story/plays { best_play }
 import ./talk { Ending }
 
-test "doing as the Mouse says wins every evening, in the fewest remarks" {
+test "doing as the Mouse says gives every evening its best ending, in the fewest remarks" {
   set_time_limit(2m)
-  for (night, fewest) in [(Night.friday, 6), (Night.saturday, 7), (Night.sunday, 9)] {
+  for (night, fewest) in [(Night.friday, 6), (Night.saturday, 9), (Night.sunday, 9)] {
     terms = night.script().terms
     var moves = List<Move>()
     while hint(terms, moves) is :say(move) { moves.push(move) }
-    expect Talk.replayed(terms, moves).now.has_admitted_in(:room) and moves.size == fewest
+    expect Talk.replayed(terms, moves).ending() == :both_admitted and moves.size == fewest
   }
 }
 
@@ -20,6 +20,12 @@ test "the Mouse says how far back the evening was lost" {
   expect hint(terms, [stall]) is :say(_)
   expect hint(terms, [stall, stall]) == :take_back(1)
   expect hint(terms, [stall, stall, stall, stall]) == :take_back(3)
+}
+
+test "on terms that never allowed the best ending, the Mouse just leads to his admission" {
+  terms = Terms { comfort: 3, nerve: 2, turns: 6, needs: Needs { pantry: 0, wood: 0, room: 0 } }
+  expect fewest_remarks(Talk(terms), true) is none and hint(terms, []) is :say(_)
+  expect outcome_of_hints(terms, Talk(terms)).0 == :he_admitted
 }
 
 test "the Mouse never gives up on an evening that can still be won" {
@@ -34,8 +40,9 @@ test "the Mouse never gives up on an evening that can still be won" {
 
 test "the search finds a way through when there is no nerve or time to spare" {
   needs = Needs { pantry: 2, wood: 4, room: 6 }
-  expect best_move(Standing { comfort: 2, nerve: 4, turns_left: 10, needs }) is not none
-  expect best_move(Standing { comfort: 2, nerve: 4, turns_left: 9, needs }) is none
+  expect best_move(Standing { comfort: 2, nerve: 4, turns_left: 10, needs }, :his_admission)
+    is not none
+  expect best_move(Standing { comfort: 2, nerve: 4, turns_left: 9, needs }, :his_admission) is none
 }
 
 // This tries everything, with no short cuts.
@@ -64,7 +71,7 @@ test "the search agrees with trying everything" (
     said: Remark.all.filter(remark => said.count(other => other == remark) == 1),
   }
 
-  move = best_move(standing)
+  move = best_move(standing, :his_admission)
   expect (move is not none) == can_win(standing)
   if move is some(first) {
     expect standing.respond(first) is some(next) and can_win(next.after)
@@ -97,19 +104,30 @@ fn fewest_remarks(talk: Talk, with_hers: Bool) -> Int? {
 // How the evening ends for a player who says whatever is hinted, and after how many more remarks.
 fn outcome_of_hints(terms: Terms, start: Talk) -> (Ending?, Int) {
   var talk = start
-  while hint(terms, talk.moves()) is :say(move) { expect talk.say(move) }
+  while hint(terms, talk.moves())?.move() is some(move) { expect talk.say(move) }
   (talk.ending(), talk.exchanges.size - start.exchanges.size)
 }
 
+// Taking back more never closes a way, so it's enough that one fewer wouldn't do.
+fn is_fewest_to_take_back(terms: Terms, moves: [Move], count: Int, with_hers: Bool) -> Bool {
+  kept = moves.size - count
+  fewest_remarks(Talk.replayed(terms, moves[..kept]), with_hers) is not none
+    and fewest_remarks(Talk.replayed(terms, moves[..kept + 1]), with_hers) is none
+}
+
 fn expect_the_best_that_is_left(terms: Terms, talk: Talk) {
-  if talk.now.is_over() { return }
-  outcome = outcome_of_hints(terms, talk)
-  if fewest_remarks(talk, true) is some(fewest) {
-    expect outcome == (some(Ending.both_admitted), fewest)
+  moves = talk.moves()
+  given = hint(terms, moves)
+  if talk.now.admitted_in is :room {
+    expect given is none
+  } else if fewest_remarks(talk, true) is some(fewest) {
+    expect given is :say(_)
+    expect outcome_of_hints(terms, talk) == (some(Ending.both_admitted), fewest)
   } else if fewest_remarks(talk, false) is some(fewest) {
-    expect outcome == (some(Ending.he_admitted), fewest)
+    expect given is :make_do(_, count) and is_fewest_to_take_back(terms, moves, count, true)
+    expect outcome_of_hints(terms, talk) == (some(Ending.he_admitted), fewest)
   } else {
-    expect outcome == (none, 0)
+    expect given is :take_back(count) and is_fewest_to_take_back(terms, moves, count, false)
   }
 }
 

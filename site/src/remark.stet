@@ -47,6 +47,9 @@ pub fn Move.is_dismissed_from(self, answering: Layer) -> Bool {
   @remark.tone != :warm and @voice.depth > answering.depth
 }
 
+// She makes her admission only once in an evening, and from a puppet it doesn't count.
+pub fn Move.wastes_her_admission(self) -> Bool { @remark == :confession and @voice != :room }
+
 // With bare hands, a remark does just what the table says.
 pub proof fn bare_hands_muffle_nothing(move: Move) {
   require move.voice == :room

@@ -2,15 +2,22 @@
 import icons { Icon }
 import ./game
 import ./hint { Hint }
+import ./remark { Move }
 import ./stage/portrait { VoicePortrait }
 import ./wording { manner }
 
+fn suggestion(move: Move) -> Text {
+  "Psst. Try “{game.night.beat(move.remark).title}” {manner(:daughter, move.voice)}."
+}
+
+fn remarks(count: Int) -> Text { count.with_noun("remark", "remarks") }
+
 fn whispered(hint: Hint) -> Text {
   match hint {
-    :say(move) =>
-      "Psst. Try “{game.night.beat(move.remark).title}” {manner(:daughter, move.voice)}."
-    :take_back(count) =>
-      "It can't be done from here. Take back {count.with_noun("remark", "remarks")}."
+    :say(move) => suggestion(move)
+    :make_do(move, count) =>
+      "{suggestion(move)} The best ending is out of reach unless you take back {remarks(count)}."
+    :take_back(count) => "It can't be done from here. Take back {remarks(count)}."
   }
 }
 

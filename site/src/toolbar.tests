@@ -81,34 +81,6 @@ test "it's the evening that was asked about that starts over, though another tab
   expect speakers(second) == ["The Moth"]
 }
 
-test "the smaller puppet's hint is about the evening that's open" {
-  // Friday could still be won after these, but Sunday has no time for them.
-  tab = open_after(:sunday, List.filled(3, (Remark.question, Layer.pantry)))
-  tab.click("Ask the smaller puppet")
-  expect tab.texts(css(".whisper p")) == ["It can't be done from here. Take back 1 remark."]
-}
-
-test "the smaller puppet names Nell's puppet, when that's who should speak" {
-  tab = open_after(:friday, [(:sorrow, :room)])
-  tab.click("Ask the smaller puppet")
-  expect tab.texts(css(".whisper p")) == ["Psst. Try “Did you read it?” through the Mouse."]
-}
-
-test "the smaller puppet picks a remark and a voice, and its advice wins the evening" {
-  set_time_limit(2m)
-  tab = open_tab("/")
-  tab.click("Ask the smaller puppet")
-  expect tab.texts(css(".whisper p")) == ["Psst. Try “She stopped writing” with bare hands."]
-  for _ in 0..6 {
-    tab.click("Ask the smaller puppet")
-    tab.click(css(".say"))
-    expect tab.count(css(".whisper p")) == 0
-    wait(4s)
-  }
-
-  expect tab.is_visible("He said it himself") and tab.is_disabled("Ask the smaller puppet")
-}
-
 fn ask_the_mouse(tab: BrowserTab) -> Text {
   tab.click("Ask the smaller puppet")
   tab.texts(css(".whisper p")).join("")
@@ -120,11 +92,38 @@ fn follow_the_mouse(tab: BrowserTab) -> (Text, Int) {
   while tab.count(css("#ending")) == 0 {
     tab.click("Ask the smaller puppet")
     tab.click(css(".say"))
+    expect tab.count(css(".whisper p")) == 0
     wait(4s)
     count += 1
   }
 
   (tab.texts(css("#ending")).join(""), count)
+}
+
+test "the smaller puppet's hint is about the evening that's open" {
+  // Friday could still be won after these, but Sunday has no time for them.
+  tab = open_after(:sunday, List.filled(3, (Remark.question, Layer.pantry)))
+  tab.click("Ask the smaller puppet")
+  expect tab.texts(css(".whisper p")) == ["It can't be done from here. Take back 1 remark."]
+}
+
+test "the smaller puppet names Nell's puppet only when that's who should speak" {
+  tab = open_after(:friday, [(:sorrow, :pantry)])
+  expect ask_the_mouse(tab) == "Psst. Try “Did you read it?” through the Mouse."
+  tab.click(css(".say"))
+  wait(4s)
+  expect ask_the_mouse(tab) == "Psst. Try “She left it out” with bare hands."
+}
+
+test "the smaller puppet picks a remark and a voice, and its advice gives the best endings" {
+  set_time_limit(2m)
+  tab = open_tab("/")
+  expect ask_the_mouse(tab) == "Psst. Try “She stopped writing” through the Mouse."
+  for (night, fewest) in [("friday", 6), ("saturday", 9), ("sunday", 9)] {
+    tab.click(css(".night.{night}"))
+    expect follow_the_mouse(tab) == ("Four bare hands", fewest)
+    expect tab.is_disabled("Ask the smaller puppet")
+  }
 }
 
 test "the smaller puppet doesn't spend Nell's admission when the best ending can be had" {
@@ -152,6 +151,11 @@ test "the smaller puppet says when the evening can't be saved" {
   expect tab.is_visible("It can't be done from here. Take back 1 remark.")
   tab.click("Take it back")
   expect tab.count(css(".whisper p")) == 0
+}
+
+test "where neither ending is left, the smaller puppet counts back to his admission" {
+  tab = open_after(:friday, [(:joke, :room), (:memory, :room)])
+  expect ask_the_mouse(tab) == "It can't be done from here. Take back 1 remark."
 }
 
 test "holding U down takes back one remark, and not the whole evening" {
