@@ -63,6 +63,15 @@ test "a midnight with nothing admitted says so, and can be tried again without a
   expect tab.is_visible("11 remarks until midnight") and tab.count(css(".advice")) == 1
 }
 
+test "the ending doesn't deny a slip that he made with bare hands" {
+  set_time_limit(2m)
+  tab = open_after(:saturday, [(:joke, :room), (:complaint, :room)])
+  expect speakers(tab).last() == "Dad"
+    and last_words(tab).contains("I couldn't give you the letter")
+  for _ in 0..8 { say(tab, "Did it ever come?", "The Mouse") }
+  expect outcome(tab) == ["Midnight", "He never said it outright. Nell kept her own to herself."]
+}
+
 test "each evening ends in its own words, and only his last admission is said to count" {
   set_time_limit(2m)
   for (night, admission, epilogue, coda) in [
