@@ -3,7 +3,7 @@ import ./helpers {
   carry_friday_to_the_bear, figures, last_words, open_after, say, speakers, win_friday,
 }
 import ./layer { Layer }
-import ./remark { Remark }
+import ./remark { Move, Remark }
 import ./story/plays { best_play }
 
 with test_tabs
@@ -70,6 +70,18 @@ test "the ending doesn't deny a slip that he made with bare hands" {
     and last_words(tab).contains("I couldn't give you the letter")
   for _ in 0..8 { say(tab, "Did it ever come?", "The Mouse") }
   expect outcome(tab) == ["Midnight", "He never said it outright. Nell kept her own to herself."]
+}
+
+// Any of his answers may be a slip, so the verdict can only speak of his answer to the question.
+test "however an evening ends without his admission, the verdict says only that" (
+  night: Night,
+  moves: List<Move>,
+) {
+  var talk = Talk(night.script().terms)
+  for move in moves { _ = talk.say(move) }
+  while talk.ending() is none { expect talk.say(Move { remark: :question, voice: :pantry }) }
+  expect verdict(talk).starts_with("He never said it outright. Nell ")
+    == not talk.exchanges.any(exchange => exchange.reply == :admitted)
 }
 
 test "each evening ends in its own words, and only his last admission is said to count" {
