@@ -15,8 +15,7 @@ It's written in Stet, and needs Node 22.15 or later. Stet's pages are experiment
 The brief doesn't settle these, and no claim rules them out.
 1. **Should a lost evening be erased without asking?** It is now, by "Try the evening again" or "Start over", though taking back a remark might have saved it. If Nell had made her admission with bare hands, its hand goes too. It could always ask.
 2. **Should Nell be able to carry her admission outward, as he does?** Once a puppet has made it, she can't make it again, so it never counts that evening. She could be allowed to repeat it in a nearer voice.
-3. **May he give himself away without its counting?** Only his answer to the question is an admission. But with bare hands he can say "It was addressed to me, and I reviewed it" on Friday, or "I couldn't give you the letter" on Saturday, and the ending can still be "He admitted nothing." Those lines could be more guarded.
-4. **Does "each real person and event" include the passing ones?** The play, the van in the ford, the two removal men and the ward sister have no fixed counterparts. They could join the table.
+3. **Does "each real person and event" include the passing ones?** The play, the van in the ford, the two removal men and the ward sister have no fixed counterparts. They could join the table.
 
 ## The rules that it keeps
 The proofs are about the rules. None says what the page draws, so that's only tested.
@@ -31,7 +30,7 @@ The proofs are about the rules. None says what the page draws, so that's only te
 - Proved: this holds for every reply in every conversation, and more comfort never sends him deeper.
 - Tested: the thresholds, and that the page draws the right puppet and gives it that layer's words.
 
-**An admission counts only once it has been made without a puppet.**
+**An admission counts only once it has been made without a puppet.** Only his answer to the question is an admission. He may let something slip in another answer, even with bare hands, and the ending is still "He never said it outright."
 - Proved: an evening ends well if he has admitted it with bare hands, and never otherwise. It has the best ending just when Nell has made her own with bare hands too. An evening's tally is exactly how many of those two were made with bare hands.
 - Proved: he admits it just when he's asked from no deeper than he answers, enough has sunk in, he has some comfort left, and it's the next layer out. So it never skips a layer. If he denies it, dodges or repeats himself, it's for the reason that goes with that reply.
 - Proved: he leaves just when his comfort is gone, and that's the ending even on the last remark. It's midnight just when the remarks have run out with him at the table, and no admission of his that counts.

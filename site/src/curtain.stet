@@ -36,7 +36,7 @@ fn leftover(talk: Talk) -> Str {
 // Says what counts between the two of them, and what doesn't.
 fn verdict(talk: Talk) -> Text {
   his = match talk.now.admitted_in {
-    none => "He admitted nothing."
+    none => "He never said it outright."
     :room => "His admission counts."
     some(layer) => "He only admitted it {wording.manner(:father, layer)}, so it doesn't count."
   }

@@ -56,7 +56,7 @@ test "at midnight, what only the puppets said doesn't count" {
 
 test "a midnight with nothing admitted says so, and can be tried again without a question" {
   tab = open_after(:sunday, List.filled(11, (Remark.question, Layer.pantry)))
-  expect outcome(tab) == ["Midnight", "He admitted nothing. Nell kept her own to herself."]
+  expect outcome(tab) == ["Midnight", "He never said it outright. Nell kept her own to herself."]
   expect tab.has_text(css(".epilogue"), "It's as it always was.")
   expect tab.count(css(".advice")) == 0
   tab.click("Try the evening again")
@@ -151,7 +151,7 @@ test "he walks out if she pushes too hard, and the evening can be tried again" {
   tab = open_tab("/")
   say(tab, "Six nights a week", "Bare hands")
   expect outcome(tab)
-    == ["He has gone up to bed", "He admitted nothing. Nell kept her own to herself."]
+    == ["He has gone up to bed", "He never said it outright. Nell kept her own to herself."]
   expect tab.count(css(".stage.alone")) == 1
   tab.click("Try the evening again")
   expect figures(tab) == ["3", "0", "6"] and tab.count(css(".stage.alone")) == 0
@@ -164,5 +164,5 @@ test "if he walks out on the last remark, he has gone to bed, though it's midnig
   say(tab, "Row C", "Bare hands")
   expect tab.is_visible("0 remarks until midnight")
   expect outcome(tab)
-    == ["He has gone up to bed", "He admitted nothing. Nell kept her own to herself."]
+    == ["He has gone up to bed", "He never said it outright. Nell kept her own to herself."]
 }
