@@ -87,3 +87,15 @@ test "the steps and the advice follow the admission outward" {
   expect tab.texts(css(".advice")) == ["Ask the question when it will leave his comfort at 4 to 6."]
   expect tab.texts(css(".admission .direction")) == ["admitting it, in the story"]
 }
+
+test "the advice names the voices that may ask, once the Mouse would be waved off" {
+  tab = open_after(:friday, [(:sorrow, :room), (:question, :pantry), (:memory, :room)])
+  expect forecast(tab, "Did you read it?", "The Mouse")
+    == "He'll answer through the Bear, and wave it off as only a story."
+  expect tab.texts(css(".advice")) == [
+    "Ask the question through the Fox or with bare hands when it will leave his comfort at 4 to 6.",
+  ]
+  say(tab, "Did you read it?", "The Fox")
+  expect tab.texts(css(".advice"))
+    == ["Ask the question with bare hands when it will leave his comfort at 7 to 10."]
+}
