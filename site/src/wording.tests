@@ -1,0 +1,30 @@
+import ./layer { max_comfort }
+import ./standing { Needs }
+
+// Advice that names none of her voices allows them all.
+fn voices_allowed_by(words: Str) -> List<Layer> {
+  named = Layer.all.filter(voice => words.contains(manner(:daughter, voice)))
+  if named.is_empty() { Layer.all } else { named }
+}
+
+test "doing as the advice says gets his admission, and it rules out no voice that would" {
+  needs = Needs { pantry: 1, wood: 2, room: 3 }
+  stages: List<Layer?> = [none, :pantry, :wood]
+  for admitted_in in stages {
+    for sunk_in in 0..=3 {
+      now = Standing { comfort: 5, nerve: 5, turns_left: 5, needs, sunk_in, admitted_in }
+      words = advice(now)
+      (low, high) = now.next_layer().comfort_span()
+      expect words.ends_with("his comfort at {low} to {high}.")
+      for voice in Layer.all {
+        for comfort in 1..=max_comfort {
+          ready = Standing { ..now, comfort, sunk_in: 3 }
+          asked = ready.respond(Move { remark: :question, voice }) else panic("she can't ask")
+          if low <= asked.after.comfort <= high {
+            expect (asked.reply == :admitted) == voices_allowed_by(words).has(voice)
+          }
+        }
+      }
+    }
+  }
+}
