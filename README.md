@@ -55,7 +55,7 @@ The proofs are about the rules. None says what the page draws, so that's only te
 - Proved: a hint never suggests a remark that Nell can't say, or taking back more than she has said. The search's short cut is safe, since its positions leave out nothing that matters but nerve and time, and more of those never hurts.
 - Tested: that the search takes only that short cut, so that its hints reach the best ending that's left in the fewest remarks, and count back rightly. It's compared with trying everything, on small evenings, on drawn conversations, and one slip away from a winning play of each real one.
 
-These are only tested too: that every evening can reach its best ending, the meters and forecasts as they're shown, that nothing shows his answer before he gives it, the keys, and the layout in windows from 320 pixels each way. The sound's pitches are tested, but nobody has listened to them.
+These are only tested too: that every evening can reach its best ending, the meters and forecasts as they're shown, that the advice names just the voices that may ask the question, that nothing shows his answer before he gives it, the keys, and the layout in windows from 320 pixels each way. The sound's pitches are tested, but nobody has listened to them.
 
 ## What the brief left open
 - He can be too comfortable. If he's further out than the admission has come, he dodges, so kindness alone doesn't win.

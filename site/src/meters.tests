@@ -71,8 +71,10 @@ test "the forecast tells an admission from a repeat, and doesn't warn of one tha
   say(tab, ask, "The Mouse")
   expect forecast(tab, ask, "The Mouse")
     == "He'll answer through the Moth, who has admitted it already."
-  expect tab.texts(css(".advice"))
-    == ["Let 1 more sink in, then ask the question, leaving his comfort at 4 to 6."]
+  expect tab.texts(css(".advice")) == [
+    "Let 1 more sink in, then ask the question through the Fox or with bare hands, "
+      + "leaving his comfort at 4 to 6.",
+  ]
 }
 
 test "the steps and the advice follow the admission outward" {
@@ -84,7 +86,9 @@ test "the steps and the advice follow the admission outward" {
   say(tab, "Did you read it?", "The Mouse")
   expect tab.texts(css(".steps .made")) == ["The Moth"]
   expect tab.texts(css(".steps [aria-current]")) == ["The Bear"]
-  expect tab.texts(css(".advice")) == ["Ask the question when it will leave his comfort at 4 to 6."]
+  expect tab.texts(css(".advice")) == [
+    "Ask the question through the Fox or with bare hands when it will leave his comfort at 4 to 6.",
+  ]
   expect tab.texts(css(".admission .direction")) == ["admitting it, in the story"]
 }
 

@@ -1,6 +1,6 @@
 // How the page puts the rules' answers into words.
 import ./cast { Figure, counterpart }
-import ./layer { Layer }
+import ./layer { Layer, outward }
 import ./line { capitalized }
 import ./remark { Move }
 import ./standing { Exchange, Standing }
@@ -23,16 +23,25 @@ pub fn signed(change: Int) -> Text {
   if change < 0 { "−{change.abs()}" } else { "+{change}" }
 }
 
+// The voices in which he'd take the question seriously, unless that's all of them.
+fn asking_voices(answering: Layer) -> Text {
+  voices =
+    outward.filter(voice => not Move { remark: :question, voice }.is_dismissed_from(answering))
+  if voices == outward { return "" }
+  " " + voices.map(voice => manner(:daughter, voice)).join(" or ")
+}
+
 // What the player has to do next.
 pub fn advice(now: Standing) -> Text {
   layer = now.next_layer()
   (low, high) = layer.comfort_span()
   missing = now.needs.of(layer) - now.sunk_in
+  question = "the question{asking_voices(layer)}"
   if missing > 0 {
-    return "Let {missing} more sink in, then ask the question, leaving his comfort at {low} to {high}."
+    return "Let {missing} more sink in, then ask {question}, leaving his comfort at {low} to {high}."
   }
 
-  "Ask the question when it will leave his comfort at {low} to {high}."
+  "Ask {question} when it will leave his comfort at {low} to {high}."
 }
 
 pub fn forecast(exchange: Exchange) -> Text {
