@@ -14,8 +14,7 @@ It's written in Stet, and needs Node 22.15 or later. Stet's pages are experiment
 ## Questions for the owner
 The brief doesn't settle these, and no claim rules them out.
 1. **Should a lost evening be erased without asking?** It is now, by "Try the evening again" or "Start over", though taking back a remark might have saved it. If Nell had made her admission with bare hands, its hand goes too. It could always ask.
-2. **Should Nell be able to carry her admission outward, as he does?** Once a puppet has made it, she can't make it again, so it never counts that evening. She could be allowed to repeat it in a nearer voice.
-3. **Does "each real person and event" include the passing ones?** The play, the van in the ford, the two removal men and the ward sister have no fixed counterparts. They could join the table.
+2. **Does "each real person and event" include the passing ones?** The play, the van in the ford, the two removal men and the ward sister have no fixed counterparts. They could join the table.
 
 ## The rules that it keeps
 The proofs are about the rules. None says what the page draws, so that's only tested.
@@ -60,7 +59,7 @@ These are only tested too: that every evening can reach its best ending, the met
 ## What the brief left open
 - He can be too comfortable. If he's further out than the admission has come, he dodges, so kindness alone doesn't win.
 - Nell has a limited supply of nerve, which is why a hard thing is easier for her to say from far away.
-- She has an admission of her own each evening. It can be made only once, and it also counts only with bare hands.
+- She has an admission of her own each evening. It can be made only once, and it also counts only with bare hands. The forecast warns of both whenever a puppet would make it.
 - At no comfort he leaves the table, and the evening is lost.
 - The evenings can be played in any order. Starting one over forgets how it ended.
 

@@ -69,7 +69,7 @@
 .welcome b { color: var(--ink) }
 
 .forecast { margin: auto 0 0; color: var(--hurt); font-size: 0.875rem }
-.forecast.heard { color: var(--faint) }
+.forecast.heard:not(.wasteful) { color: var(--faint) }
 .forecast.admitted { color: var(--room); font-weight: 600 }
 
 .say:enabled { background: var(--layer); color: var(--night) }

@@ -93,7 +93,13 @@ view Rehearsal(move: Move) {
   <div class="rehearsal" data-layer={move.voice.name}>
     <Words line={game.night.her_line(move)}/>
     if game.forecast is some(exchange) {
-      <p class="forecast {exchange.reply.name}" role="status">{wording.forecast(exchange)}</p>
+      <p
+        class="forecast {exchange.reply.name}"
+        class.wasteful={move.wastes_her_admission()}
+        role="status"
+      >
+        {wording.forecast(exchange)}
+      </p>
     } else {
       <p class="forecast" role="status">{wording.shortfall(move, game.shown.now)}</p>
     }

@@ -3,6 +3,9 @@ import ./helpers { figures, open_after, say }
 
 with test_tabs
 
+const waste_warning =
+  "Nell's admission won't count, from a puppet, and she can't make it again tonight."
+
 fn forecast(tab: BrowserTab, title: Str, voice: Str) -> Text {
   tab.click(title)
   tab.click(voice)
@@ -51,7 +54,7 @@ test "the forecast warns of each way that a remark can fail" {
   tab = open_tab("/")
   expect forecast(tab, "Row C", "Bare hands").ends_with("He'll leave the table.")
   expect forecast(tab, "Did you read it?", "The Mouse").ends_with("Too little has sunk in.")
-  expect forecast(tab, "She left it out", "The Fox").ends_with("won't count, from a puppet.")
+  expect forecast(tab, "She left it out", "The Fox") == "He'll answer through the Bear. {waste_warning}"
   say(tab, "Why she came", "Bare hands")
   expect forecast(tab, "Row C", "The Mouse")
     == "He'll answer with bare hands, and wave it off as only a story."
@@ -75,6 +78,13 @@ test "the forecast tells an admission from a repeat, and doesn't warn of one tha
     "Let 1 more sink in, then ask the question through the Fox or with bare hands, "
       + "leaving his comfort at 4 to 6.",
   ]
+}
+
+test "the forecast warns that her admission would be wasted, even if he'd wave it off" {
+  tab = open_after(:saturday, [])
+  expect forecast(tab, "She picked the day", "The Fox")
+    == "He'll answer with bare hands, and wave it off as only a story. {waste_warning}"
+  expect forecast(tab, "She picked the day", "Bare hands") == "He'll answer with bare hands."
 }
 
 test "the steps and the advice follow the admission outward" {

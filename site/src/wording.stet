@@ -45,10 +45,14 @@ pub fn advice(now: Standing) -> Text {
 }
 
 pub fn forecast(exchange: Exchange) -> Text {
+  if not exchange.move.wastes_her_admission() { return his_reaction(exchange) }
+  "{his_reaction(exchange)} Nell's admission won't count, from a puppet, "
+    + "and she can't make it again tonight."
+}
+
+fn his_reaction(exchange: Exchange) -> Text {
   answer = "He'll answer {manner(:father, exchange.layer)}"
   match exchange.reply {
-    :heard if exchange.move.remark == :confession and exchange.move.voice != :room =>
-      "{answer}. Nell's admission won't count, from a puppet."
     :heard => "{answer}."
     :dismissed => "{answer}, and wave it off as only a story."
     :denied => "{answer}, and deny it. Too little has sunk in."

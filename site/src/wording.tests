@@ -1,4 +1,5 @@
 import ./layer { max_comfort }
+import ./remark { Remark }
 import ./standing { Needs }
 
 // Advice that names none of her voices allows them all.
@@ -24,6 +25,21 @@ test "doing as the advice says gets his admission, and it rules out no voice tha
             expect (asked.reply == :admitted) == voices_allowed_by(words).has(voice)
           }
         }
+      }
+    }
+  }
+}
+
+test "whatever he'd answer, she's warned just when a puppet would make her admission" {
+  needs = Needs { pantry: 1, wood: 2, room: 3 }
+  for comfort in 1..=max_comfort {
+    now = Standing { comfort, nerve: 5, turns_left: 5, needs }
+    for remark in Remark.all {
+      for voice in Layer.all {
+        words = forecast(now.respond(Move { remark, voice }) else panic("she can't say it"))
+        is_wasted = remark == :confession and voice is :wood | :pantry
+        expect words.contains("won't count") == is_wasted
+        expect words.contains("can't make it again tonight") == is_wasted
       }
     }
   }
