@@ -13,8 +13,7 @@ It's written in Stet, and needs Node 22.15 or later. Stet's pages are experiment
 
 ## Questions for the owner
 The brief doesn't settle these, and no claim rules them out.
-1. **Should a lost evening be erased without asking?** It is now, by "Try the evening again" or "Start over", though taking back a remark might have saved it. If Nell had made her admission with bare hands, its hand goes too. It could always ask.
-2. **Does "each real person and event" include the passing ones?** The play, the van in the ford, the two removal men and the ward sister have no fixed counterparts. They could join the table.
+1. **Does "each real person and event" include the passing ones?** The play, the van in the ford, the two removal men and the ward sister have no fixed counterparts. They could join the table.
 
 ## The rules that it keeps
 The proofs are about the rules. None says what the page draws, so that's only tested.
@@ -46,7 +45,7 @@ The proofs are about the rules. None says what the page draws, so that's only te
 - Proved: replaying gives back the same conversation. Whatever moves a save holds, it's followed just as far as the rules allow, without a panic.
 - Proved: saying a remark adds just that exchange to the open evening, taking back removes just its last one, and starting over empties the evening. None of the three changes another evening, and opening one changes none.
 - Proved: each of the three is done to the conversation that the player saw, or not at all. If another tab has changed it since, the press only brings the page up to date. That the page passes on what it showed is only tested.
-- Proved, assuming Stet's experimental model of a page: no handler calls `Progress.start_over` unless it has had a yes from the player, or that evening is lost. That the question names the same evening is only tested.
+- Proved, assuming Stet's experimental model of a page: no handler calls `Progress.start_over` unless it has had a yes from the player, or that evening is lost and holds no admission that counts. That the question names the same evening is only tested.
 - Checked by the compiler: no other file can write an evening's moves.
 - Tested: that the page never replaces the whole save, that a key that's held down counts once, and reloads, a second tab, full storage and a save that can't be read.
 
@@ -61,7 +60,7 @@ These are only tested too: that every evening can reach its best ending, the met
 - Nell has a limited supply of nerve, which is why a hard thing is easier for her to say from far away.
 - She has an admission of her own each evening. It can be made only once, and it also counts only with bare hands. The forecast warns of both whenever a puppet would make it.
 - At no comfort he leaves the table, and the evening is lost.
-- The evenings can be played in any order. Starting one over forgets how it ended.
+- The evenings can be played in any order. Starting one over forgets how it ended, so the page asks first, unless it's lost and nothing in it counts.
 
 ## Where things are
 All of this is in site/src.

@@ -18,6 +18,11 @@ import ./transcript { Transcript }
 // No handler starts an evening over unless the player has agreed, or that evening was lost anyway.
 claim before Progress.start_over(_, seen) { dialog.confirm returned true or seen.is_lost() }
 
+// Nor does one erase an admission that counts without a yes, even from a lost evening.
+claim before Progress.start_over(_, seen) {
+  dialog.confirm returned true or seen.talk(seen.night).admissions_that_count() == 0
+}
+
 view Page() {
   var leaflet: Leaflet? = none
 

@@ -157,6 +157,42 @@ test "he walks out if she pushes too hard, and the evening can be tried again" {
   expect figures(tab) == ["3", "0", "6"] and tab.count(css(".stage.alone")) == 0
 }
 
+test "a lost evening that holds Nell's admission is erased only after a yes" {
+  set_time_limit(2m)
+  tab = open_tab("/")
+  say(tab, "She left it out", "Bare hands")
+  say(tab, "Row C", "Bare hands")
+  say(tab, "Six nights a week", "The Mouse")
+  for button in ["Try the evening again", "Start over"] {
+    tab.click(button)
+    expect tab.is_visible("Start Friday over?")
+    tab.click("Cancel")
+    expect tab.is_visible("He has gone up to bed") and speakers(tab).size == 7
+    expect tab.count(css(".friday .hands svg")) == 1
+  }
+
+  tab.click("Try the evening again")
+  tab.click("Unsay it all")
+  expect speakers(tab) == ["The Moth"] and tab.count(css(".hands")) == 0
+
+  say(tab, "Six nights a week", "Bare hands")
+  expect tab.is_visible("He has gone up to bed")
+  tab.click("Try the evening again")
+  expect speakers(tab) == ["The Moth"] and not tab.is_visible("Start Friday over?")
+}
+
+test "at midnight, starting over asks if she made her admission, but not if a puppet did" {
+  for voice in Layer.all {
+    stalling = List.filled(10, (Remark.question, Layer.pantry))
+    tab = open_after(:sunday, [(Remark.confession, voice)] + stalling)
+    expect tab.is_visible("Midnight")
+    tab.click("Start over")
+    expect tab.is_visible("Start Sunday over?") == (voice == :room)
+    expect speakers(tab).size == if voice == :room { 23 } else { 1 }
+    tab.close()
+  }
+}
+
 test "if he walks out on the last remark, he has gone to bed, though it's midnight too" {
   set_time_limit(2m)
   tab = open_tab("/")

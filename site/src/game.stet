@@ -105,15 +105,17 @@ pub fn take_back() {
   @voice = last.voice
 }
 
-// An evening that has been lost is the only kind that isn't worth asking about.
+// The only evening that isn't worth asking about is a lost one, in which nothing counts.
 pub action start_over() {
   skip if running
 
   seen = @saved.value
   evening = seen.night
   is_lost = @unanswered is none and seen.is_lost()
+  is_worthless = is_lost and seen.talk(evening).admissions_that_count() == 0
   detail = "Everything that was said on {evening.day} will be unsaid."
-  if is_lost or await dialog.confirm("Start {evening.day} over?", detail, accept: "Unsay it all") {
+  if is_worthless
+      or await dialog.confirm("Start {evening.day} over?", detail, accept: "Unsay it all") {
     @saved.change(it => it.start_over(seen))
     settle()
   }

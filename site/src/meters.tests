@@ -54,7 +54,8 @@ test "the forecast warns of each way that a remark can fail" {
   tab = open_tab("/")
   expect forecast(tab, "Row C", "Bare hands").ends_with("He'll leave the table.")
   expect forecast(tab, "Did you read it?", "The Mouse").ends_with("Too little has sunk in.")
-  expect forecast(tab, "She left it out", "The Fox") == "He'll answer through the Bear. {waste_warning}"
+  expect forecast(tab, "She left it out", "The Fox")
+    == "He'll answer through the Bear. {waste_warning}"
   say(tab, "Why she came", "Bare hands")
   expect forecast(tab, "Row C", "The Mouse")
     == "He'll answer with bare hands, and wave it off as only a story."
