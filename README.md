@@ -11,17 +11,13 @@ The page shows what a remark will do before you say it, and any remark can be ta
 
 It's written in Stet, and needs Node 22.15 or later. Stet's pages are experimental, and this one has only been tried in Chromium.
 
-## Questions for the owner
-The brief doesn't settle these, and no claim rules them out.
-1. **Does "each real person and event" include the passing ones?** The play, the van in the ford, the two removal men and the ward sister have no fixed counterparts. They could join the table.
-
 ## The rules that it keeps
 The proofs are about the rules. None says what the page draws, so that's only tested.
 
-**Each real person and event keeps one counterpart in each layer.** The script marks a name as `[mother]`, which is looked up in one table of fifteen people, things and events.
+**Each real person and event keeps one counterpart in each layer.** The script marks a name as `[mother]`, which is looked up in one table of sixteen people, things and events. A person or event that comes up in only one remark and its answer, such as the van in the ford or the ward sister, needs no counterpart.
 - Proved: everyone in that table has a name in every layer, and no name is used twice.
 - Tested, for each evening's whole script and his stock replies: no spoken line spells out one of those names or borrows another layer's. Each evening is spoken from its own script, and a line's three tellings name the same figures.
-- Matched by hand: Nell and Dad across a line's tellings, since they're often "I" and "you", and passing details such as a van or a frog, which aren't in the table.
+- Matched by hand: Nell and Dad across a line's tellings, since they're often "I" and "you", and the passing details that aren't in the table.
 - Checked at run time: a mark that isn't in the table panics.
 
 **He answers at the shallowest layer that his present comfort allows.** That's his comfort once he has heard the remark: bare hands from 7, the Bear from 4, and the Moth below that.

@@ -8,6 +8,7 @@ pub table Figure | room: Str            | wood: Str               | pantry: Str 
   audience       | "the audience"       | "the crows"             | "the spoons"
   theatre        | "the theatre"        | "the fairground"        | "the street lamp"
   diary          | "the diary"          | "the secret song"       | "the hidden crumb"
+  play           | "the play"           | "the lonely jig"        | "the prize pudding"
   college        | "the college"        | "the far hills"         | "the garden"
   letter         | "the letter"         | "the map"               | "the key"
   call           | "the phone call"     | "the long howl"         | "the small squeak"

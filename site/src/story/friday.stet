@@ -17,9 +17,9 @@ pub const evening = Script {
     pantry: "Everybody larger than me is busy. You may ask me instead. I am very small, and nothing I say counts.",
   },
   admission: Telling {
-    room: "I read [diary], [daughter]. I knew you were lonely, and I didn't knock on your door. I made a play of it. I'm sorry.",
-    wood: "[father] listened at the den and learned [diary] by heart. He could have gone in to her. He went and danced to it.",
-    pantry: "It was [father] who took [diary]. He knew whose it was. It was the best thing he had ever tasted.",
+    room: "I read [diary], [daughter]. I knew you were lonely, and I didn't knock on your door. I made [play] out of it. I'm sorry.",
+    wood: "[father] listened at the den and learned [diary] by heart. He could have gone in to her. He went and made [play] out of it.",
+    pantry: "It was [father] who took [diary]. He knew whose it was. It was the best thing he had ever tasted, and he made [play] out of it.",
   },
   epilogue: "He goes to the bench and comes back with a small green book, its lock long broken. "
     + "He has carried it through four workshops. He puts it on her side of the table.",
@@ -113,9 +113,9 @@ pub table beat(remark: Remark) -> Beat {
       pantry: "Once, [father] told all [audience] how hungry [daughter] was. He told it so well that he forgot to feed her.",
     },
     answer: Telling {
-      room: "I thought the play was asking. God help me, I thought that's what it was.",
-      wood: "[father] stopped outside that den most nights. He never could think of an opening line.",
-      pantry: "This is the part of the story where [father] hits the window, several times.",
+      room: "I thought [play] was asking. God help me, I thought that's what it was.",
+      wood: "[father] stopped outside that den most nights. He never could think of an opening line, and hoped that [play] would do.",
+      pantry: "[father] had thought that [play] was feeding her. This is the part of the story where he hits the window, several times.",
     },
   }
   :confession => Beat {

@@ -68,6 +68,14 @@ test "no line spells out a name, or borrows one from another layer" {
   }
 }
 
+test "the play has its own name in each layer, wherever he speaks of it" {
+  for telling in [friday.evening.admission, friday.beat(:wound).answer] {
+    expect telling.told_in(:room).text().contains("the play")
+    expect telling.told_in(:wood).text().contains("the lonely jig")
+    expect telling.told_in(:pantry).text().contains("the prize pudding")
+  }
+}
+
 test "each of them speaks in the layer that the rules gave" (night: Night, moves: List<Move>) {
   var talk = Talk(night.script().terms)
   for move in moves { _ = talk.say(move) }
