@@ -17,7 +17,7 @@ fn paragraphs(talk: Talk, ending: Ending, script: Script) -> List<Text> {
     :both_admitted => [script.epilogue, script.coda]
     :he_admitted => [script.epilogue]
     :walked_out => [
-      "He takes the puppets with him. Nell listens to the stairs, all fourteen of them, and the door.",
+      "He takes his puppets with him. Nell listens to the stairs, all fourteen of them, and the door.",
     ]
     :midnight => [
       "The clock strikes, and he says that the boxes won't pack themselves. " + leftover(talk),

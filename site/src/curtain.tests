@@ -153,6 +153,7 @@ test "he walks out if she pushes too hard, and the evening can be tried again" {
   expect outcome(tab)
     == ["He has gone up to bed", "He never said it outright. Nell kept her own to herself."]
   expect tab.count(css(".stage.alone")) == 1
+  expect tab.has_text(css(".epilogue"), "He takes his puppets with him.")
   tab.click("Try the evening again")
   expect figures(tab) == ["3", "0", "6"] and tab.count(css(".stage.alone")) == 0
 }
