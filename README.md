@@ -17,7 +17,8 @@ The proofs are about the rules. None says what the page draws, so that's only te
 **Each real person and event keeps one counterpart in each layer.** The script marks a name as `[mother]`, which is looked up in one table of sixteen people, things and events. A person or event that comes up in only one remark and its answer, such as the van in the ford or the ward sister, needs no counterpart.
 - Proved: everyone in that table has a name in every layer, and no name is used twice.
 - Tested, for each evening's whole script and his stock replies: no spoken line spells out one of those names or borrows another layer's. Each evening is spoken from its own script, and a line's three tellings name the same figures.
-- Matched by hand: Nell and Dad across a line's tellings, since they're often "I" and "you", and the passing details that aren't in the table.
+- Tested, in every telling of those lines: Nell and Dad are never mistaken for each other. Each time that she names one of them, it's checked against a table of whom she means. He never names Nell in a fable, or himself in the room.
+- Matched by hand: that table, the pronouns, the narration, and which details are only passing.
 - Checked at run time: a mark that isn't in the table panics.
 
 **He answers at the shallowest layer that his present comfort allows.** That's his comfort once he has heard the remark: bare hands from 7, the Bear from 4, and the Moth below that.

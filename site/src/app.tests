@@ -16,6 +16,14 @@ test "a remark is retold as the voice changes, with the real names above the fab
   expect tab.is_visible("Say it through the Mouse")
 }
 
+test "the Fox has Nell's sorrow, and Nell's name above her" {
+  tab = open_tab("/")
+  tab.click("She stopped writing")
+  tab.click("The Fox")
+  expect tab.texts(css(".rehearsal .words")).join("").starts_with("The Fox has not sung a note")
+  expect tab.attribute(css(".rehearsal .counterpart", text: "The Fox"), "data-real") == "Nell"
+}
+
 test "he answers from further out as he grows comfortable, whichever voice she uses" {
   tab = open_tab("/")
   say(tab, "His hands", "The Mouse")

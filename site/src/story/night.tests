@@ -14,7 +14,7 @@ fn tellings(night: Night) -> List<Telling> {
   all
 }
 
-// Nell and Dad are left out, since in the room they're mostly "I" and "you".
+// Nell and Dad have tests of their own, since in the room they're mostly "I" and "you".
 fn others_in(line: Line) -> List<Text> {
   Figure.all
     .filter(figure => figure is not :daughter | :father)
@@ -57,6 +57,69 @@ test "a line is about the same people and events in every layer" {
       expect others_in(telling.told_in(:wood)) == real
       expect others_in(telling.told_in(:pantry)) == real
     }
+  }
+}
+
+fn nell_and_dad_in(line: Line) -> Text {
+  line.pieces
+    .filter_map(piece => if piece.figure is :daughter | :father { piece.figure } else { none })
+    .map(figure => figure.room)
+    .join(", ")
+}
+
+// Whom each of her lines means, each time that it names one of the two: in the room, in the wood
+// and in the pantry. No rule gives this, so fill in a row from the sense of the line, and not its
+// marks.
+table meant_by(night: Night, remark: Remark) -> (Str, Str, Str) {
+  :friday   | :joke       => ("", "Dad", "Dad")
+  :friday   | :praise     => ("", "Nell, Dad", "Dad")
+  :friday   | :memory     => ("", "Dad", "Dad")
+  :friday   | :care       => ("", "Nell, Dad", "Nell")
+  :friday   | :complaint  => ("", "Nell, Dad", "Nell")
+  :friday   | :sorrow     => ("", "Nell", "Nell")
+  :friday   | :wound      => ("", "Dad, Nell", "Dad, Nell")
+  :friday   | :confession => ("", "Nell", "Nell, Dad")
+  :friday   | :question   => ("Dad", "Nell, Dad", "")
+  :saturday | :joke       => ("", "Nell", "Dad")
+  :saturday | :praise     => ("", "Dad, Nell", "Dad, Nell")
+  :saturday | :memory     => ("", "Dad", "")
+  :saturday | :care       => ("", "Dad", "Nell, Dad")
+  :saturday | :complaint  => ("", "Nell, Dad", "Nell, Dad")
+  :saturday | :sorrow     => ("", "Nell", "Nell")
+  :saturday | :wound      => ("", "Dad, Nell", "Dad, Nell")
+  :saturday | :confession => ("", "Nell", "Nell")
+  :saturday | :question   => ("Dad", "Nell, Dad", "")
+  :sunday   | :joke       => ("", "", "")
+  :sunday   | :praise     => ("", "Dad", "Dad")
+  :sunday   | :memory     => ("", "Nell", "")
+  :sunday   | :care       => ("", "Nell", "Nell")
+  :sunday   | :complaint  => ("", "Nell", "Nell")
+  :sunday   | :sorrow     => ("", "Nell", "Nell")
+  :sunday   | :wound      => ("", "Dad, Nell", "Nell")
+  :sunday   | :confession => ("", "Nell", "Nell")
+  :sunday   | :question   => ("", "Nell, Dad", "")
+}
+
+test "none of her lines mistakes Nell and Dad for each other, in any telling" {
+  night = each(Night.all)
+  remark = each(Remark.all)
+  (room, wood, pantry) = meant_by(night, remark)
+  says = night.beat(remark).says
+  expect nell_and_dad_in(says.told_in(:room)) == room
+  expect nell_and_dad_in(says.told_in(:wood)) == wood
+  expect nell_and_dad_in(says.told_in(:pantry)) == pantry
+}
+
+// In the room he's "I", and may call her Nell. In a fable he has a name, and she's only "she".
+fn expect_his_way_of_naming(line: Line) {
+  expect not nell_and_dad_in(line).contains(if line.layer == :room { "Dad" } else { "Nell" })
+}
+
+test "none of his lines mistakes Nell and Dad for each other, in any telling" {
+  night = each(Night.all)
+  his: List<Telling> = [night.script().greeting, night.script().admission]
+  for telling in his + Remark.all.map(remark => night.beat(remark).answer) {
+    for layer in Layer.all { expect_his_way_of_naming(telling.told_in(layer)) }
   }
 }
 
@@ -122,6 +185,7 @@ test "each stock reply has the words of the layer that he gives it in" {
   for (reply, layer, opening) in stock_replies {
     line = answer(:friday, :question, reply, layer)
     expect line.layer == layer and line.text().starts_with(opening)
+    expect_his_way_of_naming(line)
     expect_only_marked_names(line)
   }
 }
@@ -131,6 +195,7 @@ test "whichever words he waves it off with, only the Bear speaks of himself by n
     for layer in [Layer.room, :wood] {
       line = answer(:friday, :wound, :dismissed, layer, turns_left)
       expect line.pieces.any(piece => piece.figure == :father) == (layer == :wood)
+      expect_his_way_of_naming(line)
       expect_only_marked_names(line)
     }
   }
