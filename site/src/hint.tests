@@ -1,5 +1,5 @@
-import ./layer { Comfort }
-import ./standing { Needs, Nerve }
+import ./search { every_move }
+import ./standing { Needs, Standing }
 import ./story/night { Night }
 import ./story/plays { best_play }
 import ./talk { Ending }
@@ -35,46 +35,6 @@ test "the Mouse never gives up on an evening that can still be won" {
     for played in 0..moves.size {
       expect hint(night.script().terms, moves[..played]) is :say(_)
     }
-  }
-}
-
-test "the search finds a way through when there is no nerve or time to spare" {
-  needs = Needs { pantry: 2, wood: 4, room: 6 }
-  expect best_move(Standing { comfort: 2, nerve: 4, turns_left: 10, needs }, :his_admission)
-    is not none
-  expect best_move(Standing { comfort: 2, nerve: 4, turns_left: 9, needs }, :his_admission) is none
-}
-
-// This tries everything, with no short cuts.
-fn can_win(standing: Standing) -> Bool {
-  standing.admitted_in is :room
-    or every_move.any(move => standing.respond(move) is some(exchange) and can_win(exchange.after))
-}
-
-type Few = Int where 0 <= it <= 3
-
-test "the search agrees with trying everything" (
-  comfort: Comfort,
-  nerve: Nerve,
-  turns_left: Few,
-  sunk_in: Few,
-  is_halfway: Bool,
-  said: List<Remark>,
-) {
-  standing = Standing {
-    comfort,
-    nerve,
-    turns_left,
-    sunk_in,
-    needs: Needs { pantry: 1, wood: 2, room: 3 },
-    admitted_in: if is_halfway { :wood } else { :pantry },
-    said: Remark.all.filter(remark => said.count(other => other == remark) == 1),
-  }
-
-  move = best_move(standing, :his_admission)
-  expect (move is not none) == can_win(standing)
-  if move is some(first) {
-    expect standing.respond(first) is some(next) and can_win(next.after)
   }
 }
 
