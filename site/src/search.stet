@@ -1,7 +1,11 @@
 // The search for a shortest way from here to an ending.
 import ./layer { Layer }
+import ./outlook {
+  a_wasted_admission_is_owed_for_good, begins_a_shortest_way, can_win, her_own, most_to_spare,
+  wins_by,
+}
 import ./remark { Move, Remark }
-import ./standing { Standing }
+import ./standing { Standing, max_turns }
 import ./talk { Talk }
 
 pub type Goal = best_ending | his_admission
@@ -11,45 +15,82 @@ pub const every_move: List<Move> =
 
 type Route { first: Move?, end: Standing }
 
-spec fn Route.sets_out_from(self, start: Standing) -> Bool {
-  if @first is some(move) { start.obstacle_to(move) is none } else { @end == start }
+// The goal isn't met yet, and some run of remarks would meet it.
+pub spec fn Goal.is_open(self, talk: Talk) -> Bool {
+  not talk.now.is_over() and can_win(talk.now, @is_owed_in(talk), 0)
+}
+
+pub spec fn Goal.is_owed_in(self, talk: Talk) -> Bool {
+  self == :best_ending and talk.confessed_in() is not :room
 }
 
 // A standing has what she has said, but only the talk has the voice that she said it in.
 pub fn next_move(talk: Talk, goal: Goal) -> Move? {
-  if goal == :best_ending and talk.confessed_in() is :wood | :pantry { return none }
+  claim (result is not none) == goal.is_open(talk)
+  claim if result is some(move) { begins_a_shortest_way(move, talk.now, goal.is_owed_in(talk)) }
+
+  if talk.now.is_over() { return none }
+  prove talk.now.said.has(:confession) == (talk.confessed_in() is not none)
+  if goal == :best_ending and talk.confessed_in() is :wood | :pantry {
+    proof a_wasted_admission_is_owed_for_good(talk.now, 0)
+    return none
+  }
+
+  proof said_once(talk.now.said)
   best_move(talk.now, goal)
 }
 
 // This searches a turn at a time. More nerve and more time never hurt, so a route is dropped if one
 // that's no longer has reached the same position with as much nerve.
 fn best_move(start: Standing, goal: Goal) -> Move? {
-  claim if result is some(move) { start.obstacle_to(move) is none }
+  proved require is_midway(start)
+  claim (result is not none) == can_win(start, goal.owes(start), 0)
+  claim if result is some(move) { begins_a_shortest_way(move, start, goal.owes(start)) }
 
+  spec aim = Aim { start, goal, spare: most_to_spare(start, goal.owes(start)) }
+  spec var time: Int = start.turns_left
+  spec var kept = SpecMap<Position, Standing>()
   var routes: List<Route> = [Route { first: none, end: start }]
   var most_nerve = Map<Position, Int>()
   while not routes.is_empty() {
-    invariant every route in routes { route.sets_out_from(start) }
+    // If there's a way at all, one of the routes is still on a shortest one.
+    invariant aim.describes(routes, time, most_nerve, kept)
+    invariant if aim.spare >= 0 { aim.is_kept_by_any(routes) }
 
     var longer = List<Route>()
-    for route in routes {
-      for move in every_move {
+    for at, route in routes {
+      invariant aim.describes(longer, time - 1, most_nerve, kept)
+      invariant if aim.is_kept_by_any(routes[..at]) { aim.is_kept_by_any(longer) }
+
+      spec was_kept = aim.is_kept_by_any(longer)
+      for tried, move in every_move {
+        invariant aim.describes(longer, time - 1, most_nerve, kept)
+        invariant if not aim.is_kept_by_any(longer) {
+          not was_kept
+            and every earlier in every_move[..tried] { not aim.is_met_by(route.end, earlier) }
+        }
+
+        proof wasting_misses_the_aim(aim, route.end, move)
         if goal == :best_ending and move.wastes_her_admission() { continue }
         end = (route.end.respond(move) else continue).after
         first = route.first else move
+        proof a_step_stays_true(aim, route, time, move, end)
         if end.has_admitted_in(:room) {
           if goal == :his_admission or end.said.has(:confession) { return first }
           continue
         }
 
+        proof dropping_keeps_the_aim(aim, longer, end, most_nerve, kept)
         edit nerve = most_nerve.get_or_insert(position_of(end), -1)
         if end.nerve <= nerve { continue }
         nerve = end.nerve
+        spec kept = kept.with_entry(position_of(end), end)
         longer.push(Route { first, end })
       }
     }
 
     routes = longer
+    spec time -= 1
   }
 
   none
@@ -122,5 +163,149 @@ pub proof fn more_nerve_and_time_never_hurt(kept: Standing, dropped: Standing, m
   require outdoes(kept, dropped)
   claim if dropped.respond(move) is some(lost) {
     kept.respond(move) is some(instead) and outdoes(instead.after, lost.after)
+  }
+}
+
+// So a route that's kept can win as the dropped one could, and as much sooner as it's shorter.
+proof fn outdoing_keeps_the_win(
+  kept: Standing,
+  dropped: Standing,
+  owes: Bool,
+  spare: Int,
+  sooner: Int,
+) {
+  require outdoes(kept, dropped) and kept.turns_left - dropped.turns_left >= sooner
+  require kept.said.size + kept.turns_left <= max_turns
+  claim if can_win(dropped, owes, spare) { can_win(kept, owes, spare + sooner) }
+  decreases dropped.turns_left
+
+  prove every move: Move {
+    if wins_by(dropped, owes, move, spare) { wins_by(kept, owes, move, spare + sooner) }
+  } by {
+    prove kept.respond(move) returns _
+    more_nerve_and_time_never_hurt(kept, dropped, move)
+    if kept.respond(move) is some(instead) and dropped.respond(move) is some(lost) {
+      outdoing_keeps_the_win(instead.after, lost.after, owes and move != her_own, spare, sooner)
+    }
+  }
+
+  if dropped.admitted_in is not :room and can_win(dropped, owes, spare) {
+    prove any move: Move { wins_by(dropped, owes, move, spare) }
+    prove any move: Move { wins_by(kept, owes, move, spare + sooner) }
+  }
+}
+
+// An evening could stand like this before he has admitted it with bare hands.
+spec fn is_midway(now: Standing) -> Bool {
+  now.admitted_in is not :room
+    and now.said.size + now.turns_left <= max_turns
+    and every remark: Remark { remark == :question or times(now.said, remark) <= 1 }
+}
+
+proof fn said_once(said: [Remark]) {
+  require every later in 0..said.size {
+    every earlier in 0..later { said[earlier] != said[later] or said[later] == :question }
+  }
+
+  claim every remark: Remark { remark == :question or times(said, remark) <= 1 }
+
+  if said.size > 0 { said_once(said[..said.size - 1]) }
+}
+
+// No route to the best ending wastes her admission, so on a route it's owed until it's said.
+spec fn Goal.owes(self, now: Standing) -> Bool {
+  self == :best_ending and not now.said.has(:confession)
+}
+
+// The search has to reach its goal with as many remarks to spare as the shortest way does.
+spec data Aim { start: Standing, goal: Goal, spare: Int }
+
+spec fn Aim.can_be_met(self, now: Standing) -> Bool { can_win(now, @goal.owes(now), @spare) }
+
+spec fn Aim.is_met_by(self, now: Standing, move: Move) -> Bool {
+  wins_by(now, @goal.owes(now), move, @spare)
+}
+
+spec fn Aim.is_kept_by_any(self, routes: [Route]) -> Bool {
+  any route in routes { @can_be_met(route.end) }
+}
+
+// Nothing that follows from the start can beat the shortest way.
+spec fn Aim.could_reach(self, now: Standing) -> Bool {
+  is_midway(now) and now.needs == @start.needs and not can_win(now, @goal.owes(now), @spare + 1)
+}
+
+// The route has this much time left, and its first move is as good as its end.
+spec fn Aim.is_true_of(self, route: Route, time: Int) -> Bool {
+  @could_reach(route.end)
+    and route.end.turns_left == time
+    and if route.first is some(move) {
+      not @can_be_met(route.end) or @is_met_by(@start, move)
+    } else {
+      route.end == @start
+    }
+}
+
+// Each nerve on record is that of a standing that was `kept`, on this turn or an earlier one.
+spec fn Aim.describes(
+  self,
+  routes: [Route],
+  time: Int,
+  most_nerve: Map<Position, Int>,
+  kept: SpecMap<Position, Standing>,
+) -> Bool {
+  (every route in routes { @is_true_of(route, time) }) and every position, nerve in most_nerve {
+    kept.get(position) is some(standing)
+      and position_of(standing) == position
+      and standing.nerve == nerve
+      and @could_reach(standing)
+      and standing.turns_left >= time
+      and if standing.turns_left == time and @can_be_met(standing) { @is_kept_by_any(routes) }
+  }
+}
+
+proof fn wasting_misses_the_aim(aim: Aim, now: Standing, move: Move) {
+  claim if aim.goal == :best_ending and move.wastes_her_admission() { not aim.is_met_by(now, move) }
+
+  if move.wastes_her_admission() and now.respond(move) is some(exchange) {
+    a_wasted_admission_is_owed_for_good(exchange.after, aim.spare)
+  }
+}
+
+proof fn a_step_stays_true(aim: Aim, route: Route, time: Int, move: Move, end: Standing) {
+  require aim.is_true_of(route, time) and route.end.respond(move)?.after == end
+  require aim.goal == :his_admission or not move.wastes_her_admission()
+
+  spec first = route.first else move
+  claim aim.can_be_met(end) == aim.is_met_by(route.end, move)
+  claim if aim.can_be_met(end) { aim.is_met_by(aim.start, first) }
+  claim end.admitted_in is :room or aim.is_true_of(Route { first, end }, time - 1)
+  claim not can_win(end, aim.goal.owes(end), aim.spare + 1)
+  claim end.turns_left == time - 1
+
+  owes = aim.goal.owes(route.end)
+  prove aim.goal.owes(end) == (owes and move != her_own)
+  prove not wins_by(route.end, owes, move, aim.spare + 1)
+}
+
+// A shortest way can't be outdone from an earlier turn, so its rival is among this turn's routes.
+proof fn dropping_keeps_the_aim(
+  aim: Aim,
+  routes: [Route],
+  end: Standing,
+  most_nerve: Map<Position, Int>,
+  kept: SpecMap<Position, Standing>,
+) {
+  require aim.describes(routes, end.turns_left, most_nerve, kept) and aim.could_reach(end)
+
+  spec is_dropped = most_nerve.get(position_of(end)) is some(nerve) and end.nerve <= nerve
+  claim if is_dropped and aim.can_be_met(end) { aim.is_kept_by_any(routes) }
+
+  if is_dropped and kept.get(position_of(end)) is some(rival) {
+    positions_leave_nothing_out(rival, end)
+    owes = aim.goal.owes(end)
+    prove aim.goal.owes(rival) == owes
+    outdoing_keeps_the_win(rival, end, owes, aim.spare, 0)
+    if rival.turns_left > end.turns_left { outdoing_keeps_the_win(rival, end, owes, aim.spare, 1) }
   }
 }

@@ -9,9 +9,11 @@ test "the search finds a way through when there is no nerve or time to spare" {
 }
 
 // This tries everything, with no short cuts.
-fn can_win(standing: Standing) -> Bool {
+fn is_winnable(standing: Standing) -> Bool {
   standing.admitted_in is :room
-    or every_move.any(move => standing.respond(move) is some(exchange) and can_win(exchange.after))
+    or every_move.any(
+      move => standing.respond(move) is some(exchange) and is_winnable(exchange.after)
+    )
 }
 
 type Few = Int where 0 <= it <= 3
@@ -35,8 +37,8 @@ test "the search agrees with trying everything" (
   }
 
   move = best_move(standing, :his_admission)
-  expect (move is not none) == can_win(standing)
+  expect (move is not none) == is_winnable(standing)
   if move is some(first) {
-    expect standing.respond(first) is some(next) and can_win(next.after)
+    expect standing.respond(first) is some(next) and is_winnable(next.after)
   }
 }

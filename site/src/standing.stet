@@ -3,13 +3,14 @@ import ./layer { Comfort, Layer, answering_layer, max_comfort }
 import ./remark { Move, Remark }
 
 pub const max_nerve = 10
+pub const max_turns = 12
 
 // Hearing him admit it, even through a puppet, gives her this much nerve.
 pub const heartening = 2
 
 pub type Nerve = Int where 0 <= it <= max_nerve
 pub type Weight = Int where 0 <= it <= 10
-pub type Turns = Int where 0 <= it <= 12
+pub type Turns = Int where 0 <= it <= max_turns
 
 // How much has to have sunk in before he'll admit it in each layer.
 pub data Needs { pantry: Weight, wood: Weight, room: Weight }

@@ -1,7 +1,7 @@
 // One evening's conversation, from its first remark to its ending.
 import ./layer { Comfort, Layer, answering_layer }
 import ./remark { Move }
-import ./standing { Exchange, Needs, Nerve, Standing, Turns }
+import ./standing { Exchange, Needs, Nerve, Standing, Turns, max_turns }
 
 // How an evening begins.
 pub data Terms { comfort: Comfort, nerve: Nerve, turns: Turns, needs: Needs }
@@ -24,6 +24,8 @@ pub type Talk { pub readonly now: Standing, pub readonly exchanges: List<Exchang
       @now.said[earlier] != @now.said[later] or @now.said[later] == :question
     }
   }
+  // Each remark uses up a turn.
+  claim @now.said.size + @now.turns_left <= max_turns
   // His comfort is gone after a remark only if he left at it.
   claim every exchange in @exchanges {
     (exchange.reply == :walked_out) == (exchange.after.comfort == 0)
