@@ -47,8 +47,9 @@ The proofs are about the rules. None says what the page draws, so that's only te
 - Tested: that the page never replaces the whole save, that a key that's held down counts once, and reloads, a second tab, full storage and a save that can't be read.
 
 **Following the Mouse never costs the best ending while it can still be had.** A hint is the first remark of a shortest way to the best ending. Where only his admission is left, it leads to that, and gives the fewest remarks to take back to reopen the best ending. Where neither is left, it gives the fewest to take back to reopen his admission.
-- Proved: a hint never suggests a remark that Nell can't say, or taking back more than she has said. The search's short cut is safe, since its positions leave out nothing that matters but nerve and time, and more of those never hurts.
-- Tested: that the search takes only that short cut, so that its hints reach the best ending that's left in the fewest remarks, and count back rightly. It's compared with trying everything, on small evenings, on drawn conversations, and one slip away from a winning play of each real one.
+- Proved: all of that, for any conversation, against every run of remarks that the rules allow. A hint never suggests a remark that Nell can't say, or taking back more than she has said, and there's none once he has admitted it with bare hands.
+- Tested: the hint's words, and that the page chooses the remark and the voice that it names. The hints are also followed to the end and compared with trying everything, from drawn conversations and from one slip off a winning play of each evening.
+- Measured by hand: the slowest hint found takes about a quarter of a second in Chromium.
 
 These are only tested too: that every evening can reach its best ending, the meters and forecasts as they're shown, that the advice names just the voices that may ask the question, that nothing shows his answer before he gives it, the keys, and the layout in windows from 320 pixels each way. The sound's pitches are tested, but nobody has listened to them.
 
@@ -66,7 +67,7 @@ All of this is in site/src.
 |-|-|
 | layer, cast, remark, standing, talk | The rules and their claims |
 | line, story/ | The script, with each line told three ways |
-| hint | The search behind the Mouse's hints |
+| hint, search, outlook | The Mouse's hints, the search behind them, and what they're proved against |
 | progress, game | What's saved, which is only the moves, and the page's state |
 | stage/ | The SVG picture |
 | app, and the rest | The views, their wording, the keys and the sound |

@@ -1,4 +1,5 @@
 // What the Mouse knows: the shortest way from here to the best ending that's left.
+import ./outlook { begins_a_shortest_way, can_win, wins_by }
 import ./remark { Move }
 import ./search { Goal, next_move }
 import ./talk { Talk, Terms }
@@ -19,10 +20,39 @@ pub fn Hint.move(self) -> Move? {
 // Returns none if the evening is already won, or never could have been.
 pub fn hint(terms: Terms, moves: [Move]) -> Hint? {
   // The Mouse never suggests what Nell can't say, or to take back more than she has said.
-  spec now = Talk.replayed(terms, moves).now
+  spec so_far = Talk.replayed(terms, moves)
+  spec now = so_far.now
   claim if result?.move() is some(move) { now.obstacle_to(move) is none }
   claim if result is :take_back(count) | :make_do(_, count) { 1 <= count <= moves.size }
   claim if now.has_admitted_in(:room) { result is none }
+
+  // Following the Mouse never costs the best ending while it can still be had.
+  spec owes = so_far.confessed_in() is not :room
+  claim if can_win(now, owes, 0) and not now.has_admitted_in(:room) {
+    result is :say(move) and wins_by(now, owes, move, 0)
+  }
+
+  // It leads by a shortest way to the best that's left, and counts back to what isn't.
+  claim if Goal.best_ending.is_open(so_far) {
+    result is :say(move) and begins_a_shortest_way(move, now, owes)
+  } else if Goal.his_admission.is_open(so_far) {
+    result?.move() is some(move)
+      and begins_a_shortest_way(move, now, false)
+      and reopens(
+        :best_ending,
+        terms,
+        moves,
+        if result is :make_do(_, count) { some(count) } else { none },
+      )
+  } else if not now.has_admitted_in(:room) {
+    result?.move() is none
+      and reopens(
+        :his_admission,
+        terms,
+        moves,
+        if result is :take_back(count) { some(count) } else { none },
+      )
+  }
 
   talk = Talk.replayed(terms, moves)
   if talk.now.has_admitted_in(:room) { return none }
@@ -36,7 +66,17 @@ pub fn hint(terms: Terms, moves: [Move]) -> Hint? {
   :take_back(try fewest_to_take_back(terms, moves, :his_admission))
 }
 
+// Taking back this many remarks reopens the goal, and no fewer would. With none, no number would.
+spec fn reopens(goal: Goal, terms: Terms, moves: [Move], fewest: Int?) -> Bool {
+  every count in 1..=(fewest else moves.size) {
+    goal.is_open(Talk.replayed(terms, moves[..moves.size - count])) == (fewest == count)
+  }
+}
+
 fn fewest_to_take_back(terms: Terms, moves: [Move], goal: Goal) -> Int? {
+  claim if result is some(count) { 1 <= count <= moves.size }
+  claim reopens(goal, terms, moves, result)
+
   for count in 1..=moves.size {
     earlier = Talk.replayed(terms, moves[..moves.size - count])
     if next_move(earlier, goal) is not none { return count }

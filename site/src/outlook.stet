@@ -2,6 +2,7 @@
 // terms, so nothing here may use the search.
 import ./remark { Move }
 import ./standing { Standing, max_turns }
+import ./talk { Talk }
 
 pub const her_own = Move { remark: :confession, voice: :room }
 
@@ -32,10 +33,23 @@ pub spec fn most_to_spare(now: Standing, owes: Bool) -> Int {
 }
 
 pub spec fn begins_a_shortest_way(move: Move, now: Standing, owes: Bool) -> Bool {
+  claim if result { wins_by(now, owes, move, 0) } by {
+    if now.respond(move) is some(exchange) {
+      sparing_less_is_easier(exchange.after, owes and move != her_own, most_to_spare(now, owes))
+    }
+  }
+
   can_win(now, owes, 0) and wins_by(now, owes, move, most_to_spare(now, owes))
 }
 
-pub proof fn sparing_less_is_easier(now: Standing, owes: Bool, spare: Int) {
+// These wins are the endings that the player is shown.
+pub proof fn a_win_is_a_good_ending(talk: Talk) {
+  require talk.now.is_over()
+  claim can_win(talk.now, talk.confessed_in() is not :room, 0) == (talk.ending() is :both_admitted)
+  claim can_win(talk.now, false, 0) == (talk.ending() is :both_admitted | :he_admitted)
+}
+
+proof fn sparing_less_is_easier(now: Standing, owes: Bool, spare: Int) {
   claim if spare >= 0 and can_win(now, owes, spare) { can_win(now, owes, 0) }
   decreases now.turns_left
 
