@@ -36,7 +36,6 @@ pub fn next_move(talk: Talk, goal: Goal) -> Move? {
     return none
   }
 
-  proof said_once(talk.now.said)
   best_move(talk.now, goal)
 }
 
@@ -202,16 +201,6 @@ spec fn is_midway(now: Standing) -> Bool {
     and every remark: Remark { remark == :question or times(now.said, remark) <= 1 }
 }
 
-proof fn said_once(said: [Remark]) {
-  require every later in 0..said.size {
-    every earlier in 0..later { said[earlier] != said[later] or said[later] == :question }
-  }
-
-  claim every remark: Remark { remark == :question or times(said, remark) <= 1 }
-
-  if said.size > 0 { said_once(said[..said.size - 1]) }
-}
-
 // No route to the best ending wastes her admission, so on a route it's owed until it's said.
 spec fn Goal.owes(self, now: Standing) -> Bool {
   self == :best_ending and not now.said.has(:confession)
@@ -304,7 +293,6 @@ proof fn dropping_keeps_the_aim(
   if is_dropped and kept.get(position_of(end)) is some(rival) {
     positions_leave_nothing_out(rival, end)
     owes = aim.goal.owes(end)
-    prove aim.goal.owes(rival) == owes
     outdoing_keeps_the_win(rival, end, owes, aim.spare, 0)
     if rival.turns_left > end.turns_left { outdoing_keeps_the_win(rival, end, owes, aim.spare, 1) }
   }
