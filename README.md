@@ -25,7 +25,7 @@ The proofs are about the rules. None says what the page draws, so that's only te
 - Proved: this holds for every reply in every conversation, and more comfort never sends him deeper.
 - Tested: the thresholds, and that the page draws the right puppet and gives it that layer's words.
 
-**An admission counts only once it has been made without a puppet.** Only his answer to the question is an admission. He may let something slip in another answer, even with bare hands, and the ending is still "He never said it outright."
+**An admission counts only once it has been made without a puppet.** Only his answer to the question is an admission. He may let something slip in another answer, even with bare hands. If that's all, the ending says "He never said it outright."
 - Proved: an evening ends well if he has admitted it with bare hands, and never otherwise. It has the best ending just when Nell has made her own with bare hands too. An evening's tally is exactly how many of those two were made with bare hands.
 - Proved: he admits it just when he's asked from no deeper than he answers, enough has sunk in, he has some comfort left, and it's the next layer out. So it never skips a layer. If he denies it, dodges or repeats himself, it's for the reason that goes with that reply.
 - Proved: he leaves just when his comfort is gone, and that's the ending even on the last remark. It's midnight just when the remarks have run out with him at the table, and no admission of his that counts.
