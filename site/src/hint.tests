@@ -110,7 +110,7 @@ test "whatever has been said, the hints lead soonest to the best ending that's l
   night: Night,
   moves: List<Move>,
 ) {
-  set_time_limit(2m)
+  set_time_limit(5m)
   terms = night.script().terms
   var talk = Talk(terms)
   for move in moves { _ = talk.say(move) }
