@@ -11,6 +11,20 @@ The page shows what a remark will do before you say it, and any remark can be ta
 
 It's written in Stet, and needs Node 22.15 or later. Stet's pages are experimental, and this one has only been tried in Chromium.
 
+## One weekend
+What's said with bare hands lasts, and nothing else does.
+
+**Keepsakes.** While his Friday admission counts, Nell holds the diary, and while Saturday's does, she holds the letter. Each is an extra remark on every later evening.
+
+| Remark | Won on | Said on | His comfort | Sunk in | Nerve it takes |
+|-|-|-|-|-|-|
+| The green book | Friday | Saturday, Sunday | −1 | +3 | 0 |
+| The envelope | Saturday | Sunday | +3 | +2 | 2 |
+
+A keepsake can be said once in each of its evenings, and is never an admission. Puppets muffle it, and he waves it off when it comes from deeper than he answers. Undoing his admission takes it from her. Where she has already said it, that conversation stays as it is, but if she takes the remark back, she has to win it again. Hints use just the keepsakes that she holds now. No evening needs one for its best ending.
+
+**Monday** is the morning that the van comes, and nothing is said or taken back there. Until all three evenings have ended, won or lost, it only names those that haven't. Then it quotes each of the six admissions in the shallowest layer in which it was made. His comfort is 1, plus 2 for each of his that counts and 1 for each of hers, and he says goodbye in the layer that this allows. Six of six earns a last passage. Every evening's ending offers the earliest evening that hasn't ended, or else Monday.
+
 ## The rules that it keeps
 The proofs are about the rules. None says what the page draws, so that's only tested.
 
