@@ -2,8 +2,9 @@
 import icons { Icon }
 import ./game
 import ./layer { outward }
-import ./remark { Move, Remark, Tone }
+import ./remark { Move, Tone }
 import ./stage/portrait { VoicePortrait }
+import ./story/night { Night }
 import ./wording { manner, signed, voice_name }
 import ./words { Words }
 
@@ -12,6 +13,7 @@ table tone_name(tone: Tone) -> Str {
   :hard      => "Hard"
   :owning_up => "Her admission"
   :asking    => "The question"
+  :keepsake  => "Keepsake"
 }
 
 pub view Composer() {
@@ -30,7 +32,9 @@ pub view Composer() {
       }
     </div>
     <div class="remarks" id="remarks" role="group" aria-label="What to say" tabindex="-1">
-      for remark in Remark.all { <RemarkCard move={Move { remark, voice: game.voice }}/> }
+      for remark in Night.friday.remarks() {
+        <RemarkCard move={Move { remark, voice: game.voice }}/>
+      }
     </div>
     if game.move is some(move) {
       <Rehearsal move={move}/>

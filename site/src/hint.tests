@@ -1,3 +1,4 @@
+import ./keepsake { Keepsakes }
 import ./search { every_move }
 import ./standing { Needs, Standing }
 import ./story/night { Night }
@@ -42,7 +43,7 @@ test "the Mouse never gives up on an evening that can still be won" {
 // everything as well, and only skips exact repeats.
 fn fewest_remarks(talk: Talk, with_hers: Bool) -> Int? {
   counted = Move { remark: :confession, voice: :room }
-  var reached = Set.of([(talk.now, talk.moves().has(counted))])
+  var reached = Set.of([(talk.now.holding(Keepsakes {}), talk.moves().has(counted))])
   for count in 1..=talk.now.turns_left {
     var next = Set<(Standing, Bool)>()
     for (standing, had_hers) in reached {
@@ -68,11 +69,14 @@ fn outcome_of_hints(terms: Terms, start: Talk) -> (Ending?, Int) {
   (talk.ending(), talk.exchanges.size - start.exchanges.size)
 }
 
-// Taking back more never closes a way, so it's enough that one fewer wouldn't do.
+// Taking back a keepsake that she has lost can close a way, so this tries every smaller count.
 fn is_fewest_to_take_back(terms: Terms, moves: [Move], count: Int, with_hers: Bool) -> Bool {
-  kept = moves.size - count
-  fewest_remarks(Talk.replayed(terms, moves[..kept]), with_hers) is not none
-    and fewest_remarks(Talk.replayed(terms, moves[..kept + 1]), with_hers) is none
+  for taken in 1..=count {
+    earlier = Talk.replayed(terms, moves[..moves.size - taken])
+    if fewest_remarks(earlier, with_hers) is not none { return taken == count }
+  }
+
+  false
 }
 
 fn expect_the_best_that_is_left(terms: Terms, talk: Talk) {

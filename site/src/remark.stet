@@ -1,9 +1,9 @@
-// The nine things that Nell can say in an evening, and what a puppet does to each. Every evening
-// has its own words for them.
+// The nine things that Nell can say in any evening, the two that need a keepsake, and what a puppet
+// does to each. Every evening has its own words for them.
 import json { Json }
 import ./layer { Layer }
 
-pub type Tone = warm | hard | owning_up | asking
+pub type Tone = warm | hard | owning_up | asking | keepsake
 
 pub type Warmth = Int where -5 <= it <= 5
 pub type Force = Int where 0 <= it <= 5
@@ -20,6 +20,8 @@ pub table Remark | tone: Tone | warmth: Warmth | weight: Force | daring: Force {
   wound          | :hard      | -4             | 5             | 3
   confession     | :owning_up | 2              | 2             | 4
   question       | :asking    | -2             | 0             | 2
+  book           | :keepsake  | -1             | 3             | 0
+  envelope       | :keepsake  | 3              | 2             | 2
 }
 
 pub Remark is Json

@@ -1,4 +1,5 @@
 // The search for a shortest way from here to an ending.
+import ./keepsake { Keepsakes }
 import ./layer { Layer }
 import ./outlook {
   a_wasted_admission_is_owed_for_good, begins_a_shortest_way, can_win, her_own, most_to_spare,
@@ -36,7 +37,7 @@ pub fn next_move(talk: Talk, goal: Goal) -> Move? {
     return none
   }
 
-  best_move(talk.now, goal)
+  best_move(talk.now.holding(Keepsakes {}), goal)
 }
 
 // This searches a turn at a time. More nerve and more time never hurt, so a route is dropped if one

@@ -1,4 +1,5 @@
 // Where the two of them stand, and how one remark changes that.
+import ./keepsake { Keepsakes }
 import ./layer { Comfort, Layer, answering_layer, max_comfort }
 import ./remark { Move, Remark }
 
@@ -28,6 +29,8 @@ pub data Standing {
   nerve: Nerve,
   turns_left: Turns,
   needs: Needs,
+  // These are all that the evening has a place for, until `holding` leaves just those that she has.
+  keepsakes: Keepsakes = Keepsakes {},
   sunk_in: Weight = 0,
   // This is the shallowest layer in which he has made his admission.
   admitted_in: Layer? = none,
@@ -48,7 +51,7 @@ pub type Reply =
 
 pub data Exchange { move: Move, layer: Layer, reply: Reply, after: Standing }
 
-pub type Obstacle = evening_over | already_said | too_little_nerve
+pub type Obstacle = evening_over | already_said | no_keepsake | too_little_nerve
 
 // The layer that the admission has to reach next. It moves outward one layer at a time.
 pub fn Standing.next_layer(self) -> Layer {
@@ -65,13 +68,21 @@ pub fn Standing.has_admitted_in(self, layer: Layer) -> Bool {
 
 pub fn Standing.is_over(self) -> Bool { @admitted_in is :room or @comfort == 0 or @turns_left == 0 }
 
+// How things stand for her next remark, which may only use a keepsake that she holds now.
+pub fn Standing.holding(self, held: Keepsakes) -> Standing {
+  Standing { ..self, keepsakes: @keepsakes.shared_with(held) }
+}
+
 pub fn Standing.obstacle_to(self, move: Move) -> Obstacle? {
-  // Only the question can be said twice, and nothing else stops her if she has the nerve.
+  // Only the question can be said twice. Nothing else stops her, if she has the nerve and any
+  // keepsake that it needs.
   spec is_unsaid = move.remark == :question or every earlier in @said { earlier != move.remark }
-  claim (result is none) == (not @is_over() and is_unsaid and move.nerve_cost() <= @nerve)
+  spec has_enough = move.nerve_cost() <= @nerve and @keepsakes.allow(move.remark)
+  claim (result is none) == (not @is_over() and is_unsaid and has_enough)
 
   if @is_over() { return :evening_over }
   if move.remark != :question and @said.has(move.remark) { return :already_said }
+  if not @keepsakes.allow(move.remark) { return :no_keepsake }
   if move.nerve_cost() > @nerve { return :too_little_nerve }
   none
 }
@@ -152,14 +163,27 @@ spec fn moves_the_meters(before: Standing, exchange: Exchange) -> Bool {
     and after.sunk_in == (if reply == :heard { heard } else { before.sunk_in })
     and after.said == before.said + [move.remark]
     and after.needs == before.needs
+    and after.keepsakes == before.keepsakes
 }
 
-// If he stays at the table, he waves off a hard thing, her own admission or the question, when it
-// comes from deeper in the fable than he answers.
+// If he stays at the table, he waves off a hard thing, her own admission, the question or a
+// keepsake, when it comes from deeper in the fable than he answers.
 pub spec fn is_only_a_story(exchange: Exchange) -> Bool {
-  exchange.move.remark is :complaint | :sorrow | :wound | :confession | :question
+  exchange.move.remark is :complaint | :sorrow | :wound | :confession | :question | :book
+      | :envelope
     and exchange.move.voice.depth > exchange.layer.depth
     and exchange.after.comfort > 0
+}
+
+// What she holds decides only whether she can say a remark, and never how it goes. So an exchange
+// is the same when it's replayed, whatever she holds by then.
+pub proof fn holding_changes_no_answer(standing: Standing, held: Keepsakes, move: Move) {
+  claim (standing.holding(held).obstacle_to(move) is none)
+    == (held.allow(move.remark) and standing.obstacle_to(move) is none)
+  claim if standing.holding(held).respond(move) is some(foreseen) {
+    standing.respond(move) is some(given)
+      and foreseen == Exchange { ..given, after: given.after.holding(held) }
+  }
 }
 
 // The two voices may leave him in different layers, so this compares whole exchanges.
@@ -196,18 +220,19 @@ pub proof fn she_can_always_ask_the_smaller_puppet(standing: Standing) {
     or standing.obstacle_to(Move { remark: :question, voice: :pantry }) is none
 }
 
-// A warm word, or her own admission, never costs him any comfort, in any voice.
+// A warm word, her own admission or the envelope never costs him any comfort, in any voice.
 pub proof fn kindness_never_drives_him_away(standing: Standing, move: Move) {
-  require move.remark is :joke | :praise | :memory | :care | :confession
+  require move.remark is :joke | :praise | :memory | :care | :confession | :envelope
   claim if standing.respond(move) is some(exchange) {
     exchange.after.comfort >= standing.comfort and exchange.reply != :walked_out
   }
 }
 
-// Whatever has gone before, a hard thing or the question never leaves him less comfortable from a
-// deeper voice.
+// Whatever has gone before, a hard thing, the question or the green book never leaves him less
+// comfortable from a deeper voice.
 pub proof fn hiding_never_hurts_him_more(standing: Standing, near: Move, far: Move) {
-  require near.remark == far.remark and near.remark.tone is :hard | :asking
+  require near.remark == far.remark
+    and (near.remark.tone is :hard | :asking or near.remark == :book)
   require near.voice.depth < far.voice.depth
   claim if standing.respond(near) is some(bold) {
     standing.respond(far) is some(shy) and shy.after.comfort >= bold.after.comfort

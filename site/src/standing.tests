@@ -1,6 +1,7 @@
 fn at(comfort: Comfort, sunk_in: Weight = 0, admitted_in: Layer? = none) -> Standing {
   needs = Needs { pantry: 2, wood: 4, room: 6 }
-  Standing { comfort, nerve: 5, turns_left: 9, needs, sunk_in, admitted_in }
+  keepsakes = Keepsakes { diary: true, letter: true }
+  Standing { comfort, nerve: 5, turns_left: 9, needs, keepsakes, sunk_in, admitted_in }
 }
 
 fn say(standing: Standing, remark: Remark, voice: Layer) -> Exchange {
@@ -96,6 +97,8 @@ test "each remark has its own effect on his comfort, her nerve and what has sunk
     (:wound, (1, 2, 5)),
     (:confession, (7, 1, 2)),
     (:question, (3, 3, 0)),
+    (:book, (4, 5, 3)),
+    (:envelope, (8, 3, 2)),
   ]
 }
 
@@ -104,4 +107,21 @@ test "nothing more can be said once he has left, admitted it, or the time is up"
   for over in [at(0), at(8, sunk_in: 6, admitted_in: :room), Standing { ..at(5), turns_left: 0 }] {
     expect over.obstacle_to(ask) == :evening_over and over.respond(ask) is none
   }
+}
+
+test "a keepsake is muffled, and waved off from deeper than he answers, even the kind one" {
+  expect figures(say(at(5), :book, :wood)) == (5, 6, 2)
+  expect figures(say(at(2), :envelope, :pantry)) == (3, 5, 0)
+  (book, envelope) = (say(at(5), :book, :pantry), say(at(5), :envelope, :wood))
+  expect book.reply == :dismissed and figures(book) == (5, 7, 0)
+  expect envelope.reply == :dismissed and figures(envelope) == (7, 4, 0)
+}
+
+test "a keepsake can be said once, if she holds it and the evening has a place for it" {
+  (book, envelope) =
+    (Move { remark: :book, voice: :room }, Move { remark: :envelope, voice: :room })
+  now = at(5).holding(Keepsakes { diary: true })
+  expect now.obstacle_to(book) is none and now.obstacle_to(envelope) == :no_keepsake
+  expect now.holding(Keepsakes { letter: true }).obstacle_to(envelope) == :no_keepsake
+  expect say(now, :book, :pantry).after.obstacle_to(book) == :already_said
 }

@@ -1,10 +1,19 @@
 // One evening's conversation, from its first remark to its ending.
+import ./keepsake { Keepsakes }
 import ./layer { Comfort, Layer, answering_layer }
 import ./remark { Move }
 import ./standing { Exchange, Needs, Nerve, Standing, Turns, max_turns }
 
 // How an evening begins.
-pub data Terms { comfort: Comfort, nerve: Nerve, turns: Turns, needs: Needs }
+pub data Terms {
+  comfort: Comfort,
+  nerve: Nerve,
+  turns: Turns,
+  needs: Needs,
+  // The evening has a place for these. A talk doesn't know which of them she holds, so that losing
+  // one can't change what has been said.
+  keepsakes: Keepsakes = Keepsakes {},
+}
 
 pub type Ending = both_admitted | he_admitted | walked_out | midnight
 
@@ -34,8 +43,8 @@ pub type Talk { pub readonly now: Standing, pub readonly exchanges: List<Exchang
   claim if @now.admitted_in is :room { @now.comfort > 0 }
 
 pub fn Talk.new(terms: Terms) -> Talk {
-  Terms { comfort, nerve, turns, needs } = terms
-  Talk { now: Standing { comfort, nerve, turns_left: turns, needs }, exchanges: [] }
+  Terms { comfort, nerve, turns, needs, keepsakes } = terms
+  Talk { now: Standing { comfort, nerve, turns_left: turns, needs, keepsakes }, exchanges: [] }
 }
 
 // Only the moves are saved, so a saved game can't hold anything that the rules wouldn't give. It
@@ -58,9 +67,9 @@ pub fn Talk.replayed(terms: Terms, moves: [Move]) -> Talk {
 
 // How things stood after this many remarks.
 spec fn Talk.standing_at(self, terms: Terms, count: Int) -> Standing {
-  Terms { comfort, nerve, turns, needs } = terms
+  Terms { comfort, nerve, turns, needs, keepsakes } = terms
   if count > 0 { return @exchanges[count - 1].after }
-  Standing { comfort, nerve, turns_left: turns, needs }
+  Standing { comfort, nerve, turns_left: turns, needs, keepsakes }
 }
 
 // The evening began on these terms, and every exchange in it is the one that the rules gave.

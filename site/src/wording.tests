@@ -1,3 +1,4 @@
+import ./keepsake { Keepsakes }
 import ./layer { max_comfort }
 import ./remark { Remark }
 import ./standing { Needs }
@@ -32,8 +33,9 @@ test "doing as the advice says gets his admission, and it rules out no voice tha
 
 test "whatever he'd answer, she's warned just when a puppet would make her admission" {
   needs = Needs { pantry: 1, wood: 2, room: 3 }
+  keepsakes = Keepsakes { diary: true, letter: true }
   for comfort in 1..=max_comfort {
-    now = Standing { comfort, nerve: 5, turns_left: 5, needs }
+    now = Standing { comfort, nerve: 5, turns_left: 5, needs, keepsakes }
     for remark in Remark.all {
       for voice in Layer.all {
         words = forecast(now.respond(Move { remark, voice }) else panic("she can't say it"))

@@ -144,4 +144,5 @@ pub table beat(remark: Remark) -> Beat {
       pantry: "Nobody knows what became of [diary]. Some say ants.",
     },
   }
+  else        => panic("Friday has no keepsakes")
 }

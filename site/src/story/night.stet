@@ -28,6 +28,12 @@ pub fn Night.script(self) -> Script {
   }
 }
 
+// The remarks that this evening has words for.
+pub fn Night.remarks(self) -> List<Remark> {
+  keepsakes = @script().terms.keepsakes
+  Remark.all.filter(remark => keepsakes.allow(remark))
+}
+
 pub fn Night.beat(self, remark: Remark) -> Beat {
   match self {
     :friday => friday.beat(remark)

@@ -7,7 +7,7 @@ import ./plays { best_play }
 
 fn tellings(night: Night) -> List<Telling> {
   var all: List<Telling> = [night.script().greeting, night.script().admission]
-  for remark in Remark.all {
+  for remark in night.remarks() {
     all.extend([night.beat(remark).says, night.beat(remark).answer])
   }
 
@@ -89,6 +89,7 @@ table meant_by(night: Night, remark: Remark) -> (Str, Str, Str) {
   :saturday | :wound      => ("", "Dad, Nell", "Dad, Nell")
   :saturday | :confession => ("", "Nell", "Nell")
   :saturday | :question   => ("Dad", "Nell, Dad", "")
+  :saturday | :book       => ("", "Nell, Dad", "Dad, Nell")
   :sunday   | :joke       => ("", "", "")
   :sunday   | :praise     => ("", "Dad", "Dad")
   :sunday   | :memory     => ("", "Nell", "")
@@ -98,11 +99,14 @@ table meant_by(night: Night, remark: Remark) -> (Str, Str, Str) {
   :sunday   | :wound      => ("", "Dad, Nell", "Nell")
   :sunday   | :confession => ("", "Nell", "Nell")
   :sunday   | :question   => ("", "Nell, Dad", "")
+  :sunday   | :book       => ("", "Nell, Dad", "Nell, Dad")
+  :sunday   | :envelope   => ("", "Nell, Dad", "Nell")
+  _         | _           => panic("that evening has no such remark")
 }
 
 test "none of her lines mistakes Nell and Dad for each other, in any telling" {
   night = each(Night.all)
-  remark = each(Remark.all)
+  remark = each(night.remarks())
   (room, wood, pantry) = meant_by(night, remark)
   says = night.beat(remark).says
   expect nell_and_dad_in(says.told_in(:room)) == room
@@ -118,7 +122,7 @@ fn expect_his_way_of_naming(line: Line) {
 test "none of his lines mistakes Nell and Dad for each other, in any telling" {
   night = each(Night.all)
   his: List<Telling> = [night.script().greeting, night.script().admission]
-  for telling in his + Remark.all.map(remark => night.beat(remark).answer) {
+  for telling in his + night.remarks().map(remark => night.beat(remark).answer) {
     for layer in Layer.all { expect_his_way_of_naming(telling.told_in(layer)) }
   }
 }
@@ -139,6 +143,20 @@ test "the play has its own name in each layer, wherever he speaks of it" {
   }
 }
 
+test "each keepsake has words on every evening after its own, and they name it in each layer" {
+  expect Night.all.map(night => night.remarks()[9..].map(remark => night.beat(remark).title))
+    == [[], ["The green book"], ["The green book", "The envelope"]]
+  for (night, remark, names) in [
+    (Night.saturday, Remark.book, ["the diary", "the secret song", "the hidden crumb"]),
+    (Night.sunday, Remark.book, ["the diary", "the secret song", "the hidden crumb"]),
+    (Night.sunday, Remark.envelope, ["the letter", "the map", "the key"]),
+  ] {
+    for telling in [night.beat(remark).says, night.beat(remark).answer] {
+      for i, layer in Layer.all { expect telling.told_in(layer).text().contains(names[i]) }
+    }
+  }
+}
+
 test "each of them speaks in the layer that the rules gave" (night: Night, moves: List<Move>) {
   var talk = Talk(night.script().terms)
   for move in moves { _ = talk.say(move) }
@@ -156,14 +174,14 @@ fn answer(night: Night, remark: Remark, reply: Reply, layer: Layer, turns_left: 
 
 test "each evening is spoken from its own script" {
   for (night, script, beats) in [
-    (Night.friday, friday.evening, Remark.all.map(friday.beat)),
-    (Night.saturday, saturday.evening, Remark.all.map(saturday.beat)),
-    (Night.sunday, sunday.evening, Remark.all.map(sunday.beat)),
+    (Night.friday, friday.evening, Night.friday.remarks().map(friday.beat)),
+    (Night.saturday, saturday.evening, Night.saturday.remarks().map(saturday.beat)),
+    (Night.sunday, sunday.evening, Night.sunday.remarks().map(sunday.beat)),
   ] {
-    expect night.script() == script and Remark.all.map(remark => night.beat(remark)) == beats
+    expect night.script() == script and night.remarks().map(remark => night.beat(remark)) == beats
     for layer in Layer.all {
       expect answer(night, :question, :admitted, layer) == script.admission.told_in(layer)
-      for i, remark in Remark.all {
+      for i, remark in night.remarks() {
         reply = if remark == :question { Reply.denied } else { :heard }
         expect night.her_line(Move { remark, voice: layer }) == beats[i].says.told_in(layer)
         expect answer(night, remark, reply, layer) == beats[i].answer.told_in(layer)
@@ -206,7 +224,7 @@ test "no title or narration has a mark in it" {
   for night in Night.all {
     Script { title, prologue, epilogue, coda, .. } = night.script()
     for text in [title, prologue, epilogue, coda]
-        + Remark.all.map(remark => night.beat(remark).title) {
+        + night.remarks().map(remark => night.beat(remark).title) {
       expect not text.is_blank() and not text.has('[')
     }
   }
@@ -214,13 +232,15 @@ test "no title or narration has a mark in it" {
 
 test "no two of an evening's remarks have the same title" {
   for night in Night.all {
-    expect Set.of(Remark.all.map(remark => night.beat(remark).title)).size == Remark.all.size
+    expect Set.of(night.remarks().map(remark => night.beat(remark).title)).size
+      == night.remarks().size
   }
 }
 
-test "every evening can end with both admissions made" {
+test "every evening can end with both admissions made, and no keepsake" {
   for night in Night.all {
     moves = best_play(night).map(((remark, voice)) => Move { remark, voice })
+    expect moves.all(move => move.remark is not :book | :envelope)
     expect Talk.replayed(night.script().terms, moves).ending() == :both_admitted
   }
 }

@@ -1,4 +1,5 @@
 // The second evening. He starts out far too comfortable, and has to be unsettled.
+import ../keepsake { Keepsakes }
 import ../line { Telling }
 import ../remark { Remark }
 import ../standing { Needs }
@@ -7,7 +8,13 @@ import ./script { Beat, Script }
 
 pub const evening = Script {
   title: "The Letter",
-  terms: Terms { comfort: 8, nerve: 5, turns: 10, needs: Needs { pantry: 3, wood: 4, room: 6 } },
+  terms: Terms {
+    comfort: 8,
+    nerve: 5,
+    turns: 10,
+    needs: Needs { pantry: 3, wood: 4, room: 6 },
+    keepsakes: Keepsakes { diary: true },
+  },
   prologue: "He has opened the plum brandy and is being charming, which is the best puppet he owns. "
     + "At eighteen, Nell waited all summer to hear from the college, heard nothing, "
     + "and stayed on as his second pair of hands. Years later, the college said that it had written.",
@@ -144,4 +151,18 @@ pub table beat(remark: Remark) -> Beat {
       pantry: "Some tellers say that there was never any such thing as [letter].",
     },
   }
+  :book       => Beat {
+    title: "The green book",
+    says: Telling {
+      room: "I sat up late with [diary]. You gave it back, and the roof stayed on. What else have you kept?",
+      wood: "[daughter] has [diary] back, and no tree fell when [father] gave it up. She wonders what else he has kept.",
+      pantry: "Once, [father] gave back [diary], and the shelf did not come down. So [daughter] wondered what else he had put by.",
+    },
+    answer: Telling {
+      room: "That's unsporting, bringing [diary] to a party. I did sleep better without it. I noticed that.",
+      wood: "[father] has been lighter on his feet without [diary]. He was hoping that nobody had noticed.",
+      pantry: "It is true that [father] flew better without [diary]. He would rather it were not made into a moral.",
+    },
+  }
+  :envelope   => panic("she can't have the letter until Saturday is over")
 }

@@ -1,4 +1,5 @@
 // The last evening. He starts close to leaving, and there's almost no time to spare.
+import ../keepsake { Keepsakes }
 import ../line { Telling }
 import ../remark { Remark }
 import ../standing { Needs }
@@ -7,7 +8,13 @@ import ./script { Beat, Script }
 
 pub const evening = Script {
   title: "The Interval",
-  terms: Terms { comfort: 2, nerve: 6, turns: 11, needs: Needs { pantry: 2, wood: 4, room: 6 } },
+  terms: Terms {
+    comfort: 2,
+    nerve: 6,
+    turns: 11,
+    needs: Needs { pantry: 2, wood: 4, room: 6 },
+    keepsakes: Keepsakes { diary: true, letter: true },
+  },
   prologue: "Everything is packed but Mum's picture. On the night that she died, Nell was seventeen, "
     + "and rang the theatre from the hospital during the interval. He finished the show. "
     + "He has always said that nobody gave him the message.",
@@ -143,6 +150,32 @@ pub table beat(remark: Remark) -> Beat {
       room: "You know what that stage door was like. Nobody told me about [call] until the curtain.",
       wood: "There were a great many drums. Nobody could have heard [call].",
       pantry: "Moths have no ears to speak of. [call] is a matter for scholars.",
+    },
+  }
+  :book       => Beat {
+    title: "The green book",
+    says: Telling {
+      room: "There's a page about [mother] in [diary]. It says that when she calls, you always come.",
+      wood: "[daughter] sings the verse of [diary] that's about [mother]. It says that when she calls, [father] always comes.",
+      pantry: "Once, inside [diary], [daughter] found a drip from [mother], from the days when [father] always came to her light.",
+    },
+    answer: Telling {
+      room: "I know the page. It's the one bit of [diary] that I could never do aloud. You got [mother] exactly.",
+      wood: "That is the one verse of [diary] that [father] never danced to. It has [mother] to the last feather.",
+      pantry: "[father] had always nibbled round that part of [diary]. It was still warm from [mother].",
+    },
+  }
+  :envelope   => Beat {
+    title: "The envelope",
+    says: Telling {
+      room: "I've had [letter] in my pocket all day. I know what you did with it, and look, I still came down to supper.",
+      wood: "[daughter] has [letter] now, with every path out of here. [father] will notice where she is sitting.",
+      pantry: "Once, [daughter] was given [letter] at last, and could have opened any door. She stayed for the next story.",
+    },
+    answer: Telling {
+      room: "I lay listening for the front door, after [letter]. And then I heard you put the kettle on.",
+      wood: "[father] had thought that [letter] would be the last he saw of her. He counts her again, and there is still one.",
+      pantry: "[father] had always supposed that the story ended with [letter]. It seems that one can be found out, and go on.",
     },
   }
 }
