@@ -1,5 +1,5 @@
 import test_tabs { css, open_tab, role, wait }
-import ./helpers { last_words, open_after, say, speakers }
+import ./helpers { last_words, open_after, open_weekend, say, speakers }
 import ./story/plays { best_play }
 
 with test_tabs
@@ -80,6 +80,14 @@ test "on a small laptop, the Say button is in view without scrolling" {
   tab.click("The corridor")
   button = tab.bounding_box(css(".say"))
   expect button.y + button.height < 650.0
+}
+
+test "on a small laptop, the keepsakes leave the hint and the toolbar in view" {
+  tab = open_weekend([(:friday, best_play(:friday)), (:sunday, [])])
+  tab.resize(1366, 650)
+  tab.click("Ask the smaller puppet")
+  (toolbar, desk) = (tab.bounding_box(css(".toolbar")), tab.bounding_box(css(".desk")))
+  expect toolbar.y + toolbar.height <= desk.y + desk.height
 }
 
 test "in a short, wide window, his answer can be read" {

@@ -39,12 +39,14 @@
 .warm { --tone: var(--gain) }
 .hard { --tone: var(--hurt) }
 .owning_up { --tone: #8fc7e8 }
+.keepsake { --tone: #e9a3d0 }
 .asking { --tone: var(--room) }
 
 .remark[aria-pressed="true"] { border-color: var(--tone); background: color-mix(in srgb, var(--tone) 18%, var(--panel)) }
 .remark.daunting { border-style: dashed dashed dashed solid; color: var(--faint) }
-.remark:disabled { opacity: 0.35 }
-.remark:disabled .title { text-decoration: line-through }
+.remark.spent { opacity: 0.35 }
+.remark.missing { border-style: dashed; background: none; color: var(--faint); opacity: 0.8 }
+.remark.spent .title { text-decoration: line-through }
 .tone { color: var(--tone); font-size: 0.62rem; line-height: 1; letter-spacing: 0.06em; text-transform: uppercase }
 .title { flex: 1; font: 600 0.95rem / 1.15 var(--font-heading) }
 
@@ -73,6 +75,20 @@
 .forecast.admitted { color: var(--room); font-weight: 600 }
 
 .say:enabled { background: var(--layer); color: var(--night) }
+
+/* Beside the stage, the keepsakes' row has to fit without pushing the toolbar out of the window. */
+@media (min-width: 56.01rem) {
+  .composer:has(.keepsake) {
+    gap: 0.4rem;
+
+    .remarks { grid-template-columns: repeat(6, 1fr); gap: 0.3rem 0.4rem }
+    .remark { grid-column: span 2; padding-block: 0.3rem 0.05rem }
+    .remark.keepsake { grid-column: span 3; flex-flow: row wrap; align-items: baseline; row-gap: 0 }
+    .keepsake .title { order: -1 }
+    .keepsake .effects { flex-basis: 100% }
+    .rehearsal { padding-bottom: 0.5rem }
+  }
+}
 
 @media (max-width: 36rem) {
   .voice { gap: 0.25rem; font-size: 0.76rem }

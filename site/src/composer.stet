@@ -4,7 +4,7 @@ import ./game
 import ./layer { outward }
 import ./remark { Move, Tone }
 import ./stage/portrait { VoicePortrait }
-import ./story/night { Night }
+import ./story/night { won_on }
 import ./wording { manner, signed, voice_name }
 import ./words { Words }
 
@@ -32,7 +32,7 @@ pub view Composer() {
       }
     </div>
     <div class="remarks" id="remarks" role="group" aria-label="What to say" tabindex="-1">
-      for remark in Night.friday.remarks() {
+      for remark in game.night.remarks() {
         <RemarkCard move={Move { remark, voice: game.voice }}/>
       }
     </div>
@@ -61,24 +61,32 @@ view Welcome() {
 
 view RemarkCard(move: Move) {
   live obstacle = game.shown.now.obstacle_to(move)
+  live is_held = game.held.allow(move.remark)
   live is_being_used_up = game.unanswered?.remark == move.remark and move.remark != :question
+  live is_spent = @obstacle == :already_said or @is_being_used_up
   live title = game.night.beat(move.remark).title
 
   <button
     class="plain remark {move.remark.tone.name}"
     class.daunting={@obstacle == :too_little_nerve}
+    class.missing={not @is_held}
+    class.spent={@is_spent}
     aria-label={@title}
     aria-describedby="effects-{move.remark.name}"
     aria-pressed={game.remark == move.remark}
-    disabled={@obstacle == :already_said or @is_being_used_up}
+    disabled={@is_spent or not @is_held}
     on.click={game.choose_remark(move.remark)}
   >
     <small class="tone">{tone_name(move.remark.tone)}</small>
     <span class="title">{@title}</span>
     <span class="effects" id="effects-{move.remark.name}">
-      <Effect icon={icons.heart} name="comfort" change={move.warmth()}/>
-      <Effect icon={icons.anchor} name="sunk in" change={move.weight()}/>
-      <Effect icon={icons.flame} name="nerve" change={-move.nerve_cost()}/>
+      if not @is_held and won_on(move.remark) is some(night) {
+        "Win it on {night.day}"
+      } else {
+        <Effect icon={icons.heart} name="comfort" change={move.warmth()}/>
+        <Effect icon={icons.anchor} name="sunk in" change={move.weight()}/>
+        <Effect icon={icons.flame} name="nerve" change={-move.nerve_cost()}/>
+      }
     </span>
   </button>
 }

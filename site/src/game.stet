@@ -19,6 +19,7 @@ const his_speaking_time = 2s
 live saved = storage.slot("smaller-puppet", Progress(), on.outside_change: settle())
 
 pub live night = @saved.value.night
+pub live held = @saved.value.held()
 
 // This has his answer before he has given it, so the views get `shown` instead.
 live talk = @saved.value.talk(@night)
@@ -44,7 +45,7 @@ pub live move = if @unanswered is none {
   none
 }
 
-pub live forecast = if @move is some(move) { @talk.now.respond(move) } else { none }
+pub live forecast = if @move is some(move) { @talk.now.holding(@held).respond(move) } else { none }
 
 fn before_last_move(whole: Talk) -> Talk {
   Talk.replayed(@night.script().terms, whole.moves()[..whole.exchanges.size - 1])
@@ -94,13 +95,14 @@ pub fn ask_the_mouse() {
   }
 }
 
-// The move that's taken back is left chosen, ready to try in another voice.
+// The move that's taken back is left chosen, ready to try in another voice, unless it needs a
+// keepsake that she has lost.
 pub fn take_back() {
   last = @spoken.last() else return
   seen = @saved.value
   is_unsaid = @saved.change(it => it.take_back(seen))
   settle()
-  if not is_unsaid { return }
+  if not is_unsaid or not @held.allow(last.remark) { return }
   @remark = last.remark
   @voice = last.voice
 }

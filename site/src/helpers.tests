@@ -5,21 +5,37 @@ import ./progress { Progress }
 import ./remark { Move, Remark }
 import ./story/night { Night }
 
+pub type Plays = List<(Night, List<(Remark, Layer)>)>
+
+// A game in which these have been played in turn, and the last is still open.
+pub fn progress_after(plays: Plays) -> Progress {
+  var progress = Progress()
+  for (night, play) in plays {
+    progress.open(night)
+    for (remark, voice) in play { expect progress.say(Move { remark, voice }, copy progress) }
+  }
+
+  progress
+}
+
 // The save of a game in which this evening is open, and is the only one that has been played.
 pub fn save_after(night: Night, play: [(Remark, Layer)]) -> Text {
-  var progress = Progress()
-  progress.open(night)
-  for (remark, voice) in play { expect progress.say(Move { remark, voice }, copy progress) }
-  json.encode(progress)
+  json.encode(progress_after([(night, play)]))
 }
 
 // Opens the page partway through an evening, which is quicker than clicking through it.
 pub fn open_after(night: Night, play: [(Remark, Layer)]) -> BrowserTab {
+  open_weekend([(night, play)])
+}
+
+pub fn open_weekend(plays: Plays) -> BrowserTab {
   tab = open_tab("/")
-  tab.store(:local, "smaller-puppet", save_after(night, play))
+  tab.store(:local, "smaller-puppet", json.encode(progress_after(plays)))
   tab.reload()
   tab
 }
+
+pub fn go_to(tab: BrowserTab, day: Str) { tab.click(css(".night.{day}")) }
 
 // Chooses a remark by its title and a voice by its button, says it, and waits for his answer.
 pub fn say(tab: BrowserTab, title: Str, voice: Str) {

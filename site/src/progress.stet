@@ -1,5 +1,6 @@
 // What's kept between visits: the evening that's open, and the moves made in each.
 import json { Json }
+import ./keepsake { Keepsakes }
 import ./remark { Move }
 import ./story/night { Night }
 import ./talk { Talk, replaying_loses_nothing }
@@ -22,6 +23,17 @@ pub fn Progress.talk(self, night: Night) -> Talk {
   Talk.replayed(night.script().terms, @moves.get(night) else [])
 }
 
+// This isn't saved, so a keepsake lasts just as long as the admission that gave it.
+pub fn Progress.held(self) -> Keepsakes {
+  claim result.diary == @talk(:friday).he_said_it_himself()
+  claim result.letter == @talk(:saturday).he_said_it_himself()
+
+  Keepsakes {
+    diary: @talk(:friday).now.has_admitted_in(:room),
+    letter: @talk(:saturday).now.has_admitted_in(:room),
+  }
+}
+
 pub fn Progress.is_lost(self) -> Bool {
   spec now = @talk(@night).now
   claim result == (now.is_over() and now.admitted_in is not :room)
@@ -29,10 +41,13 @@ pub fn Progress.is_lost(self) -> Bool {
   @talk(@night).ending() is :walked_out | :midnight
 }
 
-// The same evening is open, and no other than this one has gained or lost a move.
+// The same evening is open, and no other than this one has gained or lost a move, or is replayed
+// any differently.
 spec fn changes_only(night: Night, before: Progress, after: Progress) -> Bool {
   after.night == before.night and every other: Night {
-    other == night or after.moves.get(other) == before.moves.get(other)
+    other == night
+      or (after.moves.get(other) == before.moves.get(other)
+        and after.talk(other) == before.talk(other))
   }
 }
 
@@ -45,7 +60,8 @@ pub fn Progress.say(edit self, move: Move, seen: Progress) -> Bool {
   spec before = seen.talk(seen.night)
   spec is_as_seen = old @night == seen.night and (old self).talk(seen.night) == before
   claim changes_only(seen.night, old self, self)
-  claim result == (is_as_seen and before.now.obstacle_to(move) is none)
+  spec is_hers = (old self).held().allow(move.remark)
+  claim result == (is_as_seen and is_hers and before.now.obstacle_to(move) is none)
   claim if not result { identical(self, old self) }
   claim if result {
     before.now.respond(move) is some(added)
@@ -53,6 +69,7 @@ pub fn Progress.say(edit self, move: Move, seen: Progress) -> Bool {
   }
 
   if @night != seen.night or not @has_talk_of(seen) { return false }
+  if not @held().allow(move.remark) { return false }
   var talk = @talk(@night)
   if not talk.say(move) { return false }
   @moves[@night] = talk.moves()

@@ -37,3 +37,11 @@ test "in a save that breaks the rules, it's the last remark that was heard that'
 test "any progress reads back as it was saved" (progress: Progress) {
   expect json.decode<Progress>(json.encode(progress)) == progress
 }
+
+test "a save is followed only up to a keepsake that its evening has no place for" {
+  (book, envelope) =
+    (Move { remark: :book, voice: :wood }, Move { remark: :envelope, voice: :wood })
+  var progress = Progress {}
+  for night in Night.all { progress.moves[night] = [joke, book, envelope] }
+  expect moves_by_night(progress) == [[joke], [joke, book], [joke, book, envelope]]
+}

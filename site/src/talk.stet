@@ -127,7 +127,7 @@ pub fn Talk.confessed_in(self) -> Layer? {
   @exchanges.first_where(exchange => exchange.move.remark == :confession)?.move.voice
 }
 
-spec fn Talk.he_said_it_himself(self) -> Bool {
+pub spec fn Talk.he_said_it_himself(self) -> Bool {
   any exchange in @exchanges { exchange.reply == :admitted and exchange.layer == :room }
 }
 

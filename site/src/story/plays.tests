@@ -18,3 +18,15 @@ pub table best_play(night: Night) -> List<(Remark, Layer)> {
     (:care, :pantry), (:question, :room),
   ]
 }
+
+// Only his admission counts. Hers is made through the Fox.
+pub const plain_friday: List<(Remark, Layer)> = [
+  (:confession, :wood), (:complaint, :wood), (:question, :pantry), (:praise, :room),
+  (:question, :wood), (:care, :room), (:question, :room),
+]
+
+// This is a remark shorter than any way without the green book.
+pub const saturday_with_the_diary: List<(Remark, Layer)> = [
+  (:complaint, :room), (:joke, :pantry), (:question, :room), (:book, :pantry), (:confession, :room),
+  (:question, :wood), (:care, :room), (:question, :room),
+]
