@@ -88,7 +88,7 @@ pub fn say() {
 }
 
 pub fn ask_the_mouse() {
-  @whisper = hint.hint(@night.script().terms, @spoken)
+  @whisper = hint.hint(@night.script().terms, @spoken, @held)
   if @whisper?.move() is some(suggested) {
     choose_remark(suggested.remark)
     choose_voice(suggested.voice)

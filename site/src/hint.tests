@@ -2,15 +2,20 @@ import ./keepsake { Keepsakes }
 import ./search { every_move }
 import ./standing { Needs, Standing }
 import ./story/night { Night }
-import ./story/plays { best_play }
+import ./story/plays { best_play, sunday_with_both }
 import ./talk { Ending }
+
+const nothing = Keepsakes {}
+const diary = Keepsakes { diary: true }
+const letter = Keepsakes { letter: true }
+const both = Keepsakes { diary: true, letter: true }
 
 test "doing as the Mouse says gives every evening its best ending, in the fewest remarks" {
   set_time_limit(2m)
   for (night, fewest) in [(Night.friday, 6), (Night.saturday, 9), (Night.sunday, 9)] {
     terms = night.script().terms
     var moves = List<Move>()
-    while hint(terms, moves) is :say(move) { moves.push(move) }
+    while hint(terms, moves, nothing) is :say(move) { moves.push(move) }
     expect Talk.replayed(terms, moves).ending() == :both_admitted and moves.size == fewest
   }
 }
@@ -18,15 +23,15 @@ test "doing as the Mouse says gives every evening its best ending, in the fewest
 test "the Mouse says how far back the evening was lost" {
   terms = Terms { comfort: 3, nerve: 6, turns: 7, needs: Needs { pantry: 1, wood: 2, room: 3 } }
   stall = Move { remark: :question, voice: :pantry }
-  expect hint(terms, [stall]) is :say(_)
-  expect hint(terms, [stall, stall]) == :take_back(1)
-  expect hint(terms, [stall, stall, stall, stall]) == :take_back(3)
+  expect hint(terms, [stall], nothing) is :say(_)
+  expect hint(terms, [stall, stall], nothing) == :take_back(1)
+  expect hint(terms, [stall, stall, stall, stall], nothing) == :take_back(3)
 }
 
 test "on terms that never allowed the best ending, the Mouse just leads to his admission" {
   terms = Terms { comfort: 3, nerve: 2, turns: 6, needs: Needs { pantry: 0, wood: 0, room: 0 } }
-  expect fewest_remarks(Talk(terms), true) is none and hint(terms, []) is :say(_)
-  expect outcome_of_hints(terms, Talk(terms)).0 == :he_admitted
+  expect fewest_remarks(Talk(terms), nothing, true) is none and hint(terms, [], nothing) is :say(_)
+  expect outcome_of_hints(terms, Talk(terms), nothing).0 == :he_admitted
 }
 
 test "the Mouse never gives up on an evening that can still be won" {
@@ -34,20 +39,22 @@ test "the Mouse never gives up on an evening that can still be won" {
   for night in Night.all {
     moves = best_play(night).map(((remark, voice)) => Move { remark, voice })
     for played in 0..moves.size {
-      expect hint(night.script().terms, moves[..played]) is :say(_)
+      expect hint(night.script().terms, moves[..played], nothing) is :say(_)
     }
   }
 }
 
 // How few remarks can win from here, with or without her admission counting too. This tries
 // everything as well, and only skips exact repeats.
-fn fewest_remarks(talk: Talk, with_hers: Bool) -> Int? {
+fn fewest_remarks(talk: Talk, held: Keepsakes, with_hers: Bool) -> Int? {
   counted = Move { remark: :confession, voice: :room }
-  var reached = Set.of([(talk.now.holding(Keepsakes {}), talk.moves().has(counted))])
+  var reached = Set.of([(talk.now, talk.moves().has(counted))])
   for count in 1..=talk.now.turns_left {
     var next = Set<(Standing, Bool)>()
     for (standing, had_hers) in reached {
       for move in every_move {
+        if move.remark == :book and not held.diary { continue }
+        if move.remark == :envelope and not held.letter { continue }
         var after = (standing.respond(move) else continue).after
         has_hers = had_hers or move == counted
         if after.admitted_in is :room and (has_hers or not with_hers) { return count }
@@ -63,35 +70,41 @@ fn fewest_remarks(talk: Talk, with_hers: Bool) -> Int? {
 }
 
 // How the evening ends for a player who says whatever is hinted, and after how many more remarks.
-fn outcome_of_hints(terms: Terms, start: Talk) -> (Ending?, Int) {
+fn outcome_of_hints(terms: Terms, start: Talk, held: Keepsakes) -> (Ending?, Int) {
   var talk = start
-  while hint(terms, talk.moves())?.move() is some(move) { expect talk.say(move) }
+  while hint(terms, talk.moves(), held)?.move() is some(move) { expect talk.say(move) }
   (talk.ending(), talk.exchanges.size - start.exchanges.size)
 }
 
 // Taking back a keepsake that she has lost can close a way, so this tries every smaller count.
-fn is_fewest_to_take_back(terms: Terms, moves: [Move], count: Int, with_hers: Bool) -> Bool {
+fn is_fewest_to_take_back(
+  terms: Terms,
+  moves: [Move],
+  held: Keepsakes,
+  count: Int,
+  with_hers: Bool,
+) -> Bool {
   for taken in 1..=count {
     earlier = Talk.replayed(terms, moves[..moves.size - taken])
-    if fewest_remarks(earlier, with_hers) is not none { return taken == count }
+    if fewest_remarks(earlier, held, with_hers) is not none { return taken == count }
   }
 
   false
 }
 
-fn expect_the_best_that_is_left(terms: Terms, talk: Talk) {
+fn expect_the_best_that_is_left(terms: Terms, talk: Talk, held: Keepsakes) {
   moves = talk.moves()
-  given = hint(terms, moves)
+  given = hint(terms, moves, held)
   if talk.now.admitted_in is :room {
     expect given is none
-  } else if fewest_remarks(talk, true) is some(fewest) {
+  } else if fewest_remarks(talk, held, true) is some(fewest) {
     expect given is :say(_)
-    expect outcome_of_hints(terms, talk) == (some(Ending.both_admitted), fewest)
-  } else if fewest_remarks(talk, false) is some(fewest) {
-    expect given is :make_do(_, count) and is_fewest_to_take_back(terms, moves, count, true)
-    expect outcome_of_hints(terms, talk) == (some(Ending.he_admitted), fewest)
+    expect outcome_of_hints(terms, talk, held) == (some(Ending.both_admitted), fewest)
+  } else if fewest_remarks(talk, held, false) is some(fewest) {
+    expect given is :make_do(_, count) and is_fewest_to_take_back(terms, moves, held, count, true)
+    expect outcome_of_hints(terms, talk, held) == (some(Ending.he_admitted), fewest)
   } else {
-    expect given is :take_back(count) and is_fewest_to_take_back(terms, moves, count, false)
+    expect given is :take_back(count) and is_fewest_to_take_back(terms, moves, held, count, false)
   }
 }
 
@@ -104,7 +117,7 @@ test "in the real evenings, the Mouse finds a shortest way to the best ending th
     for played in 1..play.size {
       for slip in every_move {
         var talk = Talk.replayed(terms, play[..played])
-        if talk.say(slip) { expect_the_best_that_is_left(terms, talk) }
+        if talk.say(slip) { expect_the_best_that_is_left(terms, talk, nothing) }
       }
     }
   }
@@ -118,5 +131,46 @@ test "whatever has been said, the hints lead soonest to the best ending that's l
   terms = night.script().terms
   var talk = Talk(terms)
   for move in moves { _ = talk.say(move) }
-  expect_the_best_that_is_left(terms, talk)
+  expect_the_best_that_is_left(terms, talk, nothing)
+}
+
+// She may have said a keepsake that she no longer holds.
+test "with any keepsakes, the hints lead soonest to the best ending that's left" {
+  set_time_limit(4m)
+  terms = Night.sunday.script().terms
+  play = sunday_with_both.map(((remark, voice)) => Move { remark, voice })
+  for held in [nothing, diary, letter, both] {
+    for played in 3..play.size {
+      for slip in every_move {
+        var talk = Talk.replayed(terms, play[..played])
+        if talk.say(slip) { expect_the_best_that_is_left(terms, talk, held) }
+      }
+    }
+  }
+}
+
+// Trying everything takes too long from the very start of an evening that has both keepsakes.
+test "whatever she holds and has said, the hints lead soonest to the best ending that's left" (
+  is_sunday: Bool,
+  held: Keepsakes,
+  opening: [Move; 3],
+  moves: List<Move>,
+) {
+  set_time_limit(5m)
+  terms = (if is_sunday { Night.sunday } else { Night.saturday }).script().terms
+  var talk = Talk(terms)
+  for move in opening { _ = talk.say(move) }
+  for move in moves { _ = talk.say(move) }
+  expect_the_best_that_is_left(terms, talk, held)
+}
+
+test "taking back a keepsake that she has lost doesn't give it to her again" {
+  terms = Night.sunday.script().terms
+  stall = Move { remark: :question, voice: :pantry }
+  praise = Move { remark: :praise, voice: :pantry }
+  moves = [stall, stall, stall, praise, Move { remark: :book, voice: :room }]
+  for (held, count) in [(diary, 2), (nothing, 3)] {
+    expect hint(terms, moves, held) == :take_back(count)
+    expect is_fewest_to_take_back(terms, moves, held, count, false)
+  }
 }

@@ -16,9 +16,9 @@ pub const every_move: List<Move> =
 
 type Route { first: Move?, end: Standing }
 
-// The goal isn't met yet, and some run of remarks would meet it.
-pub spec fn Goal.is_open(self, talk: Talk) -> Bool {
-  not talk.now.is_over() and can_win(talk.now, @is_owed_in(talk), 0)
+// The goal isn't met yet, and some run of remarks would meet it with the keepsakes that she holds.
+pub spec fn Goal.is_open(self, talk: Talk, held: Keepsakes) -> Bool {
+  not talk.now.is_over() and can_win(talk.now.holding(held), @is_owed_in(talk), 0)
 }
 
 pub spec fn Goal.is_owed_in(self, talk: Talk) -> Bool {
@@ -26,18 +26,18 @@ pub spec fn Goal.is_owed_in(self, talk: Talk) -> Bool {
 }
 
 // A standing has what she has said, but only the talk has the voice that she said it in.
-pub fn next_move(talk: Talk, goal: Goal) -> Move? {
-  claim (result is not none) == goal.is_open(talk)
-  claim if result is some(move) { begins_a_shortest_way(move, talk.now, goal.is_owed_in(talk)) }
+pub fn next_move(talk: Talk, held: Keepsakes, goal: Goal) -> Move? {
+  claim (result is not none) == goal.is_open(talk, held)
+  claim if result is some(move) { begins_a_shortest_way(move, talk.now.holding(held), goal.is_owed_in(talk)) }
 
   if talk.now.is_over() { return none }
   prove talk.now.said.has(:confession) == (talk.confessed_in() is not none)
   if goal == :best_ending and talk.confessed_in() is :wood | :pantry {
-    proof a_wasted_admission_is_owed_for_good(talk.now, 0)
+    proof a_wasted_admission_is_owed_for_good(talk.now.holding(held), 0)
     return none
   }
 
-  best_move(talk.now.holding(Keepsakes {}), goal)
+  best_move(talk.now.holding(held), goal)
 }
 
 // This searches a turn at a time. More nerve and more time never hurt, so a route is dropped if one
@@ -153,6 +153,7 @@ proof fn bits_are_counts(said: [Remark]) {
 spec fn outdoes(kept: Standing, dropped: Standing) -> Bool {
   are_alike(kept, dropped)
     and kept.needs == dropped.needs
+    and kept.keepsakes == dropped.keepsakes
     and kept.nerve >= dropped.nerve
     and kept.turns_left >= dropped.turns_left
 }
@@ -222,7 +223,7 @@ spec fn Aim.is_kept_by_any(self, routes: [Route]) -> Bool {
 
 // Nothing that follows from the start can beat the shortest way.
 spec fn Aim.could_reach(self, now: Standing) -> Bool {
-  is_midway(now) and now.needs == @start.needs and not can_win(now, @goal.owes(now), @spare + 1)
+  is_midway(now) and now.needs == @start.needs and now.keepsakes == @start.keepsakes and not can_win(now, @goal.owes(now), @spare + 1)
 }
 
 // The route has this much time left, and its first move is as good as its end.

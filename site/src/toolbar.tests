@@ -1,8 +1,8 @@
 import test_tabs { BrowserTab, css, open_tab, wait }
-import ./helpers { figures, open_after, say, speakers }
+import ./helpers { figures, go_to, open_after, open_weekend, say, speakers }
 import ./layer { Layer }
 import ./remark { Remark }
-import ./story/plays { best_play }
+import ./story/plays { best_play, plain_friday }
 
 with test_tabs
 
@@ -119,11 +119,30 @@ test "the smaller puppet picks a remark and a voice, and its advice gives the be
   set_time_limit(2m)
   tab = open_tab("/")
   expect ask_the_mouse(tab) == "Psst. Try “She stopped writing” through the Mouse."
-  for (night, fewest) in [("friday", 6), ("saturday", 9), ("sunday", 9)] {
+
+  // Going backward, she never holds a keepsake.
+  for (night, fewest) in [("sunday", 9), ("saturday", 9), ("friday", 6)] {
     tab.click(css(".night.{night}"))
     expect follow_the_mouse(tab) == ("Four bare hands", fewest)
     expect tab.is_disabled("Ask the smaller puppet")
   }
+}
+
+test "the smaller puppet uses the keepsakes that she holds" {
+  set_time_limit(2m)
+  tab = open_weekend([(:friday, best_play(:friday)), (:saturday, [])])
+  expect follow_the_mouse(tab) == ("Four bare hands", 8)
+  go_to(tab, "sunday")
+  expect ask_the_mouse(tab) == "Psst. Try “The green book” through the Fox."
+  expect follow_the_mouse(tab) == ("Four bare hands", 7)
+}
+
+test "the smaller puppet does without a keepsake that she has lost" {
+  set_time_limit(2m)
+  tab = open_weekend([(:friday, plain_friday), (:saturday, [(:book, :room)]), (:friday, [])])
+  tab.click("Take it back")
+  go_to(tab, "sunday")
+  expect follow_the_mouse(tab) == ("Four bare hands", 9)
 }
 
 test "the smaller puppet doesn't spend Nell's admission when the best ending can be had" {

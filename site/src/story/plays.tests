@@ -30,3 +30,8 @@ pub const saturday_with_the_diary: List<(Remark, Layer)> = [
   (:complaint, :room), (:joke, :pantry), (:question, :room), (:book, :pantry), (:confession, :room),
   (:question, :wood), (:care, :room), (:question, :room),
 ]
+
+pub const sunday_with_both: List<(Remark, Layer)> = [
+  (:book, :wood), (:question, :pantry), (:praise, :room), (:confession, :room), (:question, :wood),
+  (:envelope, :room), (:question, :room),
+]
