@@ -28,7 +28,9 @@ pub spec fn Goal.is_owed_in(self, talk: Talk) -> Bool {
 // A standing has what she has said, but only the talk has the voice that she said it in.
 pub fn next_move(talk: Talk, held: Keepsakes, goal: Goal) -> Move? {
   claim (result is not none) == goal.is_open(talk, held)
-  claim if result is some(move) { begins_a_shortest_way(move, talk.now.holding(held), goal.is_owed_in(talk)) }
+  claim if result is some(move) {
+    begins_a_shortest_way(move, talk.now.holding(held), goal.is_owed_in(talk))
+  }
 
   if talk.now.is_over() { return none }
   prove talk.now.said.has(:confession) == (talk.confessed_in() is not none)
@@ -41,7 +43,8 @@ pub fn next_move(talk: Talk, held: Keepsakes, goal: Goal) -> Move? {
 }
 
 // This searches a turn at a time. More nerve and more time never hurt, so a route is dropped if one
-// that's no longer has reached the same position with as much nerve.
+// that's no longer has reached the same position with as much nerve. So is one that has
+// too little time left to win.
 fn best_move(start: Standing, goal: Goal) -> Move? {
   proved require is_midway(start)
   claim (result is not none) == can_win(start, goal.owes(start), 0)
@@ -80,6 +83,9 @@ fn best_move(start: Standing, goal: Goal) -> Move? {
           continue
         }
 
+        proof no_win_is_quicker(end, goal.owes(end), aim.spare)
+        if end.turns_left < least_remarks(end) { continue }
+
         proof dropping_keeps_the_aim(aim, longer, end, most_nerve, kept)
         edit nerve = most_nerve.get_or_insert(position_of(end), -1)
         if end.nerve <= nerve { continue }
@@ -94,6 +100,27 @@ fn best_move(start: Standing, goal: Goal) -> Move? {
   }
 
   none
+}
+
+// A win takes a question for each layer that's left, and before each, a remark that puts him enough
+// at his ease to answer from there. Most routes have too little time for that.
+fn least_remarks(now: Standing) -> Int {
+  layer = now.next_layer()
+  2 * Int(layer.depth) + (if layer.is_bearable(now.comfort) { 1 } else { 2 })
+}
+
+proof fn no_win_is_quicker(now: Standing, owes: Bool, spare: Int) {
+  require now.admitted_in is not :room
+  claim if can_win(now, owes, spare) { now.turns_left >= least_remarks(now) }
+  decreases now.turns_left
+
+  prove every move: Move {
+    if wins_by(now, owes, move, spare) { now.turns_left >= least_remarks(now) }
+  } by {
+    if now.respond(move) is some(exchange) and exchange.after.admitted_in is not :room {
+      no_win_is_quicker(exchange.after, owes and move != her_own, spare)
+    }
+  }
 }
 
 // This is all that matters of a standing but her nerve and the time. `used` has a bit for each
@@ -223,7 +250,10 @@ spec fn Aim.is_kept_by_any(self, routes: [Route]) -> Bool {
 
 // Nothing that follows from the start can beat the shortest way.
 spec fn Aim.could_reach(self, now: Standing) -> Bool {
-  is_midway(now) and now.needs == @start.needs and now.keepsakes == @start.keepsakes and not can_win(now, @goal.owes(now), @spare + 1)
+  is_midway(now)
+    and now.needs == @start.needs
+    and now.keepsakes == @start.keepsakes
+    and not can_win(now, @goal.owes(now), @spare + 1)
 }
 
 // The route has this much time left, and its first move is as good as its end.
