@@ -14,7 +14,7 @@ header { display: flex; flex-wrap: wrap; align-items: center; gap: 0.25rem 1.5re
 h1 { margin: 0; font-size: 1.5rem; font-style: italic; font-weight: 500 }
 .extras { display: flex; margin-inline-start: auto }
 
-.evening {
+.day {
   display: grid;
   grid-template: minmax(0, 1fr) / minmax(0, 1fr) 30rem;
   gap: 1.25rem;
@@ -32,7 +32,7 @@ h1 { margin: 0; font-size: 1.5rem; font-style: italic; font-weight: 500 }
   .page { display: block; max-width: 44rem; height: auto; padding: 0.6rem }
   header { gap: 0.1rem 0.75rem; margin-bottom: 0.6rem }
   h1 { font-size: 1.35rem }
-  .evening { display: flex; flex-direction: column; gap: 0.6rem }
+  .day { display: flex; flex-direction: column; gap: 0.6rem }
   .desk { overflow: visible }
 }
 

@@ -7,6 +7,7 @@ import ./curtain { Curtain }
 import ./game
 import ./keys
 import ./meters { Meters }
+import ./monday { Waiting }
 import ./music_box
 import ./night_tabs { NightTabs }
 import ./programme { Leaflet, Programme }
@@ -50,7 +51,11 @@ view Page() {
         </button>
       </div>
     </header>
-    <main><Evening/></main>
+    <main>
+      <tabs.Panel id="nights" class="day">
+        if game.day == :monday { <Monday/> } else { <Evening/> }
+      </tabs.Panel>
+    </main>
     if @leaflet is some(leaflet) {
       <Programme leaflet={leaflet} on.close={@leaflet = none}/>
     }
@@ -59,15 +64,17 @@ view Page() {
 }
 
 view Evening() {
-  <tabs.Panel id="nights" class="evening">
-    <div class="play" id="play">
-      <Stage/>
-      <Transcript key={game.night.name}/>
-    </div>
-    <div class="desk">
-      <Meters/>
-      if game.shown.ending() is some(ending) { <Curtain ending={ending}/> } else { <Composer/> }
-      <Toolbar/>
-    </div>
-  </tabs.Panel>
+  <div class="play" id="play">
+    <Stage/>
+    <Transcript key={game.night.name}/>
+  </div>
+  <div class="desk">
+    <Meters/>
+    if game.shown.ending() is some(ending) { <Curtain ending={ending}/> } else { <Composer/> }
+    <Toolbar/>
+  </div>
+}
+
+view Monday() {
+  if not game.unfinished.is_empty() { <Waiting/> }
 }

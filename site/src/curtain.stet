@@ -56,18 +56,22 @@ fn tally() -> Text {
 }
 
 pub view Curtain(ending: Ending) {
+  live is_won = game.shown.now.has_admitted_in(:room)
+
   <section class="curtain {ending.name}" aria-labelledby="ending">
     <h2 id="ending">{headline(ending)}</h2>
     for i, paragraph in paragraphs(game.shown, ending, game.night.script()) key i {
       <p class="epilogue">{paragraph}</p>
     }
     <p class="verdict">{verdict(game.shown)}</p>
-    if not game.shown.now.has_admitted_in(:room) {
-      <button class="primary" on.click={game.start_over()}>"Try the evening again"</button>
-    } else if game.night.following() is some(next) {
-      <button class="primary" on.click={game.open(next)}>"Go on to {next.day}"</button>
-    } else {
-      <p class="tally">{tally()}</p>
-    }
+    <div class="ways">
+      if not @is_won {
+        <button class="primary" on.click={game.start_over()}>"Try the evening again"</button>
+      }
+      <button class.primary={@is_won} on.click={game.open(game.next_day)}>
+        "Go on to {game.next_day.title()}"
+      </button>
+    </div>
+    if @is_won and game.night == :sunday { <p class="tally">{tally()}</p> }
   </section>
 }

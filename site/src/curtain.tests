@@ -1,10 +1,11 @@
 import test_tabs { BrowserTab, css, open_tab, wait }
 import ./helpers {
-  carry_friday_to_the_bear, figures, last_words, open_after, say, speakers, win_friday,
+  carry_friday_to_the_bear, figures, last_words, open_after, open_weekend, say, speakers,
+  win_friday,
 }
 import ./layer { Layer }
 import ./remark { Move, Remark }
-import ./story/plays { best_play }
+import ./story/plays { best_play, lost_saturday, plain_friday }
 
 with test_tabs
 
@@ -51,7 +52,7 @@ test "at midnight, what only the puppets said doesn't count" {
   ]
   expect tab.count(css(".together")) == 0
   expect tab.has_text(css(".epilogue"), "It very nearly wasn't a story.")
-  expect tab.texts(css(".curtain button")) == ["Try the evening again"]
+  expect tab.texts(css(".curtain button")) == ["Try the evening again", "Go on to Saturday"]
 }
 
 test "a midnight with nothing admitted says so, and can be tried again without a question" {
@@ -202,4 +203,19 @@ test "if he walks out on the last remark, he has gone to bed, though it's midnig
   expect tab.is_visible("0 remarks until midnight")
   expect outcome(tab)
     == ["He has gone up to bed", "He never said it outright. Nell kept her own to herself."]
+}
+
+test "every ending goes on to the earliest evening that hasn't ended, or to Monday" {
+  tab = open_weekend([(:friday, [(:joke, :room)]), (:sunday, best_play(:sunday))])
+  expect tab.texts(css(".curtain button")) == ["Go on to Friday"]
+  tab.click("Go on to Friday")
+  expect speakers(tab).size == 3
+  tab.close()
+
+  last = open_weekend([(:saturday, lost_saturday), (:friday, plain_friday)])
+  last.click("Go on to Sunday")
+  say(last, "The payphone", "Bare hands")
+  expect last.texts(css(".curtain button")) == ["Try the evening again", "Go on to Monday"]
+  last.click("Go on to Monday")
+  expect last.count(css("[aria-selected=true] .monday")) == 1
 }

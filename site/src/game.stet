@@ -2,6 +2,7 @@
 import storage
 import widgets/dialog
 import ./cast { Figure }
+import ./day { Day }
 import ./hint { Hint }
 import ./layer { Layer }
 import ./line { Line }
@@ -18,8 +19,11 @@ const his_speaking_time = 2s
 
 live saved = storage.slot("smaller-puppet", Progress(), on.outside_change: settle())
 
+pub live day = @saved.value.day()
 pub live night = @saved.value.night
 pub live held = @saved.value.held()
+pub live unfinished = @saved.value.unfinished()
+pub live next_day = @saved.value.next_day()
 
 // This has his answer before he has given it, so the views get `shown` instead.
 live talk = @saved.value.talk(@night)
@@ -55,9 +59,9 @@ pub fn shown_on(evening: Night) -> Talk {
   if evening == @night { @shown } else { @saved.value.talk(evening) }
 }
 
-pub fn open(evening: Night) {
-  if evening == @night { return }
-  @saved.change(it => it.open(evening))
+pub fn open(chosen: Day) {
+  if chosen == @day { return }
+  @saved.change(it => it.open(chosen))
   settle()
   Window.scroll_into_view("play")
 }

@@ -11,7 +11,7 @@ pub type Plays = List<(Night, List<(Remark, Layer)>)>
 pub fn progress_after(plays: Plays) -> Progress {
   var progress = Progress()
   for (night, play) in plays {
-    progress.open(night)
+    progress.open(:evening(night))
     for (remark, voice) in play { expect progress.say(Move { remark, voice }, copy progress) }
   }
 

@@ -17,6 +17,7 @@ pub const commands: List<Command<Shortcut>> = [
 var listener = shortcuts.Listener()
 
 pub fn press(event: KeyEvent) {
+  if game.day == :monday { return }
   shortcut = @listener.press(event, commands) else return
 
   // A key that's held down would otherwise take back the whole evening, and there's no redo.

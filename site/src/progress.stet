@@ -1,20 +1,32 @@
-// What's kept between visits: the evening that's open, and the moves made in each.
+// What's kept between visits: the day that's open, and the moves made in each evening.
 import json { Json }
+import ./day { Day }
 import ./keepsake { Keepsakes }
 import ./remark { Move }
 import ./story/night { Night }
 import ./talk { Talk, replaying_loses_nothing }
 
 // Other files can't write the fields, so a remark can be lost only by the methods below.
-pub type Progress { pub readonly night: Night = :friday, moves: Map<Night, List<Move>> = Map() }
+pub type Progress {
+  // On Monday, this is the evening that was open last.
+  pub readonly night: Night = :friday,
+  is_monday: Bool = false,
+  moves: Map<Night, List<Move>> = Map(),
+}
+
 pub Progress is Json
 
 pub fn Progress.new() -> Progress { Progress {} }
 
-pub fn Progress.open(edit self, night: Night) {
-  claim @night == night and identical(@moves, old @moves)
+pub fn Progress.day(self) -> Day {
+  if @is_monday { :monday } else { :evening(@night) }
+}
 
-  @night = night
+pub fn Progress.open(edit self, day: Day) {
+  claim @day() == day and identical(@moves, old @moves)
+
+  @is_monday = day == :monday
+  if day is :evening(night) { @night = night }
 }
 
 pub fn Progress.talk(self, night: Night) -> Talk {
@@ -34,6 +46,24 @@ pub fn Progress.held(self) -> Keepsakes {
   }
 }
 
+// The evenings that have been neither won nor lost.
+pub fn Progress.unfinished(self) -> List<Night> {
+  claim every night: Night { result.has(night) == (@talk(night).ending() is none) }
+
+  Night.all.filter(night => not @talk(night).now.is_over())
+}
+
+// Where an evening's ending leads: to the earliest evening that hasn't ended, or else to Monday.
+pub fn Progress.next_day(self) -> Day {
+  claim (result == :monday) == every night: Night { @talk(night).ending() is not none }
+  claim if result is :evening(next) {
+    @talk(next).ending() is none
+      and every night: Night { Int(night) >= Int(next) or @talk(night).ending() is not none }
+  }
+
+  if @unfinished().first() is some(night) { :evening(night) } else { :monday }
+}
+
 pub fn Progress.is_lost(self) -> Bool {
   spec now = @talk(@night).now
   claim result == (now.is_over() and now.admitted_in is not :room)
@@ -41,10 +71,10 @@ pub fn Progress.is_lost(self) -> Bool {
   @talk(@night).ending() is :walked_out | :midnight
 }
 
-// The same evening is open, and no other than this one has gained or lost a move, or is replayed
+// The same day is open, and no other than this one has gained or lost a move, or is replayed
 // any differently.
 spec fn changes_only(night: Night, before: Progress, after: Progress) -> Bool {
-  after.night == before.night and every other: Night {
+  after.day() == before.day() and every other: Night {
     other == night
       or (after.moves.get(other) == before.moves.get(other)
         and after.talk(other) == before.talk(other))
@@ -55,10 +85,16 @@ spec fn changes_only(night: Night, before: Progress, after: Progress) -> Bool {
 // given what they had `seen`, and is made to that very conversation or not at all.
 fn Progress.has_talk_of(self, seen: Progress) -> Bool { @talk(seen.night) == seen.talk(seen.night) }
 
+// Nothing is said or taken back on Monday.
+fn Progress.is_on_evening_of(self, seen: Progress) -> Bool {
+  @day() == seen.day() and @day() != :monday
+}
+
 // Returns false if she can't make this move, or the page is out of date.
 pub fn Progress.say(edit self, move: Move, seen: Progress) -> Bool {
   spec before = seen.talk(seen.night)
-  spec is_as_seen = old @night == seen.night and (old self).talk(seen.night) == before
+  spec is_open = (old self).day() == :evening(seen.night) and seen.day() != :monday
+  spec is_as_seen = is_open and (old self).talk(seen.night) == before
   claim changes_only(seen.night, old self, self)
   spec is_hers = (old self).held().allow(move.remark)
   claim result == (is_as_seen and is_hers and before.now.obstacle_to(move) is none)
@@ -68,7 +104,7 @@ pub fn Progress.say(edit self, move: Move, seen: Progress) -> Bool {
       and @talk(@night).exchanges == before.exchanges + [added]
   }
 
-  if @night != seen.night or not @has_talk_of(seen) { return false }
+  if not @is_on_evening_of(seen) or not @has_talk_of(seen) { return false }
   if not @held().allow(move.remark) { return false }
   var talk = @talk(@night)
   if not talk.say(move) { return false }
@@ -81,13 +117,14 @@ pub fn Progress.say(edit self, move: Move, seen: Progress) -> Bool {
 pub fn Progress.take_back(edit self, seen: Progress) -> Bool {
   spec before = seen.talk(seen.night)
   claim changes_only(seen.night, old self, self)
-  claim result == (old @night == seen.night and (old self).talk(seen.night) == before)
+  spec is_open = (old self).day() == :evening(seen.night) and seen.day() != :monday
+  claim result == (is_open and (old self).talk(seen.night) == before)
   claim if not result { identical(self, old self) }
   claim if result {
     @talk(@night).exchanges == before.exchanges[..max(before.exchanges.size - 1, 0)]
   }
 
-  if @night != seen.night or not @has_talk_of(seen) { return false }
+  if not @is_on_evening_of(seen) or not @has_talk_of(seen) { return false }
   var moves = @talk(@night).moves()
   _ = moves.pop()
   proof replaying_loses_nothing(@night.script().terms, @talk(@night), moves.size)

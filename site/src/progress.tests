@@ -45,3 +45,15 @@ test "a save is followed only up to a keepsake that its evening has no place for
   for night in Night.all { progress.moves[night] = [joke, book, envelope] }
   expect moves_by_night(progress) == [[joke], [joke, book], [joke, book, envelope]]
 }
+
+test "nothing is said or taken back on Monday, even from a page that still shows the evening" {
+  var progress = Progress {}
+  expect progress.say(joke, copy progress)
+  evening = copy progress
+  progress.open(:monday)
+  for seen in [evening, copy progress] {
+    expect not progress.say(praise, seen) and not progress.take_back(seen)
+  }
+
+  expect moves_by_night(progress) == [[joke], [], []]
+}

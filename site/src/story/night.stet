@@ -18,8 +18,6 @@ pub table Night | day: Str {
 
 pub Night is Json
 
-pub fn Night.following(self) -> Night? { Night.all.get(Int(self) + 1) }
-
 // The evening whose admission gives her this remark, if it's a keepsake.
 pub table won_on(remark: Remark) -> Night? {
   :book     => :friday

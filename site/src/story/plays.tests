@@ -35,3 +35,10 @@ pub const sunday_with_both: List<(Remark, Layer)> = [
   (:book, :wood), (:question, :pantry), (:praise, :room), (:confession, :room), (:question, :wood),
   (:envelope, :room), (:question, :room),
 ]
+
+// He goes to bed, with nothing admitted.
+pub const lost_saturday: List<(Remark, Layer)> = [
+  (:wound, :room), (:complaint, :room), (:question, :wood),
+]
+
+pub const lost_sunday: List<(Remark, Layer)> = [(:complaint, :room)]
