@@ -7,7 +7,7 @@ import ./curtain { Curtain }
 import ./game
 import ./keys
 import ./meters { Meters }
-import ./monday { Waiting }
+import ./monday { Farewell, Reckoning, Waiting }
 import ./music_box
 import ./night_tabs { NightTabs }
 import ./programme { Leaflet, Programme }
@@ -76,5 +76,10 @@ view Evening() {
 }
 
 view Monday() {
-  if not game.unfinished.is_empty() { <Waiting/> }
+  <div class="play" id="play">
+    if game.morning is some(morning) { <Reckoning evenings={morning.evenings}/> }
+  </div>
+  <div class="desk">
+    if game.morning is some(morning) { <Farewell morning={morning}/> } else { <Waiting/> }
+  </div>
 }

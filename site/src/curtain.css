@@ -21,7 +21,6 @@
 h2 { margin: 0; font: italic 2rem / 1.1 var(--font-heading) }
 p { margin: 0 }
 .epilogue { font: 1.075rem / 1.45 var(--font-heading) }
-.tally { color: var(--faint); font-size: 0.85rem }
 .ways { display: flex; flex-wrap: wrap; justify-content: center; gap: 0.5rem }
 .verdict { color: var(--room); font-size: 0.85rem }
 

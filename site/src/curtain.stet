@@ -1,6 +1,5 @@
 // How the evening ended. This takes the place of the remarks.
 import ./game
-import ./story/night { Night }
 import ./story/script { Script }
 import ./talk { Ending, Talk }
 import ./wording
@@ -50,11 +49,6 @@ fn verdict(talk: Talk) -> Text {
   "{his} {hers}"
 }
 
-fn tally() -> Text {
-  count = Night.all.sum(night => game.shown_on(night).admissions_that_count())
-  "The end. Of the weekend's {Night.all.size * 2} admissions, {count} came without a puppet."
-}
-
 pub view Curtain(ending: Ending) {
   live is_won = game.shown.now.has_admitted_in(:room)
 
@@ -72,6 +66,5 @@ pub view Curtain(ending: Ending) {
         "Go on to {game.next_day.title()}"
       </button>
     </div>
-    if @is_won and game.night == :sunday { <p class="tally">{tally()}</p> }
   </section>
 }

@@ -5,6 +5,7 @@ import ./helpers {
 }
 import ./layer { Layer }
 import ./remark { Move, Remark }
+import ./story/night { Night }
 import ./story/plays { best_play, lost_saturday, plain_friday }
 
 with test_tabs

@@ -6,6 +6,7 @@ import ./day { Day }
 import ./hint { Hint }
 import ./layer { Layer }
 import ./line { Line }
+import ./morning { morning_after }
 import ./music_box
 import ./progress { Progress }
 import ./remark { Move, Remark }
@@ -24,6 +25,7 @@ pub live night = @saved.value.night
 pub live held = @saved.value.held()
 pub live unfinished = @saved.value.unfinished()
 pub live next_day = @saved.value.next_day()
+pub live morning = morning_after(@saved.value)
 
 // This has his answer before he has given it, so the views get `shown` instead.
 live talk = @saved.value.talk(@night)

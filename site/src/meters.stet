@@ -29,14 +29,7 @@ pub view Meters() {
 
   <section class="meters" aria-label="How things stand">
     <Admission now={@now}/>
-    <Gauge
-      label="His comfort"
-      icon={icons.heart}
-      value={@now.comfort}
-      next={@next.comfort}
-      most={max_comfort}
-      zones={comfort_zones()}
-    />
+    <ComfortGauge value={@now.comfort} next={@next.comfort}/>
     <Gauge
       label="Sunk in"
       icon={icons.anchor}
@@ -54,6 +47,17 @@ pub view Meters() {
       zones={[Zone { first: 1, last: max_nerve }]}
     />
   </section>
+}
+
+pub view ComfortGauge(value: Int, next: Int) {
+  <Gauge
+    label="His comfort"
+    icon={icons.heart}
+    value={value}
+    next={next}
+    most={max_comfort}
+    zones={comfort_zones()}
+  />
 }
 
 view Admission(now: Standing) {

@@ -1,6 +1,9 @@
-import test_tabs { BrowserTab, css, wait }
-import ./helpers { go_to, open_after, open_weekend, speakers }
-import ./story/plays { best_play, lost_sunday }
+import test_tabs { BrowserTab, css, open_tab, wait }
+import ./helpers { Plays, figures, go_to, open_after, open_weekend, speakers }
+import ./remark { Remark }
+import ./story/plays {
+  best_play, lost_saturday, lost_sunday, plain_friday, saturday_with_the_diary, sunday_with_both,
+}
 
 with test_tabs
 
@@ -38,4 +41,111 @@ test "the keys for playing do nothing on Monday" {
 
   go_to(tab, "friday")
   expect speakers(tab).size == 3 and tab.texts(css(".voice[aria-pressed=true]")) == ["The Fox"]
+}
+
+fn open_monday(plays: Plays) -> BrowserTab {
+  tab = open_weekend(plays)
+  tab.click("Go on to Monday")
+  tab
+}
+
+// Who is named over each admission, and how it's marked.
+fn marks(tab: BrowserTab) -> List<Text> {
+  names = tab.texts(css(".admission .speaker"))
+  List.filled_by(names.size, i => "{names[i]}: {tab.texts(css(".mark"))[i]}")
+}
+
+fn quotations(tab: BrowserTab) -> List<Text> { tab.texts(css(".admission .words")) }
+
+// His comfort, who says goodbye, how many last passages there are, and the tally.
+fn expect_ending(tab: BrowserTab, comfort: Int, speaker: Str, passages: Int, tally: Int) {
+  expect figures(tab) == ["{comfort}"] and tab.texts(css(".goodbye .speaker")) == [speaker]
+  expect tab.count(css(".last-passage")) == passages
+  expect tab.texts(css(".tally"))
+    == ["The end. Of the weekend's 6 admissions, {tally} came without a puppet."]
+}
+
+const best_weekend: Plays = [
+  (:friday, best_play(:friday)),
+  (:saturday, saturday_with_the_diary),
+  (:sunday, sunday_with_both),
+]
+
+test "six of six are quoted by evening, his before hers, and earn the last passage" {
+  tab = open_monday(best_weekend)
+  expect marks(tab).chunks(2).all(pair => pair == ["Dad: It counts", "Nell: It counts"])
+  expect quotations(tab).map(words => words.first_bytes(15)) == [
+    "I read the diar", "I left the diar", "The letter came", "I planned the w", "I got the phone",
+    "I wasn't with M",
+  ]
+  expect_ending(tab, 10, "Dad", 1, 6)
+  expect tab.has_text(css(".goodbye"), "Goodbye, Nell.") and ways(tab).is_empty()
+}
+
+test "with one admission that counts, the Moth says goodbye, and the unsaid stays unsaid" {
+  tab = open_monday([(:friday, plain_friday), (:saturday, lost_saturday), (:sunday, lost_sunday)])
+  expect marks(tab) == [
+    "Dad: It counts", "The Fox: Only a story", "Dad: Never said", "Nell: Never said",
+    "Dad: Never said", "Nell: Never said",
+  ]
+  expect quotations(tab) is [his, hers]
+    and his.starts_with("I read the diary, Nell.")
+    and hers.starts_with("The Fox sang the secret song with the den door open.")
+  expect tab.attribute(css(".admission .counterpart", text: "the secret song"), "data-real")
+    == "the diary"
+  expect_ending(tab, 3, "The Moth", 0, 1)
+  expect tab.has_text(css(".goodbye"), "the Moth went wherever moths go")
+}
+
+test "her admission is enough to bring the Bear out" {
+  tab = open_monday([
+    (:friday, best_play(:friday)),
+    (:saturday, lost_saturday),
+    (:sunday, lost_sunday),
+  ])
+  expect_ending(tab, 4, "The Bear", 0, 2)
+  expect tab.has_text(css(".goodbye"), "The Bear is off now, for the big sleep.")
+}
+
+test "a weekend in which nothing was admitted still ends" {
+  tab = open_monday([
+    (:friday, List.filled(12, (Remark.question, Layer.pantry))),
+    (:saturday, lost_saturday),
+    (:sunday, lost_sunday),
+  ])
+  expect tab.texts(css(".mark")) == List.filled(6, "Never said") and quotations(tab).is_empty()
+  expect_ending(tab, 1, "The Moth", 0, 0)
+}
+
+test "Monday quotes what only the puppets said, and follows the evenings as they now stand" {
+  tab = open_monday([
+    (:friday, best_play(:friday)),
+    (:saturday, saturday_with_the_diary),
+    (
+      :sunday,
+      [
+        (:joke, :room), (:complaint, :wood), (:question, :pantry), (:confession, :wood),
+        (:wound, :room),
+      ],
+    ),
+  ])
+  expect_ending(tab, 7, "Dad", 0, 4)
+  expect marks(tab)[4..] == ["The Moth: Only a story", "The Fox: Only a story"]
+  expect quotations(tab)[4].starts_with("The Moth did hear the small squeak.")
+  expect quotations(tab)[5].starts_with("After the long howl, the Fox did not go back")
+
+  other = open_tab("/")
+  go_to(other, "sunday")
+  other.click("Take it back")
+  go_to(other, "monday")
+  expect ways(tab) == ["Go to Sunday"] and tab.count(css(".words, .tally, .gauge")) == 0
+}
+
+test "five of six doesn't earn the last passage" {
+  tab = open_monday([
+    (:friday, plain_friday),
+    (:saturday, saturday_with_the_diary),
+    (:sunday, sunday_with_both),
+  ])
+  expect_ending(tab, 9, "Dad", 0, 5)
 }

@@ -1,6 +1,6 @@
 import test_tabs { css, open_tab, wait }
 import ./helpers { carry_friday_to_the_bear, figures, say, speakers, win_friday }
-import ./story/plays { best_play }
+import ./story/plays { best_play, lost_saturday }
 import ./wording { voice_name }
 
 with test_tabs
@@ -40,7 +40,7 @@ test "an evening gets a hand only when an admission counts, and leads on to the 
   expect tab.count(css(".night .hands svg")) == 1 and tab.is_visible("10 remarks until midnight")
 }
 
-test "Sunday's ending adds up the weekend" {
+test "Sunday's ending leaves adding up the weekend to Monday" {
   set_time_limit(2m)
   tab = open_tab("/")
   say(tab, "She left it out", "Bare hands")
@@ -49,7 +49,18 @@ test "Sunday's ending adds up the weekend" {
     say(tab, Night.sunday.beat(remark).title, voice_name(:daughter, voice))
   }
 
+  expect tab.count(css(".tally")) == 0 and not tab.has_text(css("main"), "The end.")
+  expect tab.count(css(".sunday .hands svg")) == 2 and tab.count(css(".saturday .hands")) == 0
+
+  tab.click("Go on to Friday")
+  say(tab, "Row C", "Bare hands")
+  say(tab, "Six nights a week", "The Mouse")
+  tab.click("Go on to Saturday")
+  for (remark, voice) in lost_saturday {
+    say(tab, Night.saturday.beat(remark).title, voice_name(:daughter, voice))
+  }
+
+  tab.click("Go on to Monday")
   expect tab.texts(css(".tally"))
     == ["The end. Of the weekend's 6 admissions, 3 came without a puppet."]
-  expect tab.count(css(".sunday .hands svg")) == 2 and tab.count(css(".saturday .hands")) == 0
 }

@@ -131,7 +131,7 @@ pub spec fn Talk.he_said_it_himself(self) -> Bool {
   any exchange in @exchanges { exchange.reply == :admitted and exchange.layer == :room }
 }
 
-spec fn Talk.she_said_it_herself(self) -> Bool {
+pub spec fn Talk.she_said_it_herself(self) -> Bool {
   any exchange in @exchanges { exchange.move == Move { remark: :confession, voice: :room } }
 }
 

@@ -135,6 +135,9 @@ test "the smaller puppet uses the keepsakes that she holds" {
   go_to(tab, "sunday")
   expect ask_the_mouse(tab) == "Psst. Try “The green book” through the Fox."
   expect follow_the_mouse(tab) == ("Four bare hands", 7)
+  expect tab.count(css(".tally")) == 0
+  tab.click("Go on to Monday")
+  expect tab.texts(css(".mark")) == List.filled(6, "It counts")
 }
 
 test "the smaller puppet does without a keepsake that she has lost" {

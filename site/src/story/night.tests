@@ -3,6 +3,7 @@ import ../layer { Layer }
 import ../line { Telling }
 import ../standing { Reply, Standing, Turns }
 import ../talk { Talk }
+import ./monday
 import ./plays { best_play }
 
 fn tellings(night: Night) -> List<Telling> {
@@ -216,6 +217,15 @@ test "whichever words he waves it off with, only the Bear speaks of himself by n
       expect_his_way_of_naming(line)
       expect_only_marked_names(line)
     }
+  }
+}
+
+test "his goodbye keeps to the same names as the evenings" {
+  for layer in Layer.all {
+    line = monday.goodbye.told_in(layer)
+    expect others_in(line) == ["move"]
+    expect_his_way_of_naming(line)
+    expect_only_marked_names(line)
   }
 }
 

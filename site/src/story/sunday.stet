@@ -31,7 +31,7 @@ pub const evening = Script {
   epilogue: "Neither of them does a voice. After a while he lifts the picture off its nail, and finds "
     + "that he can't wrap it with his hands shaking so. She holds the paper while he ties the string.",
   coda: "So neither of them was there. It's a terrible thing to have in common, and they sit up with "
-    + "it until the van comes. The puppets go in the last box. Nobody needs one to say goodbye.",
+    + "it until the tea is stone cold. For tonight, the puppets lie where they were dropped.",
 }
 
 pub table beat(remark: Remark) -> Beat {
