@@ -13,6 +13,7 @@ import ./night_tabs { NightTabs }
 import ./programme { Leaflet, Programme }
 import ./progress { Progress }
 import ./stage/stage { Stage }
+import ./stage/street { Street }
 import ./toolbar { Toolbar }
 import ./transcript { Transcript }
 
@@ -77,6 +78,7 @@ view Evening() {
 
 view Monday() {
   <div class="play" id="play">
+    <Street goodbye={game.morning?.goodbye_layer()}/>
     if game.morning is some(morning) { <Reckoning evenings={morning.evenings}/> }
   </div>
   <div class="desk">

@@ -15,6 +15,7 @@ test "until every evening has ended, Monday only names those that haven't" {
   expect ways(tab) == ["Go to Friday", "Go to Saturday"]
   expect not tab.has_text(css("main"), "Sunday") and not tab.has_text(css("main"), "The end")
   expect tab.count(css(".words, .remark, .toolbar")) == 0
+  expect tab.count(css(".street")) == 1 and tab.count(css(".stage, .van, .puppeteer")) == 0
   tab.reload()
   tab.click("Go to Saturday")
   expect speakers(tab) == ["Dad"]
@@ -57,10 +58,18 @@ fn marks(tab: BrowserTab) -> List<Text> {
 
 fn quotations(tab: BrowserTab) -> List<Text> { tab.texts(css(".admission .words")) }
 
+table layer_of(speaker: Str) -> Str {
+  "The Moth" => "pantry"
+  "The Bear" => "wood"
+  else       => "room"
+}
+
 // His comfort, who says goodbye, how many last passages there are, and the tally.
 fn expect_ending(tab: BrowserTab, comfort: Int, speaker: Str, passages: Int, tally: Int) {
   expect figures(tab) == ["{comfort}"] and tab.texts(css(".goodbye .speaker")) == [speaker]
-  expect tab.count(css(".last-passage")) == passages
+  expect tab.attribute(css(".street .dad"), "data-layer") == layer_of(speaker)
+  expect tab.count(css(".street[data-layer={layer_of(speaker)}] .balloon")) == 1
+  expect tab.count(css(".van")) == 1 and tab.count(css(".last-passage")) == passages
   expect tab.texts(css(".tally"))
     == ["The end. Of the weekend's 6 admissions, {tally} came without a puppet."]
 }

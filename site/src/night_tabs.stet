@@ -17,9 +17,7 @@ pub view NightTabs() {
     view label(day) {
       match day {
         :evening(night) => <NightLabel night={night}/>
-        :monday => <span class="night monday">
-          {day.title()} <span class="subtitle">"The Van"</span>
-        </span>
+        :monday => <span class="night monday">{day.title()}</span>
       }
     }
   </tabs.Tabs>

@@ -17,7 +17,7 @@ pub view Props(night: Night) {
   if night == :saturday { <Brandy/> }
 }
 
-view Carton(x: Int, y: Int, size: Int) {
+pub view Carton(x: Int, y: Int, size: Int) {
   <g class="carton" transform="translate({x} {y}) scale({F64(size) / 100.0})">
     <rect width="100" height="100" fill="#9a7448" stroke="#7d5b36" stroke-width="2"/>
     <rect x="42" width="16" height="32" fill="#d9bd8a"/>

@@ -31,7 +31,8 @@ pub table parting(layer: Layer) -> Parting {
 }
 
 // This follows when all six admissions count.
-pub const last_passage = "At the corner the van stops, and backs all the way up the street. He winds "
-  + "down the window to say that the cab seats three. Nell rides with Mum's picture on her knees, and "
-  + "the envelope keeping her place in the green book. Somewhere past the ford she borrows his pencil, "
-  + "and writes down a true thing. The puppets are still on the wall. Some child will have them by noon."
+pub const last_passage =
+  "At the corner the van stops, and backs all the way up the street. He winds "
+    + "down the window to say that the cab seats three. Nell rides with Mum's picture on her knees, and "
+    + "the envelope keeping her place in the green book. Somewhere past the ford she borrows his pencil, "
+    + "and writes down a true thing. The puppets are still on the wall. Some child will have them by noon."
