@@ -52,6 +52,17 @@ view HowToPlay() {
     <dd>
       "Nell has an admission of her own. For the best ending, make it with bare hands before he does."
     </dd>
+    <dt>"Keep what you win"</dt>
+    <dd>
+      "While his admission counts, Friday gives Nell the diary, and Saturday the letter. Each "
+      "keepsake is an extra remark on every later evening, which he can wave off. Undo his "
+      "admission and she loses it, but whatever she has said with it stays said."
+    </dd>
+    <dt>"Wait for Monday"</dt>
+    <dd>
+      "The van comes once all three evenings have ended, won or lost. His comfort then is 1, plus "
+      "2 for each of his admissions that counts and 1 for each of hers. That decides who says goodbye."
+    </dd>
   </dl>
   <shortcuts.Sheet class="keys" commands={keys.commands}/>
 }

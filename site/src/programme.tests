@@ -21,6 +21,8 @@ test "the keys do what the help says, but not while it's open" {
   tab.click("His hands")
   tab.click("How to play")
   expect tab.has_text(css(".rules"), "bare hands from 7 up, through the Bear from 4")
+  expect tab.has_text(css(".rules"), "Friday gives Nell the diary, and Saturday the letter")
+  expect tab.has_text(css(".rules"), "1, plus 2 for each of his admissions that counts")
   tab.press("s")
   tab.press("escape")
   expect speakers(tab) == ["The Moth"]
