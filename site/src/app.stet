@@ -77,7 +77,7 @@ view Evening() {
 }
 
 view Monday() {
-  <div class="play" id="play">
+  <div class="play">
     <Street goodbye={game.morning?.goodbye_layer()}/>
     if game.morning is some(morning) { <Reckoning evenings={morning.evenings}/> }
   </div>

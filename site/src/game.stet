@@ -65,7 +65,7 @@ pub fn open(chosen: Day) {
   if chosen == @day { return }
   @saved.change(it => it.open(chosen))
   settle()
-  Window.scroll_into_view("play")
+  Window.scroll_into_view(if chosen == :monday { "street" } else { "play" })
 }
 
 pub fn choose_voice(chosen: Layer) {

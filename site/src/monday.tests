@@ -158,3 +158,25 @@ test "five of six doesn't earn the last passage" {
   ])
   expect_ending(tab, 9, "Dad", 0, 5)
 }
+
+// The widths include both sides of each point at which the layout changes.
+test "at any size of window, all four tabs are in view and nothing on Monday spills out" {
+  set_time_limit(2m)
+  tab = open_monday(best_weekend)
+  for width in [320, 360, 576, 577, 704, 705, 896, 897, 1280, 2560] {
+    for height in [320, 800] {
+      tab.resize(width, height)
+      expect tab.bounding_box(css(".reckoning")).height > 100.0
+      expect not tab.overflows_horizontally(css("html, .nights, .reckoning, .comfort, .farewell"))
+    }
+  }
+}
+
+test "on a phone, going on to Monday starts from its picture" {
+  tab = open_weekend(best_weekend)
+  tab.resize(360, 700)
+  tab.scroll_by(css("html"), 0, 600)
+  tab.click("Go on to Monday")
+  wait(1s)
+  expect tab.bounding_box(css(".street")).y > -1.0
+}

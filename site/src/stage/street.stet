@@ -11,6 +11,7 @@ const fronts: List<Literal> = ["#b58573", "#c9a98a", "#9c8a96", "#c08f78", "#a9a
 pub view Street(goodbye: Layer?) {
   <svg
     class="street"
+    id="street"
     data-layer={goodbye?.name}
     viewBox="0 0 1200 560"
     role="img"
