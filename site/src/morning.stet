@@ -11,6 +11,10 @@ pub data Morning { evenings: List<Admissions>, comfort: Comfort, tally: Int }
 pub const all_admissions = Night.all.size * 2
 
 fn admissions_on(night: Night, progress: Progress) -> Admissions {
+  claim result.night == night
+  claim (result.his is :room) == progress.talk(night).he_said_it_himself()
+  claim (result.hers is :room) == progress.talk(night).she_said_it_herself()
+
   talk = progress.talk(night)
   Admissions { night, his: talk.now.admitted_in, hers: talk.confessed_in() }
 }

@@ -50,7 +50,16 @@ pub fn Progress.held(self) -> Keepsakes {
 pub fn Progress.unfinished(self) -> List<Night> {
   claim every night: Night { result.has(night) == (@talk(night).ending() is none) }
 
-  Night.all.filter(night => not @talk(night).now.is_over())
+  var nights = List<Night>()
+  for at, night in Night.all {
+    invariant every other: Night {
+      nights.has(other) == (Int(other) < at and @talk(other).ending() is none)
+    }
+
+    if @talk(night).ending() is none { nights.push(night) }
+  }
+
+  nights
 }
 
 // Where an evening's ending leads: to the earliest evening that hasn't ended, or else to Monday.
@@ -61,7 +70,11 @@ pub fn Progress.next_day(self) -> Day {
       and every night: Night { Int(night) >= Int(next) or @talk(night).ending() is not none }
   }
 
-  if @unfinished().first() is some(night) { :evening(night) } else { :monday }
+  for night in Night.all {
+    if @talk(night).ending() is none { return :evening(night) }
+  }
+
+  :monday
 }
 
 pub fn Progress.is_lost(self) -> Bool {
