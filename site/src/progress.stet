@@ -2,8 +2,8 @@
 import json { Json }
 import ./day { Day }
 import ./keepsake { Keepsakes }
-import ./remark { Move }
-import ./story/night { Night }
+import ./remark { Move, Remark }
+import ./story/night { Night, won_on }
 import ./talk { Talk, replaying_loses_nothing }
 
 // Other files can't write the fields, so a remark can be lost only by the methods below.
@@ -39,6 +39,10 @@ pub fn Progress.talk(self, night: Night) -> Talk {
 pub fn Progress.held(self) -> Keepsakes {
   claim result.diary == @talk(:friday).he_said_it_himself()
   claim result.letter == @talk(:saturday).he_said_it_himself()
+  claim every remark: Remark {
+    result.allow(remark)
+      == if won_on(remark) is some(night) { @talk(night).he_said_it_himself() } else { true }
+  }
 
   Keepsakes {
     diary: @talk(:friday).now.has_admitted_in(:room),
