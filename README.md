@@ -1,6 +1,6 @@
 # Ask the Smaller Puppet
 
-A retired puppeteer and his grown daughter can only talk in character. You are Nell, home for three evenings to help him pack, and each evening he has one thing to admit. Choose a remark, and whether it comes from you, your Fox, or the Fox's tiny Mouse. He answers as himself, as his Bear, or as the Bear's Moth. Get the Moth to admit it, then the Bear, and then the man, before midnight.
+A retired puppeteer and his grown daughter can only talk in character. You are Nell, home for three evenings to help him pack, and each evening he has one thing to admit. Choose a remark, and whether it comes from you, your Fox, or the Fox's tiny Mouse. He answers as himself, as his Bear, or as the Bear's Moth. Get the Moth to admit it, then the Bear, and then the man, before midnight. What's said that way lasts until Monday, when the van comes.
 
 The page shows what a remark will do before you say it, and any remark can be taken back. If you're stuck, **Ask the smaller puppet** gives a hint, and **How to play** has the rest. The game is saved in your browser.
 
@@ -12,8 +12,6 @@ The page shows what a remark will do before you say it, and any remark can be ta
 It's written in Stet, and needs Node 22.15 or later. Stet's pages are experimental, and this one has only been tried in Chromium.
 
 ## One weekend
-What's said with bare hands lasts, and nothing else does.
-
 **Keepsakes.** While his Friday admission counts, Nell holds the diary, and while Saturday's does, she holds the letter. Each is an extra remark on every later evening.
 
 | Remark | Won on | Said on | His comfort | Sunk in | Nerve it takes |
@@ -30,7 +28,7 @@ The proofs are about the rules. None says what the page draws, so that's only te
 
 **Each real person and event keeps one counterpart in each layer.** The script marks a name as `[mother]`, which is looked up in one table of sixteen people, things and events. A person or event that comes up in only one remark and its answer, such as the van in the ford or the ward sister, needs no counterpart.
 - Proved: everyone in that table has a name in every layer, and no name is used twice.
-- Tested, for each evening's whole script and his stock replies: no spoken line spells out one of those names or borrows another layer's. Each evening is spoken from its own script, and a line's three tellings name the same figures.
+- Tested, for each evening's whole script, his stock replies and his goodbyes: no spoken line spells out one of those names or borrows another layer's. Each evening is spoken from its own script, and a line's three tellings name the same figures.
 - Tested, in every telling of those lines: Nell and Dad are never mistaken for each other. Each time that she names one of them, it's checked against a table of whom she means. He never names Nell in a fable, or himself in the room.
 - Matched by hand: that table, the pronouns, the narration, and which details are only passing.
 - Checked at run time: a mark that isn't in the table panics.
@@ -43,29 +41,36 @@ The proofs are about the rules. None says what the page draws, so that's only te
 - Proved: an evening ends well if he has admitted it with bare hands, and never otherwise. It has the best ending just when Nell has made her own with bare hands too. An evening's tally is exactly how many of those two were made with bare hands.
 - Proved: he admits it just when he's asked from no deeper than he answers, enough has sunk in, he has some comfort left, and it's the next layer out. So it never skips a layer. If he denies it, dodges or repeats himself, it's for the reason that goes with that reply.
 - Proved: he leaves just when his comfort is gone, and that's the ending even on the last remark. It's midnight just when the remarks have run out with him at the table, and no admission of his that counts.
-- Tested: how much is enough in each layer, the words of each ending, the hands on the tabs, and adding up the weekend.
+- Tested: how much is enough in each layer, the words of each ending, and the hands on the tabs.
+
+**Only what was said with bare hands carries forward.**
+- Proved: Nell holds the diary just when he has admitted Friday's with bare hands, and the letter just when he has admitted Saturday's. She can say a keepsake only while she holds it, going by the newest save. It's never an admission.
+- Proved: Monday waits for just the evenings that haven't ended, and an ending leads on to the earliest of them. Monday then has each admission in the shallowest layer in which it was made, and leaves out only those that never were.
+- Proved: his comfort on Monday, and the tally, come from just the admissions that were made with bare hands, by the sums above. He never says goodbye with bare hands unless two of his own count, and always does if all three do.
+- Tested: which evenings have a card for each keepsake, and what the card says. So are Monday's quotations and marks, its picture, who is shown saying goodbye, and that only six of six has the last passage.
+- Read by hand: that no goodbye admits anything, and that no keepsake's lines take another evening for granted.
 
 **Deeper is safer to hear, and easier to dismiss.**
-- Proved: from a deeper voice, a remark takes less nerve, and a hard one stings less and weighs less. A hard remark or the question never leaves him less comfortable than it would have from a nearer voice. A warm word or Nell's admission never costs him comfort.
-- Proved: unless he leaves, he dismisses a remark just when it's a hard one, the question or Nell's admission, and comes from deeper than he answers. Nothing that he dismisses sinks in.
+- Proved: from a deeper voice, a remark takes less nerve, and a hard one stings less and weighs less. A hard remark, the green book or the question never leaves him less comfortable than it would have from a nearer voice. A warm word, the envelope or Nell's admission never costs him comfort.
+- Proved: unless he leaves, he dismisses a remark just when it's a hard one, a keepsake, the question or Nell's admission, and comes from deeper than he answers. Nothing that he dismisses sinks in.
 - Proved: at any point, if he'd dismiss a remark from a nearer voice, he'd dismiss it from a deeper one, even where the two would leave him in different layers. For any remark but a warm one, and any two voices that she can say it in, there's some comfort at which he dismisses only the deeper.
-- Proved: while the evening lasts, Nell can say just what she has the nerve for and hasn't used up, and there's always something. Only the question can be said twice. The meters move by the remark's numbers, muffled by one for each puppet, and stop at their ends.
+- Proved: while the evening lasts, Nell can say just what she has the nerve and any keepsake for, and hasn't used up, and there's always something. Only the question can be said twice. The meters move by the remark's numbers, muffled by one for each puppet, and stop at their ends.
 - Tested: the numbers themselves, for each remark and each evening.
 
 **Any remark can be taken back, and nothing else is lost.** Only the moves are saved, and the evening is replayed from them.
 - Proved: replaying gives back the same conversation. Whatever moves a save holds, it's followed just as far as the rules allow, without a panic.
-- Proved: saying a remark adds just that exchange to the open evening, taking back removes just its last one, and starting over empties the evening. None of the three changes another evening, and opening one changes none.
+- Proved: saying a remark adds just that exchange to the open evening, taking back removes just its last one, and starting over empties the evening. None of the three changes what was said in another evening, even if it wins or loses a keepsake, and opening a day changes none. Nothing is said or taken back while Monday is open.
 - Proved: each of the three is done to the conversation that the player saw, or not at all. If another tab has changed it since, the press only brings the page up to date. That the page passes on what it showed is only tested.
 - Proved, assuming Stet's experimental model of a page: no handler calls `Progress.start_over` unless it has had a yes from the player, or that evening is lost and holds no admission that counts. That the question names the same evening is only tested.
 - Checked by the compiler: no other file can write an evening's moves.
-- Tested: that the page never replaces the whole save, that a key that's held down counts once, and reloads, a second tab, full storage and a save that can't be read.
+- Tested: that the page never replaces the whole save, that a key that's held down counts once, and reloads, a second tab, full storage, a save from before the keepsakes and one that can't be read.
 
 **Following the Mouse never costs the best ending while it can still be had.** A hint is the first remark of a shortest way to the best ending. Where only his admission is left, it leads to that, and gives the fewest remarks to take back to reopen the best ending. Where neither is left, it gives the fewest to take back to reopen his admission.
-- Proved: all of that, for any conversation, against every run of remarks that the rules allow. A hint never suggests a remark that Nell can't say, or taking back more than she has said, and there's none once he has admitted it with bare hands.
-- Tested: the hint's words, and that the page chooses the remark and the voice that it names. The hints are also followed to the end and compared with trying everything, from drawn conversations and from one slip off a winning play of each evening.
-- Measured by hand: the slowest hint found takes about a quarter of a second in Chromium.
+- Proved: all of that, for any conversation, against every run of remarks that the rules allow with the keepsakes that she holds now. A hint never suggests a remark that Nell can't say, or taking back more than she has said, and there's none once he has admitted it with bare hands.
+- Tested: the hint's words, that the page tells the Mouse what she holds, and that it chooses the remark and the voice that it names. The hints are also followed to the end and compared with trying everything, from drawn conversations and from one slip off a winning play of each evening.
+- Measured by hand: the slowest hint found takes about 0.8 seconds in Chromium, on a Sunday with both keepsakes.
 
-These are only tested too: that every evening can reach its best ending, the meters and forecasts as they're shown, that the advice names just the voices that may ask the question, that nothing shows his answer before he gives it, the keys, and the layout in windows from 320 pixels each way. The sound's pitches are tested, but nobody has listened to them.
+These are only tested too: that every evening can reach its best ending without a keepsake, the meters and forecasts as they're shown, that the advice names just the voices that may ask the question, that nothing shows his answer before he gives it, the keys, and the layout in windows from 320 pixels each way. The sound's pitches are tested, but nobody has listened to them.
 
 ## What the brief left open
 - He can be too comfortable. If he's further out than the admission has come, he dodges, so kindness alone doesn't win.
@@ -73,17 +78,18 @@ These are only tested too: that every evening can reach its best ending, the met
 - She has an admission of her own each evening. It can be made only once, and it also counts only with bare hands. The forecast warns of both whenever a puppet would make it.
 - At no comfort he leaves the table, and the evening is lost.
 - The evenings can be played in any order. Starting one over forgets how it ended, so the page asks first, unless it's lost and nothing in it counts.
+- A keepsake that's in a save is taken as said, since she may have held it at the time. One on an evening that has no place for it ends the replay there.
 
 ## Where things are
 All of this is in site/src.
 
 | Files | What they have |
 |-|-|
-| layer, cast, remark, standing, talk | The rules and their claims |
+| layer, cast, remark, keepsake, standing, talk, morning | The rules and their claims |
 | line, story/ | The script, with each line told three ways |
 | hint, search, outlook | The Mouse's hints, the search behind them, and what they're proved against |
-| progress, game | What's saved, which is only the moves, and the page's state |
-| stage/ | The SVG picture |
+| day, progress, game | What's saved, which is only the moves and the open day, and the page's state |
+| stage/ | The SVG pictures |
 | app, and the rest | The views, their wording, the keys and the sound |
 
 The page uses Stet's look, icons, tabs, dialogs, shortcuts and data table. It leaves out three parts that might have fitted. extra/undo keeps its history in memory, while dropping the last saved move still works after a reload. Tooltips would show one real name at a time, so the names are written above the fable's instead. Toasts go away by themselves, and a hint should stay until it's used.
