@@ -19,9 +19,18 @@ It's written in Stet, and needs Node 22.15 or later. Stet's pages are experiment
 | The green book | Friday | Saturday, Sunday | −1 | +3 | 0 |
 | The envelope | Saturday | Sunday | +3 | +2 | 2 |
 
-A keepsake can be said once in each of its evenings, and is never an admission. Puppets muffle it, and he waves it off when it comes from deeper than he answers. Undoing his admission takes it from her. Where she has already said it, that conversation stays as it is, but if she takes the remark back, she has to win it again. Hints use just the keepsakes that she holds now. No evening needs one for its best ending.
+A keepsake can be said once in each of its evenings, and is never an admission. Puppets muffle it, and he waves it off when it comes from deeper than he answers. Undoing his admission takes it from her. Where she has already said it, that conversation stays as it is, but if she takes the remark back, she has to win it again. If starting over would take one, the question that's asked first names it. Hints use just the keepsakes that she holds now. No evening needs one for its best ending.
 
 **Monday** is the morning that the van comes, and nothing is said or taken back there. Until all three evenings have ended, won or lost, it only names those that haven't. Then it quotes each of the six admissions in the shallowest layer in which it was made. His comfort is 1, plus 2 for each of his that counts and 1 for each of hers, and he says goodbye in the layer that this allows. Six of six earns a last passage. Every evening's ending offers the earliest evening that hasn't ended, or else Monday.
+
+## Naming the puppets
+**Who's who** has a field each for the Fox, the Mouse, the Bear and the Moth, on any day and in the middle of a conversation too. A name is taken when you press Enter, leave the field or close Who's who. An empty field gives the puppet its old name back.
+
+- A name has at most 12 characters, and a letter with its accents counts as one. They're letters of any alphabet, with spaces, hyphens or apostrophes between them, straight or curly. Spaces at either end are dropped.
+- No name may stand for two things, whatever its capitals. So a puppet can't have another's name, old or new, or any other name in Who's who, such as "Nell" or "the Heron".
+- A name that can't be used is refused with a sentence that says why, and the puppet keeps the name that it had.
+
+The name is shown just as it was typed, wherever the page speaks of that puppet, including what has already been said. "Nell" or "Dad" is still written above it in a fable, and words for the kind of animal, such as "better mice", stay. Names last through a reload, reach your other tabs, and are kept when an evening is started over.
 
 ## The rules that it keeps
 The proofs are about the rules. None says what the page draws, so that's only tested.
