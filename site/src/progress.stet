@@ -1,5 +1,6 @@
 // What's kept between visits: the day that's open, and the moves made in each evening.
 import json { Json }
+import ./cast { Figure }
 import ./day { Day }
 import ./keepsake { Keepsakes }
 import ./remark { Move, Remark }
@@ -47,6 +48,16 @@ pub fn Progress.held(self) -> Keepsakes {
   Keepsakes {
     diary: @talk(:friday).now.has_admitted_in(:room),
     letter: @talk(:saturday).now.has_admitted_in(:room),
+  }
+}
+
+// The keepsake that Nell would lose if the open evening were started over.
+pub fn Progress.keepsake_at_stake(self) -> Figure? {
+  held = @held()
+  match @night {
+    :friday if held.diary => :diary
+    :saturday if held.letter => :letter
+    else => none
   }
 }
 
@@ -154,6 +165,13 @@ pub fn Progress.start_over(edit self, seen: Progress) {
   spec is_as_seen = (old self).talk(seen.night) == seen.talk(seen.night)
   claim changes_only(seen.night, old self, self)
   claim if is_as_seen { @talk(seen.night).exchanges.is_empty() } else { identical(self, old self) }
+  // She loses just the keepsake that the player was warned of.
+  spec had = (old self).held()
+  spec lost = seen.keepsake_at_stake()
+  claim if is_as_seen {
+    (lost is :diary) == (had.diary and not @held().diary)
+      and (lost is :letter) == (had.letter and not @held().letter)
+  }
 
   if @has_talk_of(seen) { @moves[seen.night] = [] }
 }

@@ -2,6 +2,7 @@ import test_tabs { BrowserTab, css, open_tab, wait }
 import ./helpers { figures, go_to, open_after, open_weekend, say, speakers }
 import ./layer { Layer }
 import ./remark { Remark }
+import ./story/night { Night }
 import ./story/plays { best_play, plain_friday }
 
 with test_tabs
@@ -58,6 +59,33 @@ test "an evening that has been won isn't started over without asking" {
   tab.press("u")
   tab.press("escape")
   expect tab.is_visible("Four bare hands")
+}
+
+// What the question says would be lost. It's then declined.
+fn warning(tab: BrowserTab) -> Text {
+  tab.click("Start over")
+  words = tab.texts(css("dialog p")).join("")
+  tab.press("escape")
+  words
+}
+
+test "the question names the diary once starting Friday over would take it" {
+  tab = open_after(:friday, best_play(:friday)[..4])
+  expect warning(tab) == "Everything that was said on Friday will be unsaid."
+  say(tab, "Why she came", "Bare hands")
+  say(tab, "Did you read it?", "Bare hands")
+  expect warning(tab)
+    == "Everything that was said on Friday will be unsaid. Nell will lose the diary."
+}
+
+test "the question names only the keepsake that was won on that evening" {
+  tab = open_weekend(Night.all.map(night => (night, best_play(night))))
+  expect warning(tab) == "Everything that was said on Sunday will be unsaid."
+  go_to(tab, "saturday")
+  expect warning(tab)
+    == "Everything that was said on Saturday will be unsaid. Nell will lose the letter."
+  tab.click("Take it back")
+  expect warning(tab) == "Everything that was said on Saturday will be unsaid."
 }
 
 test "starting over drops the hint, and the remark that was chosen" {
