@@ -165,6 +165,7 @@ pub fn Progress.start_over(edit self, seen: Progress) {
   spec is_as_seen = (old self).talk(seen.night) == seen.talk(seen.night)
   claim changes_only(seen.night, old self, self)
   claim if is_as_seen { @talk(seen.night).exchanges.is_empty() } else { identical(self, old self) }
+
   // She loses just the keepsake that the player was warned of.
   spec had = (old self).held()
   spec lost = seen.keepsake_at_stake()

@@ -1,0 +1,147 @@
+// The names that the player has given the puppets, and which names can be used.
+import json { Json }
+import unicode
+import ./cast { Figure, counterpart, counterparts_are_one_to_one }
+import ./layer { Layer }
+
+pub const max_name_length = 12
+
+// A phone's keyboard may curl an apostrophe, and a pasted name may have a typesetter's hyphen.
+const joiners: List<Text> = [" ", "-", "\u{2010}", "\u{2011}", "'", "‘", "’"]
+
+pub table Puppet | figure: Figure | layer: Layer {
+  fox            | :daughter      | :wood
+  mouse          | :daughter      | :pantry
+  bear           | :father        | :wood
+  moth           | :father        | :pantry
+}
+
+pub Puppet is Json
+
+pub fn Puppet.old_name(self) -> Str { counterpart(@figure, @layer) }
+
+fn Puppet.plays(self, figure: Figure, layer: Layer) -> Bool {
+  @figure == figure and @layer == layer
+}
+
+fn puppet_playing(figure: Figure, layer: Layer) -> Puppet? {
+  claim every puppet: Puppet { (result == puppet) == puppet.plays(figure, layer) }
+
+  Puppet.all.first_where(puppet => puppet.plays(figure, layer))
+}
+
+pub type Refusal = stray_character | loose_end | too_long | taken
+
+// A letter, with any accents that it has. Unicode counts a few blanks as letters, and this doesn't.
+fn is_letter(character: Str) -> Bool {
+  var has_letter = false
+  for code in character.chars {
+    is_accent = has_letter and unicode.mark_category(code) is :nonspacing_mark | :spacing_mark
+    if unicode.is_default_ignorable(code) or not (unicode.is_letter(code) or is_accent) {
+      return false
+    }
+
+    has_letter = true
+  }
+
+  has_letter
+}
+
+fn flaw_in(name: Str) -> Refusal? {
+  characters = unicode.graphemes(name).list()
+  if not characters.all(it => is_letter(it) or joiners.has(it)) { return :stray_character }
+  if characters.is_empty() or not is_letter(characters[0]) { return :loose_end }
+  if not is_letter(characters[characters.size - 1]) { return :loose_end }
+  if characters.size > max_name_length { :too_long } else { none }
+}
+
+// Capitals don't tell two names apart, since "the Heron" gets one at the start of a sentence.
+fn are_alike(a: Str, b: Str) -> Bool {
+  claim result or a != b
+
+  unicode.name_key(a) == unicode.name_key(b)
+}
+
+// This has the other puppets' old names too, so that they can always go back to them.
+fn is_anothers_in_the_cast(name: Str, puppet: Puppet) -> Bool {
+  Figure.all.any(figure => Layer.all.any(layer => {
+    not puppet.plays(figure, layer) and are_alike(name, counterpart(figure, layer))
+  }))
+}
+
+pub type Names { given: Map<Puppet, Text> = Map() }
+  claim every _, name in @given { flaw_in(name) is none }
+  // No two puppets have the same name.
+  // allow(slow-guard): there are only four puppets.
+  claim every puppet, name in @given {
+    every other, others in @given { puppet == other or name != others }
+  }
+  // No puppet has a name that the cast has for someone else.
+  claim every puppet, name in @given {
+    Figure.all.all(figure => {
+      Layer.all.all(layer => puppet.plays(figure, layer) or name != counterpart(figure, layer))
+    })
+  }
+
+pub Names is Json
+
+pub fn Names.new() -> Names { Names {} }
+
+pub fn Names.given_to(self, puppet: Puppet) -> Text? { @given.get(puppet) }
+
+// The name of the puppet that plays this figure in this layer, if there's one and it has a name.
+pub fn Names.given_for(self, figure: Figure, layer: Layer) -> Text? {
+  claim if layer == :room or figure is not :daughter | :father { result is none }
+  claim every puppet: Puppet {
+    not puppet.plays(figure, layer) or result == @given_to(puppet)
+  }
+
+  @given_to(try puppet_playing(figure, layer))
+}
+
+// What this figure is called in this layer, in the middle of a sentence.
+pub fn Names.called(self, figure: Figure, layer: Layer) -> Text {
+  @given_for(figure, layer) else counterpart(figure, layer)
+}
+
+// Why the puppet can't have what's been typed for it, if it can't.
+pub fn Names.refusal(self, puppet: Puppet, typed: Str) -> Refusal? {
+  name = unicode.trim(typed)
+  if name.is_empty() { return none }
+  if flaw_in(name) is some(flaw) { return flaw }
+  is_anothers = @given.any((other, others) => other != puppet and are_alike(name, others))
+  if is_anothers or is_anothers_in_the_cast(name, puppet) { :taken } else { none }
+}
+
+// Returns false if the name is refused. A blank one gives the puppet its old name back.
+pub fn Names.rename(edit self, puppet: Puppet, typed: Str) -> Bool {
+  spec wanted = unicode.trim(typed)
+  claim result == ((old self).refusal(puppet, typed) is none)
+  claim if not result { identical(self, old self) }
+  claim if wanted.is_empty() {
+    result and @called(puppet.figure, puppet.layer) == puppet.old_name()
+  }
+
+  claim if result and not wanted.is_empty() { @called(puppet.figure, puppet.layer) == wanted }
+  claim every other: Puppet {
+    other == puppet or @given_to(other) == (old self).given_to(other)
+  }
+
+  if @refusal(puppet, typed) is not none { return false }
+  name = unicode.trim(typed)
+  if name.is_empty() { _ = @given.swap_remove(puppet) } else { @given[puppet] = name }
+  true
+}
+
+// Whatever the puppets have been named, a name never stands for two things.
+pub proof fn names_are_one_to_one(
+  names: Names,
+  a: Figure,
+  a_layer: Layer,
+  b: Figure,
+  b_layer: Layer,
+) {
+  claim (names.called(a, a_layer) == names.called(b, b_layer)) == (a == b and a_layer == b_layer)
+
+  counterparts_are_one_to_one(a, a_layer, b, b_layer)
+}

@@ -1,0 +1,94 @@
+import json
+
+fn refusal_of(typed: Str) -> Refusal? { Names().refusal(:fox, typed) }
+
+test "a name is letters, with spaces, hyphens or apostrophes between them" {
+  typed = each(
+    "Q",
+    "rusty",
+    "Zoé",
+    "Zoe\u{301}",
+    "Old Bruno",
+    "Mary-Lou",
+    "O'Hare",
+    "O’Hare",
+    "Jo - Ann",
+    "Ørsted",
+    "Лиса",
+    "きつね",
+    "लोमड़ी",
+    "Heron",
+  )
+  var names = Names()
+  expect names.rename(:fox, typed) and names.called(:daughter, :wood) == typed
+}
+
+test "anything else in a name is refused" {
+  typed = each(
+    "R2D2",
+    "[mother]",
+    "Mr. Fox",
+    "<b>Bo</b>",
+    "a_b",
+    "Bo🦊",
+    "a\tb",
+    "a\nb",
+    "a\u{200b}b",
+    "\u{3164}",
+    "\u{301}a",
+    "a \u{301}b",
+    "a\u{202e}b",
+  )
+  expect refusal_of(typed) == :stray_character
+}
+
+test "a name begins and ends with a letter" {
+  expect refusal_of(each("-", "'", "-Bo", "Bo-", "'Arry", "Bo' ", " - ")) == :loose_end
+}
+
+test "a name has at most 12 characters, however many bytes they take" {
+  letter = each("W", "é", "e\u{301}", "ọ\u{300}", "狐")
+  expect refusal_of(letter.repeat(12)) is none and refusal_of(letter.repeat(13)) == :too_long
+  expect refusal_of("Bartholomew's") == :too_long
+}
+
+test "spaces at either end are dropped before a name is measured" {
+  var names = Names()
+  expect names.rename(:bear, "  Bartholomews\u{a0}") and names.given_to(:bear) == "Bartholomews"
+  expect names.rename(:bear, "   ") and names.given_to(:bear) is none
+}
+
+test "each puppet's name goes to its own figure, in its own layer" {
+  var names = Names()
+  for puppet in Puppet.all { expect names.rename(puppet, "my {puppet.name}") }
+  expect Layer.all.map(layer => names.called(:daughter, layer)) == ["Nell", "my fox", "my mouse"]
+  expect Layer.all.map(layer => names.called(:father, layer)) == ["Dad", "my bear", "my moth"]
+  expect names.called(:mother, :wood) == "the Heron"
+}
+
+test "a name that stands for someone else is refused, in any capitals" {
+  var names = Names()
+  expect names.rename(:bear, "Zoé")
+  typed = each("Zoé", "ZOE\u{301}", " zoé ", "Nell", "dad", "The Heron", "the key", "the Bear")
+  expect names.refusal(:fox, typed) == :taken
+}
+
+test "a puppet can have its own name again, and another can once it's given up" {
+  var names = Names()
+  expect names.rename(:fox, "THE FOX") and names.rename(:bear, "Bruno")
+  expect names.rename(:bear, "bruno") and names.rename(:bear, "") and names.rename(:fox, "Bruno")
+}
+
+test "any names read back as they were saved" (attempts: List<(Puppet, Text)>) {
+  var names = Names()
+  expect names.rename(:moth, "Zoé d’Or")
+  for (puppet, typed) in attempts { _ = names.rename(puppet, typed) }
+  expect json.decode<Names>(json.encode(names)) == names
+}
+
+test "saved names that break the rules can't be read" {
+  expect json.try_decode<Names>(`{"given": [["fox", "Bo"], ["bear", "Jo"]]}`) is not none
+  given =
+    each(`["fox", "[mother]"]`, `["fox", ""]`, `["fox", "Dad"]`, `["fox", "Bo"], ["bear", "Bo"]`)
+  expect json.try_decode<Names>(`{"given": [` + given + "]\}") is none
+}
