@@ -45,6 +45,13 @@ pub fn say(tab: BrowserTab, title: Str, voice: Str) {
   wait(5s)
 }
 
+// Opens Who's who, names each of these puppets, and goes back to the table.
+pub fn name_puppets(tab: BrowserTab, names: [(Str, Str)]) {
+  tab.click("Who's who")
+  for (animal, name) in names { tab.type("Name the {animal}", name) }
+  tab.click("Back to the table")
+}
+
 pub fn speakers(tab: BrowserTab) -> List<Text> { tab.texts(css(".speech .speaker")) }
 
 pub fn last_words(tab: BrowserTab) -> Text {

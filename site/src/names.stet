@@ -3,6 +3,7 @@ import json { Json }
 import unicode
 import ./cast { Figure, counterpart, counterparts_are_one_to_one }
 import ./layer { Layer }
+import ./line { capitalized }
 
 pub const max_name_length = 12
 
@@ -102,6 +103,11 @@ pub fn Names.given_for(self, figure: Figure, layer: Layer) -> Text? {
 // What this figure is called in this layer, in the middle of a sentence.
 pub fn Names.called(self, figure: Figure, layer: Layer) -> Text {
   @given_for(figure, layer) else counterpart(figure, layer)
+}
+
+// The same, standing by itself. A name that was given keeps the capitals that it was typed with.
+pub fn Names.heading(self, figure: Figure, layer: Layer) -> Text {
+  @given_for(figure, layer) else capitalized(counterpart(figure, layer))
 }
 
 // Why the puppet can't have what's been typed for it, if it can't.

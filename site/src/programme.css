@@ -14,6 +14,8 @@ h2 { outline: none; font: italic 1.75rem var(--font-heading) }
 .rules dt { color: var(--room); font: 600 1.05rem / 1.3 var(--font-heading) }
 .rules dd { margin: 0 }
 
+.note { font-size: 0.82rem }
+
 .keys { display: grid; grid-template: repeat(3, auto) / 1fr 1fr; grid-auto-flow: column; gap: 0 2rem; color: var(--faint) }
 
 .programme :global(table) { width: 100% !important; min-width: 0 !important; table-layout: fixed }

@@ -6,18 +6,25 @@ import widgets/shortcuts
 import ./cast { Figure }
 import ./keys
 import ./layer { Layer }
-import ./line { capitalized }
+import ./name_fields { NameFields }
+import ./names { Names }
+import ./naming
 import ./standing { heartening }
 
 pub type Leaflet = how_to_play | whos_who
 
 pub view Programme(leaflet: Leaflet, on.close) {
-  <dialog.Dialog class="programme" aria-labelledby="leaflet" on.close={on.close()}>
+  fn close() {
+    naming.finish()
+    on.close()
+  }
+
+  <dialog.Dialog class="programme" aria-labelledby="leaflet" on.close={close()}>
     match leaflet {
       :how_to_play => <HowToPlay/>
       :whos_who => <WhosWho/>
     }
-    <footer><button class="primary" on.click={on.close()}>"Back to the table"</button></footer>
+    <footer><button class="primary" on.click={close()}>"Back to the table"</button></footer>
   </dialog.Dialog>
 }
 
@@ -70,11 +77,13 @@ view HowToPlay() {
 data Part { room: Text, wood: Text, pantry: Text }
 Part is fields.Fields
 
-const parts: List<Part> = Figure.all.map(figure => Part {
-  room: capitalized(figure.room),
-  wood: capitalized(figure.wood),
-  pantry: capitalized(figure.pantry),
-})
+fn parts(names: Names) -> List<Part> {
+  Figure.all.map(figure => Part {
+    room: names.heading(figure, :room),
+    wood: names.heading(figure, :wood),
+    pantry: names.heading(figure, :pantry),
+  })
+}
 
 view WhosWho() {
   live columns = [
@@ -82,9 +91,11 @@ view WhosWho() {
     data_table.column("wood", "In the wood", sortable: false, cell_class: "wrap"),
     data_table.column("pantry", "In the pantry", sortable: false, cell_class: "wrap"),
   ]
-  live table = data_table.table(parts, part => part.room, @columns, is_paged: false)
+  live table = data_table.table(parts(naming.current), part => part.room, @columns, is_paged: false)
 
   <h2 id="leaflet" tabindex="-1" autofocus>"Who's who"</h2>
   <p>"Everyone and everything has one counterpart in each layer of the fable, all weekend."</p>
+  <NameFields/>
+  <p class="note">"Press Enter to use a name. An empty field gives the puppet its old one back."</p>
   <data_table.Table table={@table} label="Counterparts" cards={false}/>
 }

@@ -1,0 +1,104 @@
+import test_tabs { BrowserTab, css, open_tab }
+import ./helpers { name_puppets }
+
+with test_tabs
+
+fn open_whos_who() -> BrowserTab {
+  tab = open_tab("/")
+  tab.click("Who's who")
+  tab
+}
+
+fn enter(tab: BrowserTab, animal: Str, name: Str) {
+  tab.type("Name the {animal}", name)
+  tab.press("enter")
+}
+
+// What the table calls the fox, the mouse, the bear and the moth.
+fn listed(tab: BrowserTab) -> List<Text> {
+  cells = tab.texts(css("dialog td"))
+  cells[1..3] + cells[4..6]
+}
+
+fn refusals(tab: BrowserTab) -> List<Text> { tab.texts(css(".refusal:not(:empty)")) }
+
+test "each field names its own puppet, and an empty one gives the old name back" {
+  tab = open_whos_who()
+  for (animal, name) in [
+    ("fox", "rusty"), ("mouse", "Hush"), ("bear", "  Old Bruno "), ("moth", "Zoé"),
+  ] {
+    enter(tab, animal, name)
+  }
+
+  expect listed(tab) == ["rusty", "Hush", "Old Bruno", "Zoé"] and refusals(tab).is_empty()
+  expect tab.value("Name the bear") == "Old Bruno"
+  enter(tab, "mouse", "")
+  expect listed(tab) == ["rusty", "The Mouse", "Old Bruno", "Zoé"]
+}
+
+test "a name that's refused gets a reason, and no part of it is taken" {
+  tab = open_whos_who()
+  enter(tab, "moth", "Zoé")
+  letters = "A name has only letters, with spaces, hyphens or apostrophes between them."
+  for (name, why) in [
+    ("Bartholomew's", "A name has at most 12 characters."),
+    ("R2D2", letters),
+    ("[mother]", letters),
+    ("Bo-", "A name begins and ends with a letter."),
+    ("Dad", "That name belongs to someone or something else in Who's who."),
+  ] {
+    enter(tab, "moth", name)
+    expect refusals(tab) == ["{why} This puppet is still Zoé."] and listed(tab)[3] == "Zoé"
+    expect tab.value("Name the moth") == name
+  }
+
+  enter(tab, "moth", "Bartholomews")
+  expect refusals(tab).is_empty() and listed(tab)[3] == "Bartholomews"
+}
+
+test "a name is taken on leaving its field, or on closing Who's who from inside it" {
+  tab = open_whos_who()
+  tab.type("Name the fox", "Rusty")
+  tab.type("Name the bear", "Bruno")
+  expect listed(tab) == ["Rusty", "The Mouse", "The Bear", "The Moth"]
+  tab.press("escape")
+  tab.click("Who's who")
+  expect listed(tab) == ["Rusty", "The Mouse", "Bruno", "The Moth"]
+}
+
+test "the reason shows before Enter is pressed, and a refused name is gone on the next visit" {
+  tab = open_whos_who()
+  enter(tab, "fox", "Rusty")
+  tab.type("Name the fox", "Rusty 2")
+  expect refusals(tab).size == 1
+  tab.click("Back to the table")
+  tab.click("Who's who")
+  expect tab.value("Name the fox") == "Rusty" and refusals(tab).is_empty()
+}
+
+test "two tabs that are typing at once keep each other's names, and can't both have the same one" {
+  (first, second) = (open_whos_who(), open_whos_who())
+  second.type("Name the bear", "Rusty")
+  enter(first, "fox", "Rusty")
+  second.press("enter")
+  expect refusals(second).size == 1 and second.value("Name the fox") == "Rusty"
+  enter(second, "bear", "Bruno")
+  first.reload()
+  first.click("Who's who")
+  expect listed(first) == ["Rusty", "The Mouse", "Bruno", "The Moth"]
+}
+
+test "a tab that missed a name neither loses it nor gives it out again" {
+  tab = open_whos_who()
+  tab.store(:local, "smaller-puppet-names", `{"given": [["fox", "Rusty"]]}`, is_heard: false)
+  enter(tab, "bear", "Rusty")
+  expect refusals(tab).size == 1 and listed(tab) == ["Rusty", "The Mouse", "The Bear", "The Moth"]
+}
+
+test "the puppets can be named when nothing can be saved" {
+  tab = open_tab("/")
+  tab.set_storage_full(true)
+  name_puppets(tab, [("fox", "Rusty"), ("bear", "Bruno")])
+  tab.click("Who's who")
+  expect listed(tab) == ["Rusty", "The Mouse", "Bruno", "The Moth"]
+}
