@@ -2,6 +2,7 @@
 import icons { Icon }
 import ./game
 import ./layer { outward }
+import ./naming
 import ./remark { Move, Tone }
 import ./stage/portrait { VoicePortrait }
 import ./story/night { won_on }
@@ -27,7 +28,7 @@ pub view Composer() {
           on.click={game.choose_voice(voice)}
         >
           <VoicePortrait voice={voice}/>
-          {voice_name(:daughter, voice)}
+          {voice_name(:daughter, voice, naming.current)}
         </button>
       }
     </div>
@@ -110,13 +111,15 @@ view Rehearsal(move: Move) {
         class.wasteful={move.wastes_her_admission()}
         role="status"
       >
-        {wording.forecast(exchange)}
+        {wording.forecast(exchange, naming.current)}
       </p>
     } else {
-      <p class="forecast" role="status">{wording.shortfall(move, game.shown.now)}</p>
+      <p class="forecast" role="status">
+        {wording.shortfall(move, game.shown.now, naming.current)}
+      </p>
     }
     <button class="primary say" disabled={game.forecast is none} on.click={game.say()}>
-      "Say it {manner(:daughter, move.voice)}"
+      "Say it {manner(:daughter, move.voice, naming.current)}"
     </button>
   </div>
 }

@@ -1,5 +1,7 @@
 // How the evening ended. This takes the place of the remarks.
 import ./game
+import ./names { Names }
+import ./naming
 import ./story/script { Script }
 import ./talk { Ending, Talk }
 import ./wording
@@ -33,17 +35,19 @@ fn leftover(talk: Talk) -> Str {
 }
 
 // Says what counts between the two of them, and what doesn't.
-fn verdict(talk: Talk) -> Text {
+fn verdict(talk: Talk, names: Names) -> Text {
   his = match talk.now.admitted_in {
     none => "He never said it outright."
     :room => "His admission counts."
-    some(layer) => "He only admitted it {wording.manner(:father, layer)}, so it doesn't count."
+    some(layer) =>
+      "He only admitted it {wording.manner(:father, layer, names)}, so it doesn't count."
   }
 
   hers = match talk.confessed_in() {
     none => "Nell kept her own to herself."
     :room => "Nell made hers with bare hands, so it counts."
-    some(layer) => "Nell only made hers {wording.manner(:daughter, layer)}, so it doesn't count."
+    some(layer) =>
+      "Nell only made hers {wording.manner(:daughter, layer, names)}, so it doesn't count."
   }
 
   "{his} {hers}"
@@ -57,7 +61,7 @@ pub view Curtain(ending: Ending) {
     for i, paragraph in paragraphs(game.shown, ending, game.night.script()) key i {
       <p class="epilogue">{paragraph}</p>
     }
-    <p class="verdict">{verdict(game.shown)}</p>
+    <p class="verdict">{verdict(game.shown, naming.current)}</p>
     <div class="ways">
       if not @is_won {
         <button class="primary" on.click={game.start_over()}>"Try the evening again"</button>

@@ -82,7 +82,7 @@ test "however an evening ends without his admission, the verdict says only that"
   var talk = Talk(night.script().terms)
   for move in moves { _ = talk.say(move) }
   while talk.ending() is none { expect talk.say(Move { remark: :question, voice: :pantry }) }
-  expect verdict(talk).starts_with("He never said it outright. Nell ")
+  expect verdict(talk, Names()).starts_with("He never said it outright. Nell ")
     == not talk.exchanges.any(exchange => exchange.reply == :admitted)
 }
 

@@ -2,6 +2,7 @@
 import icons { Icon }
 import ./game
 import ./layer { Layer, max_comfort, outward }
+import ./naming
 import ./standing { Needs, Standing, max_nerve }
 import ./wording { voice_name }
 
@@ -76,11 +77,13 @@ view Admission(now: Standing) {
         if is_made {
           <Icon name={icons.check} role="img" aria-label="Admitted"/>
         }
-        {voice_name(:father, layer)}
+        {voice_name(:father, layer, naming.current)}
       </li>
     }
   </ol>
-  if not now.is_over() { <p class="advice">{wording.advice(now)}</p> }
+  if not now.is_over() {
+    <p class="advice">{wording.advice(now, naming.current)}</p>
+  }
 }
 
 view Gauge(label: Str, icon: icons.Drawing, value: Int, next: Int, most: Int, zones: [Zone]) {
@@ -108,7 +111,9 @@ view Gauge(label: Str, icon: icons.Drawing, value: Int, next: Int, most: Int, zo
               class.lost={next < cell <= value}
             ></span>
           }
-          if zone.layer is some(layer) { <small>{voice_name(:father, layer)}</small> }
+          if zone.layer is some(layer) {
+            <small>{voice_name(:father, layer, naming.current)}</small>
+          }
         </div>
       }
     </div>

@@ -7,8 +7,7 @@ import ./line { Telling }
 import ./meters { ComfortGauge }
 import ./morning { Admissions, Morning, all_admissions }
 import ./story/monday { goodbye, last_passage, parting }
-import ./wording { speaker_name }
-import ./words { Words }
+import ./words { Name, Words }
 
 pub view Waiting() {
   <section class="waiting" aria-labelledby="waiting">
@@ -36,7 +35,7 @@ pub view Reckoning(evenings: [Admissions]) {
 view Admission(speaker: Figure, words: Telling, made_in: Layer?) {
   <div class="quote admission" class.counts={made_in == :room} data-layer={made_in?.name}>
     <div class="cue">
-      <b class="speaker">{speaker_name(speaker, made_in else :room)}</b>
+      <b class="speaker"><Name figure={speaker} layer={made_in else :room}/></b>
       <span class="mark">
         match made_in {
           none => "Never said"
@@ -63,7 +62,7 @@ pub view Farewell(morning: Morning) {
     <h2 id="farewell">{parting(@layer).title}</h2>
     <p class="narration">{parting(@layer).before}</p>
     <div class="quote goodbye">
-      <b class="speaker">{speaker_name(:father, @layer)}</b>
+      <b class="speaker"><Name figure={:father} layer={@layer}/></b>
       <Words line={goodbye.told_in(@layer)}/>
     </div>
     <p class="narration">{parting(@layer).after}</p>

@@ -1,5 +1,6 @@
 import test_tabs { css, open_tab, wait }
 import ./helpers { carry_friday_to_the_bear, figures, say, speakers, win_friday }
+import ./names { Names }
 import ./story/plays { best_play, lost_saturday }
 import ./wording { voice_name }
 
@@ -46,7 +47,7 @@ test "Sunday's ending leaves adding up the weekend to Monday" {
   say(tab, "She left it out", "Bare hands")
   tab.click(css(".night.sunday"))
   for (remark, voice) in best_play(:sunday) {
-    say(tab, Night.sunday.beat(remark).title, voice_name(:daughter, voice))
+    say(tab, Night.sunday.beat(remark).title, voice_name(:daughter, voice, Names()))
   }
 
   expect tab.count(css(".tally")) == 0 and not tab.has_text(css("main"), "The end.")
@@ -57,7 +58,7 @@ test "Sunday's ending leaves adding up the weekend to Monday" {
   say(tab, "Six nights a week", "The Mouse")
   tab.click("Go on to Saturday")
   for (remark, voice) in lost_saturday {
-    say(tab, Night.saturday.beat(remark).title, voice_name(:daughter, voice))
+    say(tab, Night.saturday.beat(remark).title, voice_name(:daughter, voice, Names()))
   }
 
   tab.click("Go on to Monday")

@@ -2,12 +2,13 @@
 import icons { Icon }
 import ./game
 import ./hint { Hint }
+import ./naming
 import ./remark { Move }
 import ./stage/portrait { VoicePortrait }
 import ./wording { manner }
 
 fn suggestion(move: Move) -> Text {
-  "Psst. Try “{game.night.beat(move.remark).title}” {manner(:daughter, move.voice)}."
+  "Psst. Try “{game.night.beat(move.remark).title}” {manner(:daughter, move.voice, naming.current)}."
 }
 
 fn remarks(count: Int) -> Text { count.with_noun("remark", "remarks") }

@@ -1,5 +1,5 @@
 import test_tabs { BrowserTab, css, open_tab, wait }
-import ./helpers { figures, go_to, open_after, open_weekend, say, speakers }
+import ./helpers { Plays, figures, go_to, name_puppets, open_after, open_weekend, say, speakers }
 import ./layer { Layer }
 import ./remark { Remark }
 import ./story/night { Night }
@@ -114,18 +114,23 @@ fn ask_the_mouse(tab: BrowserTab) -> Text {
   tab.texts(css(".whisper p")).join("")
 }
 
-// Says whatever is hinted until the evening ends. Returns the ending, and how many remarks it took.
-fn follow_the_mouse(tab: BrowserTab) -> (Text, Int) {
-  var count = 0
+// Says whatever is hinted until the evening ends. Returns the ending, and each hint.
+fn hints_to_the_end(tab: BrowserTab) -> (Text, List<Text>) {
+  var hints = List<Text>()
   while tab.count(css("#ending")) == 0 {
-    tab.click("Ask the smaller puppet")
+    hints.push(ask_the_mouse(tab))
     tab.click(css(".say"))
     expect tab.count(css(".whisper p")) == 0
     wait(4s)
-    count += 1
   }
 
-  (tab.texts(css("#ending")).join(""), count)
+  (tab.texts(css("#ending")).join(""), hints)
+}
+
+// The ending that the hints lead to, and how many remarks it took.
+fn follow_the_mouse(tab: BrowserTab) -> (Text, Int) {
+  (ending, hints) = hints_to_the_end(tab)
+  (ending, hints.size)
 }
 
 test "the smaller puppet's hint is about the evening that's open" {
@@ -174,6 +179,31 @@ test "the smaller puppet does without a keepsake that she has lost" {
   tab.click("Take it back")
   go_to(tab, "sunday")
   expect follow_the_mouse(tab) == ("Four bare hands", 9)
+}
+
+test "with a name and only the diary, the smaller puppet gives the same hints, and no envelope" {
+  set_time_limit(2m)
+  plays: Plays = [(:friday, best_play(:friday)), (:sunday, [])]
+  tab = open_weekend(plays)
+  (_, unnamed) = hints_to_the_end(tab)
+  tab.click("Start over")
+  tab.click("Unsay it all")
+  name_puppets(tab, [("mouse", "Hush")])
+  (ending, hints) = hints_to_the_end(tab)
+  expect ending == "Four bare hands" and hints.size == 8
+  expect hints == unnamed.map(hint => hint.replace("the Mouse", "Hush")) and hints != unnamed
+  expect not hints.any(hint => hint.contains("The envelope"))
+}
+
+test "with only the letter, the smaller puppet never suggests the green book" {
+  set_time_limit(2m)
+  tab = open_tab("/")
+  go_to(tab, "saturday")
+  expect follow_the_mouse(tab) == ("Four bare hands", 9)
+  go_to(tab, "sunday")
+  (ending, hints) = hints_to_the_end(tab)
+  expect ending == "Four bare hands" and hints.size == 8
+  expect not hints.any(hint => hint.contains("The green book"))
 }
 
 test "the smaller puppet doesn't spend Nell's admission when the best ending can be had" {

@@ -2,8 +2,8 @@
 import ./cast { Figure }
 import ./game
 import ./line { Line }
-import ./wording { speaker_name }
-import ./words { Words }
+import ./words { Name, Words }
+import ./wording
 
 pub view Transcript() {
   <div
@@ -32,7 +32,7 @@ pub view Transcript() {
 view Speech(speaker: Figure, line: Line, direction: Str? = none, is_admission: Bool = false) {
   <div class="speech {speaker.name}" class.admission={is_admission} data-layer={line.layer.name}>
     <div class="cue">
-      <b class="speaker">{speaker_name(speaker, line.layer)}</b>
+      <b class="speaker"><Name figure={speaker} layer={line.layer}/></b>
       if direction is some(how) { <i class="direction">{how}</i> }
     </div>
     <Words line={line}/>

@@ -1,21 +1,17 @@
 // How the page puts the rules' answers into words.
-import ./cast { Figure, counterpart }
+import ./cast { Figure }
 import ./layer { Layer, outward }
-import ./line { capitalized }
+import ./names { Names }
 import ./remark { Move }
 import ./standing { Exchange, Standing }
 
-pub fn speaker_name(figure: Figure, layer: Layer) -> Text {
-  capitalized(counterpart(figure, layer))
-}
-
 // This finishes a sentence such as "He answers…".
-pub fn manner(figure: Figure, layer: Layer) -> Text {
-  if layer == :room { "with bare hands" } else { "through {counterpart(figure, layer)}" }
+pub fn manner(figure: Figure, layer: Layer, names: Names) -> Text {
+  if layer == :room { "with bare hands" } else { "through {names.called(figure, layer)}" }
 }
 
-pub fn voice_name(figure: Figure, layer: Layer) -> Text {
-  if layer == :room { "Bare hands" } else { speaker_name(figure, layer) }
+pub fn voice_name(figure: Figure, layer: Layer, names: Names) -> Text {
+  if layer == :room { "Bare hands" } else { names.heading(figure, layer) }
 }
 
 // A change to a meter, such as "+2" or "−1".
@@ -24,19 +20,19 @@ pub fn signed(change: Int) -> Text {
 }
 
 // The voices in which he'd take the question seriously, unless that's all of them.
-fn asking_voices(answering: Layer) -> Text {
+fn asking_voices(answering: Layer, names: Names) -> Text {
   voices =
     outward.filter(voice => not Move { remark: :question, voice }.is_dismissed_from(answering))
   if voices == outward { return "" }
-  " " + voices.map(voice => manner(:daughter, voice)).join(" or ")
+  " " + voices.map(voice => manner(:daughter, voice, names)).join(" or ")
 }
 
 // What the player has to do next.
-pub fn advice(now: Standing) -> Text {
+pub fn advice(now: Standing, names: Names) -> Text {
   layer = now.next_layer()
   (low, high) = layer.comfort_span()
   missing = now.needs.of(layer) - now.sunk_in
-  question = "the question{asking_voices(layer)}"
+  question = "the question{asking_voices(layer, names)}"
   if missing > 0 {
     return "Let {missing} more sink in, then ask {question}, leaving his comfort at {low} to {high}."
   }
@@ -44,14 +40,14 @@ pub fn advice(now: Standing) -> Text {
   "Ask {question} when it will leave his comfort at {low} to {high}."
 }
 
-pub fn forecast(exchange: Exchange) -> Text {
-  if not exchange.move.wastes_her_admission() { return his_reaction(exchange) }
-  "{his_reaction(exchange)} Nell's admission won't count, from a puppet, "
+pub fn forecast(exchange: Exchange, names: Names) -> Text {
+  if not exchange.move.wastes_her_admission() { return his_reaction(exchange, names) }
+  "{his_reaction(exchange, names)} Nell's admission won't count, from a puppet, "
     + "and she can't make it again tonight."
 }
 
-fn his_reaction(exchange: Exchange) -> Text {
-  answer = "He'll answer {manner(:father, exchange.layer)}"
+fn his_reaction(exchange: Exchange, names: Names) -> Text {
+  answer = "He'll answer {manner(:father, exchange.layer, names)}"
   match exchange.reply {
     :heard => "{answer}."
     :dismissed => "{answer}, and wave it off as only a story."
@@ -63,8 +59,8 @@ fn his_reaction(exchange: Exchange) -> Text {
   }
 }
 
-pub fn shortfall(move: Move, now: Standing) -> Text {
-  "That takes {move.nerve_cost()} nerve {manner(:daughter, move.voice)}, and she has {now.nerve}."
+pub fn shortfall(move: Move, now: Standing, names: Names) -> Text {
+  "That takes {move.nerve_cost()} nerve {manner(:daughter, move.voice, names)}, and she has {now.nerve}."
 }
 
 // A stage direction for a reply that needs one.

@@ -5,7 +5,7 @@ import ./standing { Needs }
 
 // Advice that names none of her voices allows them all.
 fn voices_allowed_by(words: Str) -> List<Layer> {
-  named = Layer.all.filter(voice => words.contains(manner(:daughter, voice)))
+  named = Layer.all.filter(voice => words.contains(manner(:daughter, voice, Names())))
   if named.is_empty() { Layer.all } else { named }
 }
 
@@ -15,7 +15,7 @@ test "doing as the advice says gets his admission, and it rules out no voice tha
   for admitted_in in stages {
     for sunk_in in 0..=3 {
       now = Standing { comfort: 5, nerve: 5, turns_left: 5, needs, sunk_in, admitted_in }
-      words = advice(now)
+      words = advice(now, Names())
       (low, high) = now.next_layer().comfort_span()
       expect words.ends_with("his comfort at {low} to {high}.")
       for voice in Layer.all {
@@ -38,7 +38,8 @@ test "whatever he'd answer, she's warned just when a puppet would make her admis
     now = Standing { comfort, nerve: 5, turns_left: 5, needs, keepsakes }
     for remark in Remark.all {
       for voice in Layer.all {
-        words = forecast(now.respond(Move { remark, voice }) else panic("she can't say it"))
+        words =
+          forecast(now.respond(Move { remark, voice }) else panic("she can't say it"), Names())
         is_wasted = remark == :confession and voice is :wood | :pantry
         expect words.contains("won't count") == is_wasted
         expect words.contains("can't make it again tonight") == is_wasted

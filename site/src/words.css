@@ -14,3 +14,6 @@
   font: 500 max(0.625rem, 9px) / 1 var(--font-sans);
   letter-spacing: 0.02em;
 }
+
+/* A speaker is set in capitals, but a name that the player gave is shown just as it was typed. */
+.given { font-size: 0.82rem; line-height: 1; letter-spacing: normal; text-transform: none }

@@ -1,14 +1,26 @@
 // Draws a line of the script. Each name in a fable has the real one written small above it.
+import ./cast { Figure }
+import ./layer { Layer }
 import ./line { Line }
+import ./naming
 
 pub view Words(line: Line) {
   <span class="words" data-layer={line.layer.name}>
     for i, piece in line.pieces key i {
       if piece.figure is some(figure) and line.layer != :room {
-        <span class="counterpart" data-real={figure.room}>{piece.text}</span>
+        <span class="counterpart" data-real={figure.room}>
+          {naming.current.given_for(figure, line.layer) else piece.text}
+        </span>
       } else {
         {piece.text}
       }
     }
+  </span>
+}
+
+// Who says a line.
+pub view Name(figure: Figure, layer: Layer) {
+  <span class.given={naming.current.given_for(figure, layer) is not none}>
+    {naming.current.heading(figure, layer)}
   </span>
 }

@@ -1,5 +1,6 @@
 // Monday's picture: the street outside the workshop, seen over its front wall.
 import ../layer { Layer }
+import ../naming
 import ../wording { manner }
 import ./people { Mood }
 import ./props { Carton }
@@ -39,7 +40,7 @@ pub view Street(goodbye: Layer?) {
 
 fn description(goodbye: Layer?) -> Text {
   layer = goodbye else return "The street is empty at dawn, and the boxes wait on the wall."
-  "The van has come, and Dad says goodbye {manner(:father, layer)}."
+  "The van has come, and Dad says goodbye {manner(:father, layer, naming.current)}."
 }
 
 table mood_at_parting(layer: Layer) -> Mood {

@@ -1,0 +1,133 @@
+import test_tabs { BrowserTab, css, open_tab, wait }
+import ./helpers { figures, go_to, name_puppets, open_after, open_weekend, say, speakers }
+import ./story/plays { best_play }
+
+with test_tabs
+
+test "a remark, its forecast and its button use the names, and it does what it always did" {
+  tab = open_tab("/")
+  name_puppets(tab, [("fox", "Rusty"), ("bear", "Bruno")])
+  tab.click("Row C")
+  tab.click("Rusty")
+  expect tab.texts(css(".rehearsal .words")) == [
+    "At the midsummer dance, Rusty was given the best stump. "
+      + "Then Bruno opened his mouth, and her own tune came out.",
+  ]
+  expect tab.texts(css(".forecast")) == ["He'll answer through the Moth."]
+  tab.click("Say it through Rusty")
+  wait(5s)
+  expect figures(tab) == ["1", "2", "6"]
+}
+
+fn her_last_line(tab: BrowserTab) -> Text {
+  speaker = tab.texts(css(".speech.daughter .speaker")).last() else panic("she hasn't spoken")
+  words = tab.texts(css(".speech.daughter .words")).last() else panic("she hasn't spoken")
+  "{speaker}: {words}"
+}
+
+fn expect_renamed_question(tab: BrowserTab) {
+  expect her_last_line(tab)
+    == "Rusty: Rusty would like to know where Old Bruno learned the secret song."
+  expect tab.texts(css(".speech:nth-last-child(2) [data-real=Nell]")) == ["Rusty"]
+  expect tab.texts(css(".speech:nth-last-child(2) [data-real=Dad]")) == ["Old Bruno"]
+  expect figures(tab) == ["4", "3", "5"]
+}
+
+test "what has been said takes the new names, after a reload and in other tabs too" {
+  tab = open_after(:friday, best_play(:friday)[..4])
+  already_open = open_tab("/")
+  name_puppets(tab, [("fox", "Rusty"), ("bear", "  Old Bruno ")])
+  expect_renamed_question(tab)
+  expect_renamed_question(already_open)
+  tab.reload()
+  expect_renamed_question(tab)
+  expect_renamed_question(open_tab("/"))
+}
+
+test "an emptied field brings the old name back, and starting over keeps the others" {
+  tab = open_after(:friday, best_play(:friday)[..4])
+  name_puppets(tab, [("fox", "Rusty"), ("bear", "  Old Bruno ")])
+  name_puppets(tab, [("fox", "")])
+  expect her_last_line(tab)
+    == "The Fox: The Fox would like to know where Old Bruno learned the secret song."
+  tab.click("Start over")
+  tab.click("Unsay it all")
+  expect speakers(tab) == ["The Moth"]
+  expect tab.texts(css(".steps li")) == ["The Moth", "Old Bruno", "Bare hands"]
+}
+
+test "typing a name never plays the game, though its letters are shortcuts" {
+  tab = open_tab("/")
+  say(tab, "Row C", "The Fox")
+  tab.click("His hands")
+  tab.click("Who's who")
+  tab.focus("Name the mouse")
+  for key in ["1", "backspace", "shift+h", "u", "s", "h", "enter", "escape"] { tab.press(key) }
+  wait(5s)
+  expect speakers(tab) == ["The Moth", "The Fox", "The Moth"]
+  expect tab.count(css(".whisper p")) == 0 and tab.is_visible("Say it through the Fox")
+  expect tab.texts(css(".remark[aria-pressed=true] .title")) == ["His hands"]
+  tab.click("Take it back")
+  tab.click("Ask the smaller puppet")
+  expect tab.texts(css(".whisper p")) == ["Psst. Try “She stopped writing” through Hush."]
+}
+
+test "the greeting keeps its speaker when a name is refused" {
+  tab = open_tab("/")
+  name_puppets(tab, [("moth", "Zoé")])
+  for refused in ["Bartholomew's", "R2D2", "[mother]"] {
+    name_puppets(tab, [("moth", refused)])
+    expect speakers(tab) == ["Zoé"]
+  }
+}
+
+test "a name keeps its small letters, as a speaker and at the start of a sentence" {
+  tab = open_after(:friday, best_play(:friday)[..4])
+  name_puppets(tab, [("fox", "wee rusty")])
+  expect her_last_line(tab).starts_with("wee rusty: wee rusty would like to know")
+
+  // A text is read without its styles, but capitals would show in its width.
+  small = tab.bounding_box(css(".speaker .given")).width
+  name_puppets(tab, [("fox", "WEE RUSTY")])
+  expect tab.bounding_box(css(".speaker .given")).width > small
+}
+
+test "naming a puppet leaves another tab's hint, and the remark that it has chosen" {
+  (first, second) = (open_tab("/"), open_tab("/"))
+  second.click("Ask the smaller puppet")
+  name_puppets(first, [("mouse", "Hush")])
+  expect second.texts(css(".whisper p")) == ["Psst. Try “She stopped writing” through Hush."]
+  expect second.is_visible("Say it through Hush")
+}
+
+test "a save from before the names loads whole, and naming a puppet doesn't touch it" {
+  tab = open_tab("/")
+  save = `{"night":"saturday","is_monday":false,"moves":[["friday",[{"remark":"praise","voice":"wood"}]],`
+    + `["saturday",[{"remark":"book","voice":"pantry"}]]]}`
+  tab.store(:local, "smaller-puppet", save)
+  tab.reload()
+  expect speakers(tab) == ["Dad", "The Mouse", "Dad"]
+  name_puppets(tab, [("bear", "Bruno")])
+  expect tab.stored(:local, "smaller-puppet") == save
+  go_to(tab, "friday")
+  expect speakers(tab) == ["The Moth", "The Fox", "Bruno"]
+}
+
+test "names that can't be read cost no conversation" {
+  tab = open_after(:friday, [(:praise, :wood)])
+  tab.store(:local, "smaller-puppet-names", `{"given": [["fox", "[mother]"]]}`)
+  tab.reload()
+  expect speakers(tab) == ["The Moth", "The Fox", "The Bear"]
+}
+
+test "a puppet can be named on Monday" {
+  tab = open_weekend([
+    (:friday, best_play(:friday)),
+    (:saturday, plays.lost_saturday),
+    (:sunday, plays.lost_sunday),
+  ])
+  go_to(tab, "monday")
+  name_puppets(tab, [("bear", "Bruno")])
+  expect figures(tab) == ["4"] and tab.texts(css(".goodbye .speaker")) == ["Bruno"]
+  expect tab.texts(css(".goodbye .words"))[0].starts_with("Bruno is off now, for the big sleep.")
+}
