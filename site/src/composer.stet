@@ -7,7 +7,7 @@ import ./remark { Move, Tone }
 import ./stage/portrait { VoicePortrait }
 import ./story/night { won_on }
 import ./wording { manner, signed, voice_name }
-import ./words { Words }
+import ./words { Narration, Words }
 
 table tone_name(tone: Tone) -> Str {
   :warm      => "Warm"
@@ -53,10 +53,13 @@ view Welcome() {
   <div class="rehearsal blank welcome">
     <p>
       "You are Nell. " <b>"Choose a remark, and who says it:"</b>
-      " you, your Fox, or the Fox's tiny Mouse. The smaller the puppet, the safer it is to hear, "
-      "and the easier to wave off."
+      <Narration source=" you, [your Fox], or [the Fox]'s tiny [Mouse]. "/>
+      "The smaller the puppet, the safer it is to hear, and the easier to wave off."
     </p>
-    <p>"Dad hides behind a Bear, who hides behind a Moth. Nothing that they admit counts."</p>
+    <p>
+      <Narration source="Dad hides behind [a Bear], who hides behind [a Moth]. "/>
+      "Nothing that they admit counts."
+    </p>
   </div>
 }
 

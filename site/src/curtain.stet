@@ -5,6 +5,7 @@ import ./naming
 import ./story/script { Script }
 import ./talk { Ending, Talk }
 import ./wording
+import ./words { Narration }
 
 table headline(ending: Ending) -> Str {
   :both_admitted => "Four bare hands"
@@ -59,7 +60,7 @@ pub view Curtain(ending: Ending) {
   <section class="curtain {ending.name}" aria-labelledby="ending">
     <h2 id="ending">{headline(ending)}</h2>
     for i, paragraph in paragraphs(game.shown, ending, game.night.script()) key i {
-      <p class="epilogue">{paragraph}</p>
+      <p class="epilogue"><Narration source={paragraph}/></p>
     }
     <p class="verdict">{verdict(game.shown, naming.current)}</p>
     <div class="ways">

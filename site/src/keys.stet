@@ -5,9 +5,10 @@ import ./layer { Layer }
 
 pub type Shortcut = speak_as(Layer) | say | take_back | hint
 
+// The labels mark the puppets, for `Names.narrate`.
 pub const commands: List<Command<Shortcut>> = [
-  Command { id: :speak_as(:pantry), label: "The Mouse", keys: "1" },
-  Command { id: :speak_as(:wood), label: "The Fox", keys: "2" },
+  Command { id: :speak_as(:pantry), label: "[The Mouse]", keys: "1" },
+  Command { id: :speak_as(:wood), label: "[The Fox]", keys: "2" },
   Command { id: :speak_as(:room), label: "Bare hands", keys: "3" },
   Command { id: :say, label: "Say it", keys: "s" },
   Command { id: :take_back, label: "Take it back", keys: "u" },

@@ -7,7 +7,7 @@ import ./line { Telling }
 import ./meters { ComfortGauge }
 import ./morning { Admissions, Morning, all_admissions }
 import ./story/monday { goodbye, last_passage, parting }
-import ./words { Name, Words }
+import ./words { Name, Narration, Words }
 
 pub view Waiting() {
   <section class="waiting" aria-labelledby="waiting">
@@ -60,12 +60,12 @@ pub view Farewell(morning: Morning) {
   </section>
   <section class="farewell" data-layer={@layer.name} aria-labelledby="farewell">
     <h2 id="farewell">{parting(@layer).title}</h2>
-    <p class="narration">{parting(@layer).before}</p>
+    <p class="narration"><Narration source={parting(@layer).before}/></p>
     <div class="quote goodbye">
       <b class="speaker"><Name figure={:father} layer={@layer}/></b>
       <Words line={goodbye.told_in(@layer)}/>
     </div>
-    <p class="narration">{parting(@layer).after}</p>
+    <p class="narration"><Narration source={parting(@layer).after}/></p>
     if morning.tally == all_admissions { <p class="narration last-passage">{last_passage}</p> }
     <p class="tally">
       "The end. Of the weekend's {all_admissions} admissions, {morning.tally} came without a puppet."

@@ -110,6 +110,23 @@ pub fn Names.heading(self, figure: Figure, layer: Layer) -> Text {
   @given_for(figure, layer) else capitalized(counterpart(figure, layer))
 }
 
+// Outside the spoken lines, a puppet is marked as in "behind [a Bear]" or "the tiny [Mouse]". The
+// last word says which one it is, and its name, if it has one, replaces all that's in the brackets.
+pub fn Names.narrate(self, source: Str) -> Text {
+  var text = "", rest = source
+  loop {
+    (words, marked) = rest.cut('[')
+    text.add(words)
+    (mark, after) = (marked else break).cut(']')
+    puppet = Puppet.all.first_where(it => mark.lower_ascii().ends_with(it.name))
+      else panic("the narration marks someone who isn't a puppet")
+    text.add(@given_to(puppet) else mark)
+    rest = after else panic("a puppet in the narration has no closing bracket")
+  }
+
+  text
+}
+
 // Why the puppet can't have what's been typed for it, if it can't.
 pub fn Names.refusal(self, puppet: Puppet, typed: Str) -> Refusal? {
   name = unicode.trim(typed)

@@ -79,6 +79,16 @@ test "a puppet can have its own name again, and another can once it's given up" 
   expect names.rename(:bear, "bruno") and names.rename(:bear, "") and names.rename(:fox, "Bruno")
 }
 
+test "in the narration, a name replaces just the words that are marked" {
+  source = "[The Bear] has [a Moth], and [the Fox]'s tiny [Mouse] has better mice."
+  var names = Names()
+  expect names.narrate(source) == "The Bear has a Moth, and the Fox's tiny Mouse has better mice."
+  expect names.rename(:bear, "old Moth")
+    and names.rename(:moth, "Zoé")
+    and names.rename(:mouse, "Hush")
+  expect names.narrate(source) == "old Moth has Zoé, and the Fox's tiny Hush has better mice."
+}
+
 test "any names read back as they were saved" (attempts: List<(Puppet, Text)>) {
   var names = Names()
   expect names.rename(:moth, "Zoé d’Or")

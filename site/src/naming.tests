@@ -1,6 +1,9 @@
 import test_tabs { BrowserTab, css, open_tab, wait }
-import ./helpers { figures, go_to, name_puppets, open_after, open_weekend, say, speakers }
-import ./story/plays { best_play }
+import ./helpers { Plays, figures, go_to, name_puppets, open_after, open_weekend, say, speakers }
+import ./layer { Layer }
+import ./remark { Remark }
+import ./story/night { Night }
+import ./story/plays { best_play, lost_saturday, lost_sunday }
 
 with test_tabs
 
@@ -123,11 +126,78 @@ test "names that can't be read cost no conversation" {
 test "a puppet can be named on Monday" {
   tab = open_weekend([
     (:friday, best_play(:friday)),
-    (:saturday, plays.lost_saturday),
-    (:sunday, plays.lost_sunday),
+    (:saturday, lost_saturday),
+    (:sunday, lost_sunday),
   ])
   go_to(tab, "monday")
   name_puppets(tab, [("bear", "Bruno")])
   expect figures(tab) == ["4"] and tab.texts(css(".goodbye .speaker")) == ["Bruno"]
   expect tab.texts(css(".goodbye .words"))[0].starts_with("Bruno is off now, for the big sleep.")
+}
+
+const all_four: List<(Str, Str)> = [
+  ("fox", "Rusty"), ("mouse", "Hush"), ("bear", "Bruno"), ("moth", "Zoé"),
+]
+
+test "the welcome and How to play use the names" {
+  tab = open_tab("/")
+  expect tab.has_text(css(".welcome"), "it: you, your Fox, or the Fox's tiny Mouse. The smaller")
+  name_puppets(tab, all_four)
+  expect tab.has_text(css(".welcome"), "it: you, Rusty, or Rusty's tiny Hush. The smaller")
+  expect tab.has_text(css(".welcome"), "Dad hides behind Bruno, who hides behind Zoé. Nothing")
+  tab.click("How to play")
+  expect tab.has_text(css(".rules"), "through Bruno from 4, and through Bruno's Zoé below that.")
+  expect tab.has_text(css(".rules"), "Zoé has to admit it first, then Bruno, and then the man.")
+  expect tab.texts(css(".keys dt"))[..3] == ["Hush", "Rusty", "Bare hands"]
+}
+
+// The screen with each way of writing an old name replaced, and without its speakers' capitals.
+fn with_new_names(screen: Str) -> Text {
+  var text = screen.lower_ascii()
+  for (animal, name) in all_four { text = text.replace("the {animal}", name.lower_ascii()) }
+  text
+}
+
+// Between them these have each ending, each goodbye, and both keepsakes.
+const weekends: List<Plays> = [
+  [
+    (:friday, best_play(:friday)),
+    (:saturday, plays.saturday_with_the_diary),
+    (:sunday, plays.sunday_with_both),
+  ],
+  [(:friday, best_play(:friday)), (:saturday, lost_saturday), (:sunday, lost_sunday)],
+  [
+    (:friday, plays.plain_friday),
+    (:saturday, best_play(:saturday)[..4] + [(:wound, :room)]),
+    (:sunday, List.filled(11, (Remark.question, Layer.pantry))),
+  ],
+]
+
+// Each day as it ended, and each evening with its last remark taken back and ready to say again.
+fn screens_of(tab: BrowserTab) -> List<Text> {
+  go_to(tab, "monday")
+  expect tab.count(css(".goodbye")) == 1
+  var screens: List<Text> = [tab.screen()]
+  for night in reverse Night.all {
+    go_to(tab, night.name)
+    screens.push(tab.screen())
+    tab.click("Take it back")
+    screens.push(tab.screen())
+    tab.click(css(".say"))
+    wait(4s)
+  }
+
+  screens
+}
+
+test "on every day, the names replace all the old ones, and nothing else on the screen changes" {
+  set_time_limit(2m)
+  tab = open_weekend(each(weekends))
+  _ = screens_of(tab)  // This leaves the same voice chosen as the next will.
+  before = screens_of(tab)
+  name_puppets(tab, all_four)
+  after = screens_of(tab)
+  for i, screen in after {
+    expect screen.lower_ascii() == with_new_names(before[i]) and screen != before[i]
+  }
 }

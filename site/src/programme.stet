@@ -10,6 +10,7 @@ import ./name_fields { NameFields }
 import ./names { Names }
 import ./naming
 import ./standing { heartening }
+import ./words { Narration }
 
 pub type Leaflet = how_to_play | whos_who
 
@@ -29,6 +30,11 @@ pub view Programme(leaflet: Leaflet, on.close) {
 }
 
 view HowToPlay() {
+  live commands = keys.commands.map(command => shortcuts.Command {
+    ..command,
+    label: naming.current.narrate(command.label),
+  })
+
   <h2 id="leaflet" tabindex="-1" autofocus>"How to play"</h2>
   <p>
     "You are Nell. Each evening your father has one thing to admit, and it only counts if he says "
@@ -42,8 +48,9 @@ view HowToPlay() {
     </dd>
     <dt>"Watch his comfort"</dt>
     <dd>
-      "He answers with bare hands from {Layer.room.least_comfort} up, through the Bear from "
-      "{Layer.wood.least_comfort}, and through the Bear's Moth below that. At 0 he goes to bed."
+      "He answers with bare hands from {Layer.room.least_comfort} up, "
+      <Narration source="through [the Bear] from {Layer.wood.least_comfort}, "/>
+      <Narration source="and through [the Bear]'s [Moth] below that. At 0 he goes to bed."/>
     </dd>
     <dt>"Let it sink in"</dt>
     <dd>
@@ -52,8 +59,8 @@ view HowToPlay() {
     </dd>
     <dt>"Ask three times"</dt>
     <dd>
-      "The Moth has to admit it first, then the Bear, and then the man. Each time, Nell gets "
-      "{heartening} nerve. If he's too comfortable too soon, he dodges."
+      <Narration source="[The Moth] has to admit it first, then [the Bear], and then the man. "/>
+      "Each time, Nell gets {heartening} nerve. If he's too comfortable too soon, he dodges."
     </dd>
     <dt>"Own up too"</dt>
     <dd>
@@ -71,7 +78,7 @@ view HowToPlay() {
       "2 for each of his admissions that counts and 1 for each of hers. That decides who says goodbye."
     </dd>
   </dl>
-  <shortcuts.Sheet class="keys" commands={keys.commands}/>
+  <shortcuts.Sheet class="keys" commands={@commands}/>
 }
 
 data Part { room: Text, wood: Text, pantry: Text }

@@ -24,3 +24,6 @@ pub view Name(figure: Figure, layer: Layer) {
     {naming.current.heading(figure, layer)}
   </span>
 }
+
+// Words of the page's own, in which the puppets are marked.
+pub view Narration(source: Str) { {naming.current.narrate(source)} }

@@ -9,7 +9,7 @@ pub const goodbye = Telling {
   pantry: "Once, after [move], there was no shelf left, and [father] went wherever moths go. It is not recorded that he looked back. Goodbye.",
 }
 
-// What happens before and after he says it.
+// What happens before and after he says it. These two can mark a puppet, for `Names.narrate`.
 pub data Parting { title: Text, before: Text, after: Text }
 
 pub table parting(layer: Layer) -> Parting {
@@ -20,12 +20,12 @@ pub table parting(layer: Layer) -> Parting {
   }
   :wood   => Parting {
     title: "Until the spring",
-    before: "The rain holds off. He has kept the Bear out of the boxes, in case of draughts, he says.",
-    after: "The Bear presses a felt nose to her forehead. Behind him, her father studies the van.",
+    before: "The rain holds off. He has kept [the Bear] out of the boxes, in case of draughts, he says.",
+    after: "[The Bear] presses a felt nose to her forehead. Behind him, her father studies the van.",
   }
   :pantry => Parting {
     title: "A very short story",
-    before: "It's raining. When there's nothing left to load, he holds up the Bear, and the Bear holds up the Moth.",
+    before: "It's raining. When there's nothing left to load, he holds up [the Bear], and [the Bear] holds up [the Moth].",
     after: "He climbs in on the far side. Nell waves as far as the corner, at a wing mirror.",
   }
 }

@@ -1,6 +1,7 @@
 import ../cast { Figure, counterpart }
 import ../layer { Layer }
 import ../line { Telling }
+import ../names { Names, Puppet }
 import ../standing { Reply, Standing, Turns }
 import ../talk { Talk }
 import ./monday
@@ -230,13 +231,27 @@ test "his goodbye keeps to the same names as the evenings" {
 }
 
 // The page shows these as they're written.
-test "no title or narration has a mark in it" {
+test "no title, prologue or last passage has a mark in it, or speaks of a puppet" {
+  var texts = Layer.all.map(layer => monday.parting(layer).title) + [monday.last_passage]
   for night in Night.all {
-    Script { title, prologue, epilogue, coda, .. } = night.script()
-    for text in [title, prologue, epilogue, coda]
-        + night.remarks().map(remark => night.beat(remark).title) {
-      expect not text.is_blank() and not text.has('[')
-    }
+    texts.extend([night.script().title, night.script().prologue])
+    texts.extend(night.remarks().map(remark => night.beat(remark).title))
+  }
+
+  for text in texts {
+    expect not text.is_blank() and not text.has('[') and not names_a_character(text)
+  }
+}
+
+test "the rest of the narration marks each puppet that it speaks of, and no mark is left showing" {
+  var names = Names()
+  for i, puppet in Puppet.all { expect names.rename(puppet, "x".repeat(i + 1)) }
+  endings = Night.all.flat_map(night => [night.script().epilogue, night.script().coda])
+  partings =
+    Layer.all.flat_map(layer => [monday.parting(layer).before, monday.parting(layer).after])
+  for text in endings + partings {
+    expect not text.is_blank() and not Names().narrate(text).has('[')
+    expect not names_a_character(names.narrate(text))
   }
 }
 

@@ -28,7 +28,7 @@ pub const evening = Script {
     wood: "[father] found [letter] first, and he sat on it. With [mother] flown, the cave was so big. He sat on it until spring.",
     pantry: "It was [father] who pushed [letter] between the floorboards. Without [mother] it was dark, and he did not want to be the only one in it.",
   },
-  epilogue: "He turns the Bear inside out and unpicks the blue patch. The envelope has worn as soft "
+  epilogue: "He turns [the Bear] inside out and unpicks the blue patch. The envelope has worn as soft "
     + "as cloth. He has had his hand against it at every performance since.",
   coda: "They were delighted to offer her a place. She reads it aloud, and he stands up and claps.",
 }

@@ -12,7 +12,8 @@ pub data Script {
   prologue: Text,
   greeting: Telling,
   admission: Telling,
-  // What happens once he has said it with bare hands, and what follows if she has too.
+  // What happens once he has said it with bare hands, and what follows if she has too. These two
+  // can mark a puppet, for `Names.narrate`.
   epilogue: Text,
   coda: Text,
 }
