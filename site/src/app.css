@@ -8,6 +8,8 @@
   padding: 0.6rem 1.25rem 1rem;
   background: var(--night);
   color: var(--ink);
+  /* A name may have two spaces in a row. */
+  white-space: pre-wrap;
 }
 
 header { display: flex; flex-wrap: wrap; align-items: center; gap: 0.25rem 1.5rem }

@@ -23,6 +23,11 @@
   white-space: nowrap;
 }
 
+/* Long names push the voices on to a second row. */
+.voices:has(.named) { display: flex; flex-wrap: wrap }
+.voices:has(.named) .voice { flex: 1; min-width: auto; padding-right: 0.6rem }
+.voice.named { white-space: pre }
+
 .voice[aria-pressed="true"] { border-color: var(--layer); background: var(--layer); color: var(--night) }
 
 .remark {
@@ -74,6 +79,7 @@
 .forecast.heard:not(.wasteful) { color: var(--faint) }
 .forecast.admitted { color: var(--room); font-weight: 600 }
 
+.say { height: auto; padding-block: 0.25rem; white-space: pre-wrap }
 .say:enabled { background: var(--layer); color: var(--night) }
 
 /* Beside the stage, the keepsakes' row has to fit without pushing the toolbar out of the window. */

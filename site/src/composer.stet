@@ -23,6 +23,7 @@ pub view Composer() {
       for voice in outward {
         <button
           class="plain voice"
+          class.named={naming.current.has_named(:daughter, voice)}
           data-layer={voice.name}
           aria-pressed={game.voice == voice}
           on.click={game.choose_voice(voice)}

@@ -27,6 +27,10 @@ h2 { margin: 0; font-size: 1.05rem }
   transition: background 0.6s, color 0.6s;
 }
 
+/* Long names push the steps on to a second row, and keep clear of the arrows' points. */
+.steps:has(.named) { display: flex; flex-wrap: wrap; row-gap: 0.2rem }
+.steps:has(.named) li { flex: 1; padding-inline: 0.75rem; white-space: pre }
+
 .steps [aria-current] { background: color-mix(in srgb, var(--layer) 22%, var(--panel)); color: var(--layer) }
 .steps .made { background: var(--layer); color: var(--night) }
 
@@ -36,9 +40,12 @@ h2 { margin: 0; font-size: 1.05rem }
 .label { display: flex; align-items: center; gap: 0.3rem; white-space: nowrap }
 .figure { font-variant-numeric: tabular-nums; font-weight: 600; text-align: end; white-space: nowrap }
 
-.zones { display: flex; gap: 3px; padding-top: 0.15rem }
-.zone { --color: var(--layer, #f08a4b); display: flex; flex-basis: 0; flex-wrap: wrap; gap: 2px 3px }
+.zones { container-type: inline-size; display: flex; gap: 3px; padding-top: 0.15rem }
+.zone { --color: var(--layer, #f08a4b); display: flex; flex-basis: 0; flex-wrap: wrap; align-content: start; gap: 2px 3px }
 .zone small { flex-basis: 100%; color: var(--color); font-size: 0.66rem; text-align: center; white-space: nowrap; min-width: 0 }
+
+/* A zone is at least as wide as its label, so two names may take only what "Bare hands" leaves. */
+.zone .named { min-width: 100%; max-width: calc(50cqw - 2.2rem); overflow-wrap: break-word; white-space: pre-wrap }
 
 .cell {
   flex: 1;
@@ -55,6 +62,11 @@ h2 { margin: 0; font-size: 1.05rem }
 @media (max-width: 36rem) {
   .meters { padding-inline: 0.6rem }
   .gauge { grid-template-columns: 5.6rem 1fr 2.9rem; gap: 0.25rem; font-size: 0.78rem }
+}
+
+@media (max-width: 28rem) {
+  .meters:has(.named) .gauge, .gauge:has(.named) { grid-template-columns: 1fr 2.9rem }
+  .meters:has(.named) .label, .gauge:has(.named) .label { grid-column: 1 / -1 }
 }
 
 @media (max-width: 22rem) {

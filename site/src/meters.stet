@@ -72,6 +72,7 @@ view Admission(now: Standing) {
       <li
         data-layer={layer.name}
         class.made={is_made}
+        class.named={naming.current.has_named(:father, layer)}
         aria-current={if not is_made and now.next_layer() == layer { "step" } else { none }}
       >
         if is_made {
@@ -112,7 +113,9 @@ view Gauge(label: Str, icon: icons.Drawing, value: Int, next: Int, most: Int, zo
             ></span>
           }
           if zone.layer is some(layer) {
-            <small>{voice_name(:father, layer, naming.current)}</small>
+            <small class.named={naming.current.has_named(:father, layer)}>
+              {voice_name(:father, layer, naming.current)}
+            </small>
           }
         </div>
       }

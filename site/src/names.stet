@@ -100,6 +100,10 @@ pub fn Names.given_for(self, figure: Figure, layer: Layer) -> Text? {
   @given_to(try puppet_playing(figure, layer))
 }
 
+pub fn Names.has_named(self, figure: Figure, layer: Layer) -> Bool {
+  @given_for(figure, layer) is not none
+}
+
 // What this figure is called in this layer, in the middle of a sentence.
 pub fn Names.called(self, figure: Figure, layer: Layer) -> Text {
   @given_for(figure, layer) else counterpart(figure, layer)

@@ -90,9 +90,9 @@ test "a name keeps its small letters, as a speaker and at the start of a sentenc
   expect her_last_line(tab).starts_with("wee rusty: wee rusty would like to know")
 
   // A text is read without its styles, but capitals would show in its width.
-  small = tab.bounding_box(css(".speaker .given")).width
+  small = tab.bounding_box(css(".speaker .named")).width
   name_puppets(tab, [("fox", "WEE RUSTY")])
-  expect tab.bounding_box(css(".speaker .given")).width > small
+  expect tab.bounding_box(css(".speaker .named")).width > small
 }
 
 test "naming a puppet leaves another tab's hint, and the remark that it has chosen" {
@@ -200,4 +200,49 @@ test "on every day, the names replace all the old ones, and nothing else on the 
   for i, screen in after {
     expect screen.lower_ascii() == with_new_names(before[i]) and screen != before[i]
   }
+}
+
+const ordinary_long_names = ["Wilhelmina-M", "Mademoiselle", "Maximilianus", "Bartholomews"]
+const widest_names = ["WWWWWWWWWWWW", "WWWWWWWWWWWM", "WWWWWWWWWWWÆ", "MWWWWWWWWWWW"]
+
+// None of these is cut off or spills out, at each side of each point at which the layout changes.
+fn expect_to_fit(tab: BrowserTab, holders: Str) {
+  for width in [320, 352, 353, 416, 417, 448, 449, 576, 577, 897, 1280] {
+    tab.resize(width, 700)
+    expect not tab.overflows_horizontally(css("html, {holders}"))
+  }
+}
+
+test "the longest names fit on every day and in both leaflets, from 320 pixels up" {
+  set_time_limit(2m)
+  names = each(ordinary_long_names, widest_names)
+  tab = open_weekend(weekends[2])
+  name_puppets(tab, List.filled_by(4, i => (all_four[i].0, names[i])))
+  go_to(tab, "monday")
+  expect tab.texts(css(".goodbye .speaker")) == [names[3]]
+  expect_to_fit(tab, ".reckoning, .quote, .cue, .comfort, .zones, .zone small, .farewell")
+
+  for night in Night.all {
+    go_to(tab, night.name)
+    expect_to_fit(tab, ".transcript, .speech, .steps li, .curtain")
+    tab.click("Take it back")
+    tab.click(names[0])
+    expect_to_fit(tab, ".meters, .zones, .zone small, .voices, .voice, .rehearsal, .say")
+  }
+
+  for (leaflet, holders) in [("Who's who", "input, td, td *"), ("How to play", ".rules, .keys")] {
+    tab.click(leaflet)
+    expect_to_fit(tab, "dialog, {holders}")
+    tab.press("escape")
+  }
+}
+
+test "two spaces inside a name are shown as two" {
+  tab = open_after(:friday, [(:sorrow, :wood)])
+  widths = ["Jo Jo", "Jo  Jo"].map(name => {
+    name_puppets(tab, [("fox", name)])
+    [".speaker .named", "[data-real=Nell]"].map(part => tab.bounding_box(css(part)).width)
+  })
+
+  expect widths[0][0] < widths[1][0] and widths[0][1] < widths[1][1]
 }

@@ -28,7 +28,7 @@
   background: color-mix(in srgb, var(--layer) 20%, var(--panel));
 }
 
-.cue { display: flex; align-items: baseline; gap: 0.6rem; margin-bottom: 0.2rem }
+.cue { display: flex; flex-wrap: wrap; align-items: baseline; gap: 0 0.6rem; margin-bottom: 0.2rem }
 .direction { color: var(--faint); font-size: 0.78rem }
 
 .speaker {

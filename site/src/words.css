@@ -3,7 +3,7 @@
 /* A fable's lines are spaced out to leave room for the real names. */
 .words:not([data-layer="room"]) { font-style: italic; line-height: 1.85 }
 
-.counterpart { position: relative; color: var(--layer); white-space: nowrap }
+.counterpart { position: relative; color: var(--layer); white-space: pre }
 
 .counterpart::before {
   content: attr(data-real);
@@ -16,4 +16,4 @@
 }
 
 /* A speaker is set in capitals, but a name that the player gave is shown just as it was typed. */
-.given { font-size: 0.82rem; line-height: 1; letter-spacing: normal; text-transform: none }
+.named { font-size: 0.82rem; line-height: 1; letter-spacing: normal; text-transform: none }

@@ -20,7 +20,7 @@ pub view Words(line: Line) {
 
 // Who says a line.
 pub view Name(figure: Figure, layer: Layer) {
-  <span class.given={naming.current.given_for(figure, layer) is not none}>
+  <span class.named={naming.current.has_named(figure, layer)}>
     {naming.current.heading(figure, layer)}
   </span>
 }
