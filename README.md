@@ -36,11 +36,17 @@ The name is shown just as it was typed, wherever the page speaks of that puppet,
 The proofs are about the rules. None says what the page draws, so that's only tested.
 
 **Each real person and event keeps one counterpart in each layer.** The script marks a name as `[mother]`, which is looked up in one table of sixteen people, things and events. A person or event that comes up in only one remark and its answer, such as the van in the ford or the ward sister, needs no counterpart.
-- Proved: everyone in that table has a name in every layer, and no name is used twice.
+- Proved: everyone in that table has a name in every layer, and no name is used twice, whatever the puppets have been named. That names which differ only in their capitals are refused too is only tested.
 - Tested, for each evening's whole script, his stock replies and his goodbyes: no spoken line spells out one of those names or borrows another layer's. Each evening is spoken from its own script, and a line's three tellings name the same figures.
 - Tested, in every telling of those lines: Nell and Dad are never mistaken for each other. Each time that she names one of them, it's checked against a table of whom she means. He never names Nell in a fable, or himself in the room.
 - Matched by hand: that table, the pronouns, the narration, and which details are only passing.
 - Checked at run time: a mark that isn't in the table panics.
+
+**Naming a puppet changes only what it's called.** The names are saved beside the moves, under a key of their own. The rules, the hints and the tunes are never told of them, and they go in only as the words are drawn. The narration marks a puppet as `[the Bear]`.
+- Proved: a name that's taken is just what was typed, without the spaces at its ends, and only that puppet's name changes. One that's refused changes nothing. An empty one is never refused, and brings the old name back. Nobody but the four puppets ever has a new name.
+- Tested: which names are taken and which refused, and the reasons. So is that a refused name is never taken in part, and that typing one plays nothing.
+- Tested, on every day of three weekends: with all four named, the screen reads the same but for the names. So do a Sunday's hints, with the Mouse named. Naming leaves the saved moves untouched, and another tab's hint and chosen remark too.
+- Tested: reloads, two tabs typing at once, full storage, a save from before the names, and saved names that can't be read, which cost no conversation. Twelve letters as wide as W fit from 320 pixels.
 
 **He answers at the shallowest layer that his present comfort allows.** That's his comfort once he has heard the remark: bare hands from 7, the Bear from 4, and the Moth below that.
 - Proved: this holds for every reply in every conversation, and more comfort never sends him deeper.
@@ -56,6 +62,7 @@ The proofs are about the rules. None says what the page draws, so that's only te
 - Proved: Nell holds the diary just when he has admitted Friday's with bare hands, and the letter just when he has admitted Saturday's. She can say a keepsake only while she holds it, going by the newest save. It's never an admission.
 - Proved: Monday waits for just the evenings that haven't ended, and an ending leads on to the earliest of them. Monday then has each admission in the shallowest layer in which it was made, and leaves out only those that never were.
 - Proved: his comfort on Monday, and the tally, come from just the admissions that were made with bare hands, by the sums above. He never says goodbye with bare hands unless two of his own count, and always does if all three do.
+- Proved: starting over takes just the keepsake that was found to be at stake, and none if there was none. That the question names it is only tested.
 - Tested: which evenings have a card for each keepsake, and what the card says. So are Monday's quotations and marks, its picture, who is shown saying goodbye, and that only six of six has the last passage.
 - Read by hand: that no goodbye admits anything, and that no keepsake's lines take another evening for granted.
 
@@ -97,7 +104,8 @@ All of this is in site/src.
 | layer, cast, remark, keepsake, standing, talk, morning | The rules and their claims |
 | line, story/ | The script, with each line told three ways |
 | hint, search, outlook | The Mouse's hints, the search behind them, and what they're proved against |
-| day, progress, game | What's saved, which is only the moves and the open day, and the page's state |
+| day, progress, game | What's saved of the game, which is only the moves and the open day, and the page's state |
+| names, naming, name_fields | The rules for the puppets' names, where they're saved, and their fields |
 | stage/ | The SVG pictures |
 | app, and the rest | The views, their wording, the keys and the sound |
 
