@@ -33,18 +33,18 @@ A keepsake can be said once in each of its evenings, and is never an admission. 
 The name is shown just as it was typed, wherever the page speaks of that puppet, including what has already been said. "Nell" or "Dad" is still written above it in a fable, and words for the kind of animal, such as "better mice", stay. Names last through a reload, reach your other tabs, and are kept when an evening is started over.
 
 ## The rules that it keeps
-The proofs are about the rules. None says what the page draws, so that's only tested.
+The proofs are about the rules. That the page passes them what you typed or pressed, saves the result and draws it is only tested. No proof covers two tabs that save within a few milliseconds, when the browser may lose one's change. REVIEWS.md has the bugs that are known.
 
 **Each real person and event keeps one counterpart in each layer.** The script marks a name as `[mother]`, which is looked up in one table of sixteen people, things and events. A person or event that comes up in only one remark and its answer, such as the van in the ford or the ward sister, needs no counterpart.
-- Proved: everyone in that table has a name in every layer, and no name is used twice, whatever the puppets have been named. That names which differ only in their capitals are refused too is only tested.
+- Proved: everyone in that table has a name in every layer, and no two of those names are exactly the same, whatever the puppets have been named. Refusing a name that differs only in its capitals is only tested. Other look-alikes, such as "O'Hare" and "O’Hare", are allowed, and so is "Bare hands".
 - Tested, for each evening's whole script, his stock replies and his goodbyes: no spoken line spells out one of those names or borrows another layer's. Each evening is spoken from its own script, and a line's three tellings name the same figures.
 - Tested, in every telling of those lines: Nell and Dad are never mistaken for each other. Each time that she names one of them, it's checked against a table of whom she means. He never names Nell in a fable, or himself in the room.
 - Matched by hand: that table, the pronouns, the narration, and which details are only passing.
 - Checked at run time: a mark that isn't in the table panics.
 
 **Naming a puppet changes only what it's called.** The names are saved beside the moves, under a key of their own. The rules, the hints and the tunes are never told of them, and they go in only as the words are drawn. The narration marks a puppet as `[the Bear]`.
-- Proved: a name that's taken is just what was typed, without the spaces at its ends, and only that puppet's name changes. One that's refused changes nothing. An empty one is never refused, and brings the old name back. Nobody but the four puppets ever has a new name.
-- Tested: which names are taken and which refused, and the reasons. So is that a refused name is never taken in part, and that typing one plays nothing.
+- Proved: a name that's accepted is just what was typed, without the spaces at its ends, and no other name changes. One that's refused changes nothing. An empty one is never refused, and brings the old name back. Nobody but the four puppets ever has a new name. That naming leaves the game itself alone is only tested.
+- Tested: which names are accepted and which refused, and the reasons. So is that a refused name is never taken in part, and that typing one plays nothing.
 - Tested, on every day of three weekends: with all four named, the screen reads the same but for the names. So do a Sunday's hints, with the Mouse named. Naming leaves the saved moves untouched, and another tab's hint and chosen remark too.
 - Tested: reloads, two tabs typing at once, full storage, a save from before the names, and saved names that can't be read, which cost no conversation. Twelve letters as wide as W fit from 320 pixels.
 
@@ -54,15 +54,15 @@ The proofs are about the rules. None says what the page draws, so that's only te
 
 **An admission counts only once it has been made without a puppet.** Only his answer to the question is an admission. He may let something slip in another answer, even with bare hands. If that's all, the ending says "He never said it outright."
 - Proved: an evening ends well if he has admitted it with bare hands, and never otherwise. It has the best ending just when Nell has made her own with bare hands too. An evening's tally is exactly how many of those two were made with bare hands.
-- Proved: he admits it just when he's asked from no deeper than he answers, enough has sunk in, he has some comfort left, and it's the next layer out. So it never skips a layer. If he denies it, dodges or repeats himself, it's for the reason that goes with that reply.
+- Proved: he admits it just when he's asked from no deeper than he answers, enough has sunk in, he has some comfort left, and it's the next layer out. So it never skips a layer. He denies it only when too little has sunk in, dodges only when a smaller puppet has yet to admit it, and repeats himself only in a layer where he already has.
 - Proved: he leaves just when his comfort is gone, and that's the ending even on the last remark. It's midnight just when the remarks have run out with him at the table, and no admission of his that counts.
 - Tested: how much is enough in each layer, the words of each ending, and the hands on the tabs.
 
 **Only what was said with bare hands carries forward.**
-- Proved: Nell holds the diary just when he has admitted Friday's with bare hands, and the letter just when he has admitted Saturday's. She can say a keepsake only while she holds it, going by the newest save. It's never an admission.
+- Proved: Nell holds the diary just when he has admitted Friday's with bare hands, and the letter just when he has admitted Saturday's. She can say a keepsake only while she holds it, and it's never an admission.
 - Proved: Monday waits for just the evenings that haven't ended, and an ending leads on to the earliest of them. Monday then has each admission in the shallowest layer in which it was made, and leaves out only those that never were.
-- Proved: his comfort on Monday, and the tally, come from just the admissions that were made with bare hands, by the sums above. He never says goodbye with bare hands unless two of his own count, and always does if all three do.
-- Proved: starting over takes just the keepsake that was found to be at stake, and none if there was none. That the question names it is only tested.
+- Proved: his comfort on Monday, and the tally, come from just the admissions that were made with bare hands, by the sums above. He never says goodbye with bare hands unless at least two of his own count, and always does if all three do.
+- Proved: the game works out beforehand exactly which keepsake, if any, starting over would take. That it's named when you're asked is only tested.
 - Tested: which evenings have a card for each keepsake, and what the card says. So are Monday's quotations and marks, its picture, who is shown saying goodbye, and that only six of six has the last passage.
 - Read by hand: that no goodbye admits anything, and that no keepsake's lines take another evening for granted.
 
@@ -70,20 +70,21 @@ The proofs are about the rules. None says what the page draws, so that's only te
 - Proved: from a deeper voice, a remark takes less nerve, and a hard one stings less and weighs less. A hard remark, the green book or the question never leaves him less comfortable than it would have from a nearer voice. A warm word, the envelope or Nell's admission never costs him comfort.
 - Proved: unless he leaves, he dismisses a remark just when it's a hard one, a keepsake, the question or Nell's admission, and comes from deeper than he answers. Nothing that he dismisses sinks in.
 - Proved: at any point, if he'd dismiss a remark from a nearer voice, he'd dismiss it from a deeper one, even where the two would leave him in different layers. For any remark but a warm one, and any two voices that she can say it in, there's some comfort at which he dismisses only the deeper.
-- Proved: while the evening lasts, Nell can say just what she has the nerve and any keepsake for, and hasn't used up, and there's always something. Only the question can be said twice. The meters move by the remark's numbers, muffled by one for each puppet, and stop at their ends.
+- Proved: while the evening lasts, Nell can say just what she has the nerve and any keepsake for, and hasn't used up, and there's always something. Only the question can be said twice.
+- Proved: the meters move by the remark's numbers, muffled by one for each puppet, and stop at their ends. Nothing sinks in if he dismisses the remark or leaves. Nell also gains some nerve each time that he admits it, in any layer.
 - Tested: the numbers themselves, for each remark and each evening.
 
 **Any remark can be taken back, and nothing else is lost.** Only the moves are saved, and the evening is replayed from them.
 - Proved: replaying gives back the same conversation. Whatever moves a save holds, it's followed just as far as the rules allow, without a panic.
 - Proved: saying a remark adds just that exchange to the open evening, taking back removes just its last one, and starting over empties the evening. None of the three changes what was said in another evening, even if it wins or loses a keepsake, and opening a day changes none. Nothing is said or taken back while Monday is open.
-- Proved: each of the three is done to the conversation that the player saw, or not at all. If another tab has changed it since, the press only brings the page up to date. That the page passes on what it showed is only tested.
-- Proved, assuming Stet's experimental model of a page: no handler calls `Progress.start_over` unless it has had a yes from the player, or that evening is lost and holds no admission that counts. That the question names the same evening is only tested.
+- Proved: each of the three is done to the conversation that the player saw, or not at all. So if another tab has changed it since, the press changes nothing.
+- Proved, assuming Stet's experimental model of a page: an evening is started over only after a yes from the player, or when it's lost and holds no admission that counts. That the player is asked about that same evening is only tested.
 - Checked by the compiler: no other file can write an evening's moves.
 - Tested: that the page never replaces the whole save, that a key that's held down counts once, and reloads, a second tab, full storage, a save from before the keepsakes and one that can't be read.
 
-**Following the Mouse never costs the best ending while it can still be had.** A hint is the first remark of a shortest way to the best ending. Where only his admission is left, it leads to that, and gives the fewest remarks to take back to reopen the best ending. Where neither is left, it gives the fewest to take back to reopen his admission.
+**Following the hints never costs the best ending while it can still be had.** A hint is the first remark of a shortest way to the best ending. Where only his admission is left, it leads to that, and gives the fewest remarks to take back to reopen the best ending. Where neither is left, it gives the fewest to take back to reopen his admission.
 - Proved: all of that, for any conversation, against every run of remarks that the rules allow with the keepsakes that she holds now. A hint never suggests a remark that Nell can't say, or taking back more than she has said, and there's none once he has admitted it with bare hands.
-- Tested: the hint's words, that the page tells the Mouse what she holds, and that it chooses the remark and the voice that it names. The hints are also followed to the end and compared with trying everything, from drawn conversations and from one slip off a winning play of each evening.
+- Tested: the hint's words, that it's worked out from the keepsakes that Nell holds, and that the page chooses the remark and the voice that it names. The hints are also followed to the end and compared with trying everything, from drawn conversations and from one slip off a winning play of each evening.
 - Measured by hand: the slowest hint found takes about 0.8 seconds in Chromium, on a Sunday with both keepsakes.
 
 These are only tested too: that every evening can reach its best ending without a keepsake, the meters and forecasts as they're shown, that the advice names just the voices that may ask the question, that nothing shows his answer before he gives it, the keys, and the layout in windows from 320 pixels each way. The sound's pitches are tested, but nobody has listened to them.
