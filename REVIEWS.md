@@ -25,3 +25,21 @@ I saw each of these, and don't count them as bugs.
 - **Should the invisible joiners of Persian and Sinhala spelling be allowed?** "علی‌رضا" and "ශ්‍රී" are refused with "A name has only letters…", though nothing else can be seen in them.
 - **Should an unreadable save be announced?** One that's cut short opens as a new game without a word, and its text is set aside in the browser's storage. One bad name in the saved names drops all four. I got these only by editing the save.
 - **Do long names have to fit a small laptop?** At 1366 by 650, with four names of twelve letters on a Sunday with both keepsakes, the hint's words and the toolbar have to be scrolled to.
+
+## 2027-01-09, a second look (1c8b53e)
+I found no new bug. The code hasn't changed, so the two above stand. I played the released page in Chromium, and looked where the last review didn't.
+- Live play: 850 random keys, clicks and reloads across two tabs, without waiting for his answer. At 85 stops, both tabs showed the saved day, and an evening's meters matched a separate model. When both tabs said a remark at the same instant, 20 times, they always agreed afterward, and kept one of the two.
+- Keys: holding Enter on "Take it back" and "Start over", shortcuts under the question about starting over, with Caps Lock or Ctrl, and after the focused button is disabled.
+- The browser: Back to a page that another tab has since changed, a frozen tab, a slow script, and a reload while she's speaking. Also storage that's blocked, cleared, or full and then freed.
+- The screen: a whole Sunday in each of ten windows, seven of them by touch, and large type. In 450 random conversations, from 320 pixels up, no real name ran into its neighbor or out of its box.
+- Hints: the slowest of 300 took 0.85 seconds, about what README.md says.
+- Sound: it's still on after a reload, and turning it off while she speaks silences his answer. I saw the notes being played, but couldn't listen.
+
+Not tried: other browsers, a real phone, a screen reader, or a browser that's killed, which Stet's guide says can undo a minute of saves.
+
+### For the owner to decide
+I saw each of these, and don't count them as bugs.
+- **Should "Take it back" stay under the finger on a tablet?** At 768 by 950, or on a phone held sideways at 844 by 340, play the first five remarks of Best Friday and scroll to the bottom. Tap "Take it back" twice in the same place, 0.8 seconds apart. The first tap puts "Say it with bare hands" there, so the second says the remark again, and there are five remarks instead of three. Upright phones were fine.
+- **Should a hint's words come into view?** In those two windows, start Friday with "She left it out" through the Fox, scroll to the bottom, and ask for a hint. "Row C" is chosen, but the words are below the window, and with them the warning that the best ending is out of reach. At 320 by 568, over half of them is cut off. Scrolling again shows them.
+- **Should the shortcuts work on other keyboards?** With a Russian layout, the U key takes nothing back. With a French one, the 1 key chooses no voice without Shift. The buttons still work.
+- **Should the meters show in high contrast?** With forced colors, their bars vanish and only the numbers are left. The chosen remark's numbers are black on dark brown.
