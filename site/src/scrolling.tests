@@ -1,7 +1,7 @@
 // Where the toolbar is in the window.
 import test_tabs { BrowserTab, css, wait }
-import ./helpers { open_after }
-import ./story/plays { best_play }
+import ./helpers { Plays, name_puppets, open_after, open_weekend }
+import ./story/plays { best_play, lost_saturday, sunday_with_both }
 
 with test_tabs
 
@@ -57,4 +57,50 @@ test "from an ending, taps in the same place take back the whole evening, and th
   }
 
   expect meters(tab) == ["3", "0", "6"]
+}
+
+// In each layout, these go from far shorter than the page to far taller.
+const all_shapes = [
+  (320, 320), (320, 568), (320, 2200), (390, 750), (768, 950), (768, 1440), (844, 340), (896, 2200),
+  (897, 320), (1280, 500), (1366, 650), (1280, 800), (2560, 1400),
+]
+
+const long_names: List<(Str, Str)> = [
+  ("fox", "Bartholomews"), ("mouse", "Wilhelminawm"), ("bear", "Montgomeryww"),
+  ("moth", "Maximilianww"),
+]
+
+const both_keepsakes: Plays = [(:friday, best_play(:friday)), (:saturday, best_play(:saturday))]
+
+fn expect_to_stay_put(tab: BrowserTab, button: Str) {
+  finger = middle_of(tab, button)
+  tap_at(tab, finger)
+  expect (middle_of(tab, button).1 - finger.1).abs() < 1.0
+}
+
+test "in any window, and however it's scrolled, a button of the toolbar stays where it's tapped" {
+  set_time_limit(2m)
+  (width, height) = each(all_shapes)
+  short_of_the_bottom = each(0.0, 12.0)
+  tab = open_weekend(both_keepsakes + [(:sunday, sunday_with_both)])
+  name_puppets(tab, long_names)
+  tab.resize(width, height)
+  scroll_to_the_bottom(tab)
+  tab.scroll_by(css(".toolbar"), 0, -short_of_the_bottom)
+  wait(1s)
+  for left in reverse 0..sunday_with_both.size {
+    expect_to_stay_put(tab, "Take it back")
+    if left > 4 { expect_to_stay_put(tab, "Ask the smaller puppet") }
+    expect remarks_left(tab) == left
+  }
+}
+
+test "so does Start over, when it doesn't ask first" {
+  set_time_limit(2m)
+  (width, height) = each(windows)
+  tab = open_after(:saturday, lost_saturday)
+  tab.resize(width, height)
+  scroll_to_the_bottom(tab)
+  expect_to_stay_put(tab, "Start over")
+  expect remarks_left(tab) == 0
 }
