@@ -80,6 +80,7 @@ The proofs are about the rules. That the page passes them what you typed or pres
 - Proved: each of the three is done to the conversation that the player saw, or not at all. So if another tab has changed it since, the press changes nothing.
 - Proved, assuming Stet's experimental model of a page: an evening is started over only after a yes from the player, or when it's lost and holds no admission that counts. That the player is asked about that same evening is only tested.
 - Checked by the compiler: no other file can write an evening's moves.
+- Tested, in thirteen shapes of window: the toolbar's buttons stay where they're tapped, so tapping "Take it back" again and again never says anything.
 - Tested: that the page never replaces the whole save, that a key that's held down counts once, and reloads, a second tab, full storage, a save from before the keepsakes and one that can't be read.
 
 **Following the hints never costs the best ending while it can still be had.** A hint is the first remark of a shortest way to the best ending. Where only his admission is left, it leads to that, and gives the fewest remarks to take back to reopen the best ending. Where neither is left, it gives the fewest to take back to reopen his admission.

@@ -31,11 +31,14 @@ h1 { margin: 0; font-size: 1.5rem; font-style: italic; font-weight: 500 }
 .desk { gap: 0.6rem; margin: -4px; padding: 4px; overflow-y: auto }
 
 @media (max-width: 56rem) {
-  .page { display: block; max-width: 44rem; height: auto; padding: 0.6rem }
-  header { gap: 0.1rem 0.75rem; margin-bottom: 0.6rem }
+  .page { grid-template: auto 1fr / minmax(0, 1fr); max-width: 44rem; height: auto; min-height: 100dvh; padding: 0.6rem }
+  header { gap: 0.1rem 0.75rem }
   h1 { font-size: 1.35rem }
   .day { display: flex; flex-direction: column; gap: 0.6rem }
   .desk { overflow: visible }
+
+  /* A page that's shorter than the window can't scroll, so only this keeps the toolbar in one place. */
+  #desk { flex-grow: 1 }
 }
 
 @media (max-width: 36rem) {

@@ -69,7 +69,7 @@ view Evening() {
     <Stage/>
     <Transcript key={game.night.name}/>
   </div>
-  <div class="desk">
+  <div class="desk" id="desk">
     <Meters/>
     if game.shown.ending() is some(ending) { <Curtain ending={ending}/> } else { <Composer/> }
     <Toolbar/>

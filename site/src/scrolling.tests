@@ -1,5 +1,5 @@
 // Where the toolbar is in the window.
-import test_tabs { BrowserTab, css, wait }
+import test_tabs { BrowserTab, css, role, wait }
 import ./helpers { Plays, name_puppets, open_after, open_weekend }
 import ./story/plays { best_play, lost_saturday, sunday_with_both }
 
@@ -59,9 +59,11 @@ test "from an ending, taps in the same place take back the whole evening, and th
   expect meters(tab) == ["3", "0", "6"]
 }
 
-// In each layout, these go from far shorter than the page to far taller.
+// In each layout, these go from far shorter than the page to far taller. Stet's test browser only
+// draws capitals while a test measures, and at 320 pixels that wraps a card's label and moves the
+// toolbar by itself. So these start at 360, where the toolbar also has two rows.
 const all_shapes = [
-  (320, 320), (320, 568), (320, 2200), (390, 750), (768, 950), (768, 1440), (844, 340), (896, 2200),
+  (360, 320), (360, 568), (360, 2200), (390, 750), (768, 950), (768, 1440), (844, 340), (896, 2200),
   (897, 320), (1280, 500), (1366, 650), (1280, 800), (2560, 1400),
 ]
 
@@ -73,9 +75,13 @@ const long_names: List<(Str, Str)> = [
 const both_keepsakes: Plays = [(:friday, best_play(:friday)), (:saturday, best_play(:saturday))]
 
 fn expect_to_stay_put(tab: BrowserTab, button: Str) {
-  finger = middle_of(tab, button)
-  tap_at(tab, finger)
-  expect (middle_of(tab, button).1 - finger.1).abs() < 1.0
+  (x, y) = middle_of(tab, button)
+  page = tab.bounding_box(css("html"))
+  tab.point_at(css("html"), x - page.x, y - page.y)  // This is far quicker than a finger.
+  tab.pointer_down()
+  tab.pointer_up()
+  wait(800ms)
+  expect (middle_of(tab, button).1 - y).abs() < 1.0
 }
 
 test "in any window, and however it's scrolled, a button of the toolbar stays where it's tapped" {
@@ -103,4 +109,35 @@ test "so does Start over, when it doesn't ask first" {
   scroll_to_the_bottom(tab)
   expect_to_stay_put(tab, "Start over")
   expect remarks_left(tab) == 0
+}
+
+test "a button stays put when the page shrinks to fit the window, and has no way left to scroll" {
+  tab = open_after(:friday, best_play(:friday)[..5])
+  tab.resize(768, 950)
+  tab.click("Ask the smaller puppet")
+  height = tab.bounding_box(css(".page")).height.to_int_clamped(0, 5000)
+  tab.resize(768, height - 15)
+  tab.scroll_by(css(".toolbar"), 0, -5000)
+  wait(1s)
+  expect_to_stay_put(tab, "Take it back")
+  expect remarks_left(tab) == 4
+}
+
+test "taking a remark back by a key leaves a phone looking at the stage" {
+  key = each("u", "enter")
+  tab = open_after(:friday, best_play(:friday))
+  tab.resize(390, 750)
+  tab.focus("Take it back")
+  tab.scroll_by(css(".toolbar"), 0, -5000)
+  wait(1s)
+  tab.press(key)
+  expect remarks_left(tab) == 5 and tab.bounding_box(css(".page")).y == 0.0
+}
+
+test "a press that finds Monday open in the save, and so takes the toolbar away, does no harm" {
+  tab = open_after(:friday, best_play(:friday))
+  tab.store(:local, "smaller-puppet", `{"is_monday": true}`, is_heard: false)
+  tab.click("Take it back")
+  wait(1s)
+  expect tab.is_visible("The van hasn't come yet") and tab.count(role(:alert)) == 0
 }

@@ -1,4 +1,4 @@
-.toolbar { display: flex; flex-wrap: wrap; justify-content: center; gap: 0 0.25rem }
+.toolbar { position: relative; display: flex; flex-wrap: wrap; justify-content: center; gap: 0 0.25rem }
 
 .whisper { display: flex; align-items: center; justify-content: center; gap: 0.5rem }
 .whisper:empty { position: absolute }
