@@ -1,13 +1,18 @@
-// Where the toolbar is in the window.
+// Where the toolbar and the hint are in the window.
 import test_tabs { BrowserTab, css, role, wait }
 import ./helpers { Plays, name_puppets, open_after, open_weekend }
 import ./story/plays { best_play, lost_saturday, sunday_with_both }
 
 with test_tabs
 
-// One of these scrolls, by the width of the window.
+// This scrolls the desk in a wide window, and else the page.
 fn scroll_to_the_bottom(tab: BrowserTab) {
   tab.scroll_by(css(".toolbar"), 0, 5000)
+  wait(1s)
+}
+
+fn scroll_to_the_top(tab: BrowserTab) {
+  tab.scroll_by(css(".toolbar"), 0, -5000)
   wait(1s)
 }
 
@@ -117,8 +122,7 @@ test "a button stays put when the page shrinks to fit the window, and has no way
   tab.click("Ask the smaller puppet")
   height = tab.bounding_box(css(".page")).height.to_int_clamped(0, 5000)
   tab.resize(768, height - 15)
-  tab.scroll_by(css(".toolbar"), 0, -5000)
-  wait(1s)
+  scroll_to_the_top(tab)
   expect_to_stay_put(tab, "Take it back")
   expect remarks_left(tab) == 4
 }
@@ -128,8 +132,7 @@ test "taking a remark back by a key leaves a phone looking at the stage" {
   tab = open_after(:friday, best_play(:friday))
   tab.resize(390, 750)
   tab.focus("Take it back")
-  tab.scroll_by(css(".toolbar"), 0, -5000)
-  wait(1s)
+  scroll_to_the_top(tab)
   tab.press(key)
   expect remarks_left(tab) == 5 and tab.bounding_box(css(".page")).y == 0.0
 }
@@ -140,4 +143,41 @@ test "a press that finds Monday open in the save, and so takes the toolbar away,
   tab.click("Take it back")
   wait(1s)
   expect tab.is_visible("The van hasn't come yet") and tab.count(role(:alert)) == 0
+}
+
+// All of the hint's words are in the window and in the desk, and nothing is over their corners.
+fn expect_readable_hint(tab: BrowserTab, window_height: Int) {
+  (words, desk) = (tab.bounding_box(css(".whisper p")), tab.bounding_box(css(".desk")))
+  expect words.y >= max(desk.y, 0.0)
+  expect words.y + words.height <= min(desk.y + desk.height, F64(window_height))
+  for x in [1.0, words.width - 1.0] {
+    for y in [1.0, words.height - 1.0] { tab.point_at(css(".whisper p"), x, y) }
+  }
+}
+
+test "a hint's warning can be read, whether it's asked for from the bottom or by H from the top" {
+  set_time_limit(2m)
+  (width, height) = each((768, 950), (844, 340), (320, 568))
+  tab = open_after(:friday, [(:confession, :wood)])
+  tab.resize(width, height)
+  if each(true, false) {
+    scroll_to_the_bottom(tab)
+    tap_at(tab, middle_of(tab, "Ask the smaller puppet"))
+  } else {
+    scroll_to_the_top(tab)
+    tab.press("h")
+  }
+
+  expect tab.texts(css(".whisper p")) == [
+    "Psst. Try “Row C” through the Fox. The best ending is out of reach unless you take back 1 remark.",
+  ]
+  expect_readable_hint(tab, height)
+}
+
+test "on a small laptop, Sunday's first hint can be read with both keepsakes and long names" {
+  tab = open_weekend(both_keepsakes + [(:sunday, [])])
+  name_puppets(tab, long_names)
+  tab.resize(1366, 650)
+  if each(true, false) { tab.click("Ask the smaller puppet") } else { tab.press("h") }
+  expect_readable_hint(tab, 650)
 }
