@@ -181,3 +181,28 @@ test "on a small laptop, Sunday's first hint can be read with both keepsakes and
   if each(true, false) { tab.click("Ask the smaller puppet") } else { tab.press("h") }
   expect_readable_hint(tab, 650)
 }
+
+test "in any window a hint can be read, each time that it's asked for and once he has answered" {
+  set_time_limit(2m)
+  (width, height) = each(all_shapes)
+  tab = open_after(:friday, [(:confession, :wood)])
+  name_puppets(tab, long_names)
+  tab.resize(width, height)
+  for ask in ["h", "h", "enter"] {
+    tab.focus("Ask the smaller puppet")
+    scroll_to_the_top(tab)
+    tab.press(ask)
+    expect_readable_hint(tab, height)
+  }
+
+  // His answers bring back the forecast above the hint, and then the ending when he leaves.
+  for (remark, ending_count) in [("Row C", 0), ("Six nights a week", 1)] {
+    tab.click(remark)
+    tab.click(css(".say"))
+    tab.press("h")
+    expect_readable_hint(tab, height)
+    wait(4s)
+    expect tab.count(css("#ending")) == ending_count
+    expect_readable_hint(tab, height)
+  }
+}
