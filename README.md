@@ -86,6 +86,7 @@ The proofs are about the rules. That the page passes them what you typed or pres
 **Following the hints never costs the best ending while it can still be had.** A hint is the first remark of a shortest way to the best ending. Where only his admission is left, it leads to that, and gives the fewest remarks to take back to reopen the best ending. Where neither is left, it gives the fewest to take back to reopen his admission.
 - Proved: all of that, for any conversation, against every run of remarks that the rules allow with the keepsakes that she holds now. A hint never suggests a remark that Nell can't say, or taking back more than she has said, and there's none once he has admitted it with bare hands.
 - Tested: the hint's words, that it's worked out from the keepsakes that Nell holds, and that the page chooses the remark and the voice that it names. The hints are also followed to the end and compared with trying everything, from drawn conversations and from one slip off a winning play of each evening.
+- Tested, in thirteen shapes of window: all of a hint's words come into view, whether it's asked for by button or by key. One that's asked for while Nell is speaking is still there when he answers.
 - Measured by hand: the slowest hint found takes about 0.8 seconds in Chromium, on a Sunday with both keepsakes.
 
 These are only tested too: that every evening can reach its best ending without a keepsake, the meters and forecasts as they're shown, that the advice names just the voices that may ask the question, that nothing shows his answer before he gives it, the keys, and the layout in windows from 320 pixels each way. The sound's pitches are tested, but nobody has listened to them.

@@ -48,7 +48,7 @@ pub view Toolbar() {
     @offset = top - toolbar_top()
   }
 
-  <div class="whisper" role="status">
+  <div class="whisper" id="whisper" role="status">
     if game.whisper is some(hint) {
       <VoicePortrait voice={:pantry}/>
       <p>{whispered(hint)}</p>
