@@ -52,6 +52,10 @@ pub fn name_puppets(tab: BrowserTab, names: [(Str, Str)]) {
   tab.click("Back to the table")
 }
 
+pub const right_to_left_names: List<(Str, Str)> = [
+  ("fox", "שועל"), ("mouse", "فأر"), ("bear", "דובי"), ("moth", "עש קטן"),
+]
+
 pub fn speakers(tab: BrowserTab) -> List<Text> { tab.texts(css(".speech .speaker")) }
 
 pub fn last_words(tab: BrowserTab) -> Text {

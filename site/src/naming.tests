@@ -174,15 +174,15 @@ const weekends: List<Plays> = [
 ]
 
 // Each day as it ended, and each evening with its last remark taken back and ready to say again.
-fn screens_of(tab: BrowserTab) -> List<Text> {
+fn screens_of(tab: BrowserTab, shown: fn() -> Text) -> List<Text> {
   go_to(tab, "monday")
   expect tab.count(css(".goodbye")) == 1
-  var screens: List<Text> = [tab.screen()]
+  var screens: List<Text> = [shown()]
   for night in reverse Night.all {
     go_to(tab, night.name)
-    screens.push(tab.screen())
+    screens.push(shown())
     tab.click("Take it back")
-    screens.push(tab.screen())
+    screens.push(shown())
     tab.click(css(".say"))
     wait(4s)
   }
@@ -193,12 +193,46 @@ fn screens_of(tab: BrowserTab) -> List<Text> {
 test "on every day, the names replace all the old ones, and nothing else on the screen changes" {
   set_time_limit(2m)
   tab = open_weekend(each(weekends))
-  _ = screens_of(tab)  // This leaves the same voice chosen as the next will.
-  before = screens_of(tab)
+  _ = screens_of(tab, () => tab.screen())  // This leaves the same voice chosen as the next will.
+  before = screens_of(tab, () => tab.screen())
   name_puppets(tab, all_four)
-  after = screens_of(tab)
+  after = screens_of(tab, () => tab.screen())
   for i, screen in after {
     expect screen.lower_ascii() == with_new_names(before[i]) and screen != before[i]
+  }
+}
+
+fn sentences(tab: BrowserTab) -> Text { tab.texts(css("p, dt, dd, li, button")).join("\n") }
+
+// The page's own sentences have the names as plain text. There a right-to-left name would change
+// places with a name or a number that came next, unless there was an English word between them.
+fn expect_a_word_after_each_name(screen: Str) {
+  var marked = Text(screen)
+  for (_, name) in helpers.right_to_left_names { marked = marked.replace(name, "@") }
+  expect marked.has('@')
+  for line in marked.lines() {
+    var follows_a_name = false
+    for byte in line.bytes {
+      expect not (follows_a_name and byte is '@' | '0'..='9')
+      follows_a_name = byte == '@' or (follows_a_name and byte is not 'a'..='z' | 'A'..='Z')
+    }
+  }
+}
+
+test "no sentence of the page's own lets a right-to-left name change places" {
+  set_time_limit(2m)
+  for plays in weekends {
+    tab = open_weekend(plays)
+    name_puppets(tab, helpers.right_to_left_names)
+    expect_a_word_after_each_name(screens_of(tab, () => sentences(tab)).join("\n"))
+    tab.close()
+  }
+
+  tab = open_after(:friday, [])
+  expect_a_word_after_each_name(sentences(tab))
+  for button in ["Ask the smaller puppet", "How to play"] {
+    tab.click(button)
+    expect_a_word_after_each_name(sentences(tab))
   }
 }
 

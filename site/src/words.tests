@@ -1,5 +1,7 @@
 import test_tabs { BrowserTab, css, open_tab, wait }
-import ./helpers { go_to, name_puppets }
+import ./helpers { go_to, name_puppets, open_weekend, right_to_left_names }
+import ./story/night { Night }
+import ./story/plays { best_play }
 
 with test_tabs
 
@@ -25,4 +27,37 @@ test "Mum asks for Dad, when his puppet's name and Nell's are both written from 
   tab.click(css(".say"))
   wait(5s)
   expect real_names_as_drawn(tab, ".speech.daughter") == ["Mum", "Dad", "Nell"]
+}
+
+// Each of these is to the right of the one that's said before it, or on a later row.
+fn expect_reading_order(tab: BrowserTab, names: Str) {
+  if tab.count(css(names)) == 0 { return }
+  boxes = tab.bounding_boxes(css(names))
+  for i in 1..boxes.size {
+    (before, after) = (boxes[i - 1], boxes[i])
+    is_on_a_later_row = after.y > before.y + before.height / 2.0
+    expect is_on_a_later_row or after.x >= before.x + before.width
+  }
+}
+
+test "whichever way the names are written, every remark has them in the order that they're said" {
+  set_time_limit(2m)
+  tab = open_weekend([(:friday, best_play(:friday)), (:saturday, best_play(:saturday))])
+  name_puppets(tab, right_to_left_names)
+  for night in reverse Night.all {
+    go_to(tab, night.name)
+    expect_reading_order(tab, ".transcript .counterpart")
+    if night != :sunday {
+      tab.click("Start over")
+      tab.click("Unsay it all")
+    }
+
+    for remark in night.remarks() {
+      tab.click(night.beat(remark).title)
+      for voice in ["1", "2"] {
+        tab.press(voice)
+        expect_reading_order(tab, ".rehearsal .counterpart")
+      }
+    }
+  }
 }
