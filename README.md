@@ -30,7 +30,7 @@ A keepsake can be said once in each of its evenings, and is never an admission. 
 - No name may stand for two things, whatever its capitals. So a puppet can't have another's name, old or new, or any other name in Who's who, such as "Nell" or "the Heron".
 - A name that can't be used is refused with a sentence that says why, and the puppet keeps the name that it had.
 
-The name is shown just as it was typed, wherever the page speaks of that puppet, including what has already been said. "Nell" or "Dad" is still written above it in a fable, and words for the kind of animal, such as "better mice", stay. Names last through a reload, reach your other tabs, and are kept when an evening is started over.
+The name is shown just as it was typed, wherever the page speaks of that puppet, including what has already been said. It keeps its place in a sentence, whichever way it's written. "Nell" or "Dad" is still written above it in a fable, and words for the kind of animal, such as "better mice", stay. Names last through a reload, reach your other tabs, and are kept when an evening is started over.
 
 ## The rules that it keeps
 The proofs are about the rules. That the page passes them what you typed or pressed, saves the result and draws it is only tested. No proof covers two tabs that save within a few milliseconds, when the browser may lose one's change. REVIEWS.md has the bugs that are known.
@@ -46,6 +46,7 @@ The proofs are about the rules. That the page passes them what you typed or pres
 - Proved: a name that's accepted is just what was typed, without the spaces at its ends, and no other name changes. One that's refused changes nothing. An empty one is never refused, and brings the old name back. Nobody but the four puppets ever has a new name. That naming leaves the game itself alone is only tested.
 - Tested: which names are accepted and which refused, and the reasons. So is that a refused name is never taken in part, and that typing one plays nothing.
 - Tested, on every day of three weekends: with all four named, the screen reads the same but for the names. So do a Sunday's hints, with the Mouse named. Naming leaves the saved moves untouched, and another tab's hint and chosen remark too.
+- Tested, with names that are written from right to left: each of Nell's remarks draws them in the order that they're said. In the page's own sentences, none is next to another name or comes just before a number, where it would change places.
 - Tested: reloads, two tabs typing at once, full storage, a save from before the names, and saved names that can't be read, which cost no conversation. Twelve letters as wide as W fit from 320 pixels.
 
 **He answers at the shallowest layer that his present comfort allows.** That's his comfort once he has heard the remark: bare hands from 7, the Bear from 4, and the Moth below that.

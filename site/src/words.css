@@ -3,7 +3,8 @@
 /* A fable's lines are spaced out to leave room for the real names. */
 .words:not([data-layer="room"]) { font-style: italic; line-height: 1.85 }
 
-.counterpart { position: relative; color: var(--layer); white-space: pre }
+/* Unless they're isolated, two right-to-left names that meet are drawn as one run, and change places. */
+.counterpart { position: relative; color: var(--layer); white-space: pre; unicode-bidi: isolate }
 
 .counterpart::before {
   content: attr(data-real);
