@@ -1,5 +1,6 @@
 import test_tabs { BrowserTab, css, open_tab }
-import ./helpers { name_puppets }
+import ./helpers { figures, name_puppets, open_after }
+import ./story/plays { best_play }
 
 with test_tabs
 
@@ -101,4 +102,20 @@ test "the puppets can be named when nothing can be saved" {
   name_puppets(tab, [("fox", "Rusty"), ("bear", "Bruno")])
   tab.click("Who's who")
   expect listed(tab) == ["Rusty", "The Mouse", "Bruno", "The Moth"]
+}
+
+// Opens Who's who in a save that has these names, and the first four remarks of Friday's best play.
+fn open_with_saved(names: [(Str, Str)]) -> BrowserTab {
+  tab = open_after(:friday, best_play(:friday)[..4])
+  pairs = names.map(((animal, name)) => "[\"{animal}\", \"{name}\"]")
+  tab.store(:local, "smaller-puppet-names", "\{\"given\": [{pairs.join(", ")}]\}")
+  tab.reload()
+  expect tab.count(css(".speech.daughter")) == 4 and figures(tab) == ["4", "3", "5"]
+  tab.click("Who's who")
+  tab
+}
+
+test "a saved name that would be refused gives way to the old one, and the others stay" {
+  tab = open_with_saved([("fox", "Rusty"), ("mouse", "dad"), ("bear", "R2D2")])
+  expect listed(tab) == ["Rusty", "The Mouse", "The Bear", "The Moth"]
 }
