@@ -102,3 +102,33 @@ test "saved names that break the rules can't be read" {
     each(`["fox", "[mother]"]`, `["fox", ""]`, `["fox", "Dad"]`, `["fox", "Bo"], ["bear", "Bo"]`)
   expect json.try_decode<Names>(`{"given": [` + given + "]\}") is none
 }
+
+// Spellings that read as the same name have the same number. One that no puppet may have has none.
+table Spelling | text: Str | reads_as: Int? {
+  jo           | "Jo-Jo"   | 1
+  loud_jo      | "JO-JO"   | 1
+  zoe          | "Zoé"     | 2
+  loud_zoe     | "ZOÉ"     | 2
+  plain_zoe    | "Zoe"     | 3
+  robot        | "R2D2"    | none
+  dad          | "dad"     | none
+  blank        | ""        | none
+}
+
+fn names_in(save: Str) -> Names { json.try_decode<Names>(save) else Names() }
+
+test "in any save, a name stays just if it's allowed and no earlier puppet has it" (
+  saved: Map<Puppet, Spelling>,
+) {
+  pairs = saved.map((puppet, spelling) => "[\"{puppet.name}\", \"{spelling.text}\"]")
+  names = names_in("\{\"given\": [{pairs.join(", ")}]\}")
+  var used = List<Int>()
+  for puppet in [Puppet.fox, :mouse, :bear, :moth] {
+    if saved.get(puppet) is some(spelling) and spelling.reads_as is some(it) and not used.has(it) {
+      used.push(it)
+      expect names.given_to(puppet) == spelling.text
+    } else {
+      expect names.given_to(puppet) is none
+    }
+  }
+}
