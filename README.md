@@ -29,6 +29,7 @@ A keepsake can be said once in each of its evenings, and is never an admission. 
 - A name has at most 12 characters, and a letter with its accents counts as one. They're letters of any alphabet, with spaces, hyphens or apostrophes between them, straight or curly. Spaces at either end are dropped.
 - No name may stand for two things, whatever its capitals. So a puppet can't have another's name, old or new, or any other name in Who's who, such as "Nell" or "the Heron".
 - A name that can't be used is refused with a sentence that says why, and the puppet keeps the name that it had.
+- A saved name that would be refused gives way to that puppet's old name, and the other names stay. Of two that are the same, the first of Fox, Mouse, Bear and Moth stays.
 
 The name is shown just as it was typed, wherever the page speaks of that puppet, including what has already been said. It keeps its place in a sentence, whichever way it's written. "Nell" or "Dad" is still written above it in a fable, and words for the kind of animal, such as "better mice", stay. Names last through a reload, reach your other tabs, and are kept when an evening is started over.
 

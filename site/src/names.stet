@@ -84,8 +84,6 @@ pub type Names { given: Map<Puppet, Text> = Map() }
     })
   }
 
-pub Names is Json
-
 pub fn Names.new() -> Names { Names {} }
 
 pub fn Names.given_to(self, puppet: Puppet) -> Text? { @given.get(puppet) }
@@ -158,6 +156,23 @@ pub fn Names.rename(edit self, puppet: Puppet, typed: Str) -> Bool {
   name = unicode.trim(typed)
   if name.is_empty() { _ = @given.swap_remove(puppet) } else { @given[puppet] = name }
   true
+}
+
+// What a save holds. It may be from before a rule was made, or have been written by hand.
+pub type SavedNames { given: Map<Puppet, Text> = Map() }
+
+pub SavedNames is Json
+
+pub fn Names.to_save(self) -> SavedNames { SavedNames { given: @given } }
+
+// Each saved name is taken as if it had been typed, so one that's refused costs only itself.
+pub fn SavedNames.allowed(self) -> Names {
+  var names = Names()
+  for puppet in Puppet.all {
+    if @given.get(puppet) is some(name) { _ = names.rename(puppet, name) }
+  }
+
+  names
 }
 
 // Whatever the puppets have been named, a name never stands for two things.

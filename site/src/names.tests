@@ -89,18 +89,21 @@ test "in the narration, a name replaces just the words that are marked" {
   expect names.narrate(source) == "old Moth has Zoé, and the Fox's tiny Hush has better mice."
 }
 
+fn names_in(save: Str) -> Names { json.decode<SavedNames>(save).allowed() }
+
 test "any names read back as they were saved" (attempts: List<(Puppet, Text)>) {
   var names = Names()
   expect names.rename(:moth, "Zoé d’Or")
   for (puppet, typed) in attempts { _ = names.rename(puppet, typed) }
-  expect json.decode<Names>(json.encode(names)) == names
+  expect names_in(json.encode(names.to_save())) == names
 }
 
-test "saved names that break the rules can't be read" {
-  expect json.try_decode<Names>(`{"given": [["fox", "Bo"], ["bear", "Jo"]]}`) is not none
-  given =
-    each(`["fox", "[mother]"]`, `["fox", ""]`, `["fox", "Dad"]`, `["fox", "Bo"], ["bear", "Bo"]`)
-  expect json.try_decode<Names>(`{"given": [` + given + "]\}") is none
+test "a saved name that breaks the rules is never given" {
+  expect names_in(`{"given": [["fox", "Bo"], ["bear", "Jo"]]}`).given.size == 2
+  given = each(`["fox", "[mother]"]`, `["fox", ""]`, `["fox", "Dad"]`)
+  expect names_in(`{"given": [` + given + "]\}") == Names()
+  twins = names_in(`{"given": [["bear", "Bo"], ["fox", "Bo"]]}`)
+  expect twins.given_to(:fox) == "Bo" and twins.given_to(:bear) is none
 }
 
 // Spellings that read as the same name have the same number. One that no puppet may have has none.
@@ -114,8 +117,6 @@ table Spelling | text: Str | reads_as: Int? {
   dad          | "dad"     | none
   blank        | ""        | none
 }
-
-fn names_in(save: Str) -> Names { json.try_decode<Names>(save) else Names() }
 
 test "in any save, a name stays just if it's allowed and no earlier puppet has it" (
   saved: Map<Puppet, Spelling>,

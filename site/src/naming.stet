@@ -4,9 +4,9 @@ import ./names { Names, Puppet }
 
 // These are saved beside the moves, and not among them. So a new name can't cost a remark, and
 // doesn't make another tab drop what it was in the middle of.
-live saved = storage.slot("smaller-puppet-names", Names())
+live saved = storage.slot("smaller-puppet-names", Names().to_save())
 
-pub live current = @saved.value
+pub live current = @saved.value.allowed()
 
 // A name isn't taken key by key, or refusing "R2D2" would leave the puppet called "R".
 var drafts = Map<Puppet, Text>()
@@ -20,7 +20,14 @@ pub fn draft(puppet: Puppet, typed: Str) { @drafts[puppet] = typed }
 // A name that's refused stays in its field, to be corrected.
 pub fn take_drafts() {
   for puppet, typed in copy @drafts {
-    if @saved.change(it => it.rename(puppet, typed)) { _ = @drafts.swap_remove(puppet) }
+    is_taken = @saved.change(it => {
+      var names = it.allowed()
+      is_renamed = names.rename(puppet, typed)
+      it = names.to_save()
+      is_renamed
+    })
+
+    if is_taken { _ = @drafts.swap_remove(puppet) }
   }
 }
 

@@ -118,7 +118,8 @@ test "a save from before the names loads whole, and naming a puppet doesn't touc
 
 test "names that can't be read cost no conversation" {
   tab = open_after(:friday, [(:praise, :wood)])
-  tab.store(:local, "smaller-puppet-names", `{"given": [["fox", "[mother]"]]}`)
+  names = each(`{"given": [["fox", "[mother]"]]}`, `{"given": [["fox", "Rus`)
+  tab.store(:local, "smaller-puppet-names", names)
   tab.reload()
   expect speakers(tab) == ["The Moth", "The Fox", "The Bear"]
 }
