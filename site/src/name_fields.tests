@@ -57,6 +57,27 @@ test "a name that's refused gets a reason, and no part of it is taken" {
   expect refusals(tab).is_empty() and listed(tab)[3] == "Bartholomews"
 }
 
+test "a name that reads as something else is refused, and the reason is true" {
+  tab = open_whos_who()
+  enter(tab, "fox", "O'Hare")
+  in_the_table = "That name belongs to someone or something else in Who's who."
+  no_puppet = "“Bare hands” means speaking without a puppet."
+  for (name, why) in [
+    ("O’Hare", in_the_table), ("o hare", in_the_table), ("The Ohare", in_the_table),
+    ("Bare hands", no_puppet), ("bare-hands", no_puppet), ("Fox", in_the_table),
+    ("the  Fox", in_the_table), ("Heron", in_the_table),
+  ] {
+    enter(tab, "bear", name)
+    expect refusals(tab) == ["{why} This puppet is still the Bear."]
+    expect listed(tab)[2] == "The Bear"
+  }
+
+  for name in ["Bear", "Theo", "O'Haré"] {
+    enter(tab, "bear", name)
+    expect refusals(tab).is_empty() and listed(tab)[2] == name
+  }
+}
+
 test "a name is taken on leaving its field, or on closing Who's who from inside it" {
   tab = open_whos_who()
   tab.type("Name the fox", "Rusty")
@@ -118,4 +139,15 @@ fn open_with_saved(names: [(Str, Str)]) -> BrowserTab {
 test "a saved name that would be refused gives way to the old one, and the others stay" {
   tab = open_with_saved([("fox", "Rusty"), ("mouse", "dad"), ("bear", "R2D2")])
   expect listed(tab) == ["Rusty", "The Mouse", "The Bear", "The Moth"]
+}
+
+test "of two saved names that read the same the first stays, and Bare hands never does" {
+  tab = open_with_saved([
+    ("moth", "Bare hands"), ("bear", "jo jo"), ("mouse", "Hush"), ("fox", "Jo-Jo"),
+  ])
+  expect listed(tab) == ["Jo-Jo", "Hush", "The Bear", "The Moth"]
+
+  // The name that gave way doesn't come back by itself.
+  enter(tab, "fox", "Rusty")
+  expect listed(tab) == ["Rusty", "Hush", "The Bear", "The Moth"]
 }
