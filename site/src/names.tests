@@ -1,4 +1,6 @@
 import json
+import random
+import ./wording { voice_name }
 
 fn refusal_of(typed: Str) -> Refusal? { Names().refusal(:fox, typed) }
 
@@ -73,6 +75,63 @@ test "a name that stands for someone else is refused, in any capitals" {
   expect names.refusal(:fox, typed) == :taken
 }
 
+// A name is built from its letters and then disguised, so the test knows what it reads as.
+table Letter | spellings: List<Text> {
+  t          | ["t", "T"]
+  h          | ["h", "H"]
+  e          | ["e", "E"]
+  e_acute    | ["é", "É", "e\u{301}", "E\u{301}"]
+  sigma      | ["σ", "ς", "Σ"]
+}
+
+type Letters = List<Letter> where 1 <= it.size <= 4
+
+fn disguised(letters: [Letter], edit rng: random.Rng) -> Text {
+  var name = ""
+  for letter in letters {
+    if not name.is_empty() and name.lower_ascii() != "the" and rng.below(2) == 0 {
+      name.add([" ", "-", "\u{2010}", "\u{2011}", "'", "‘", "’"][rng.below(7)])
+    }
+
+    name.add(letter.spellings[rng.below(letter.spellings.size)])
+  }
+
+  ["", "", "the ", "THE ", "The  "][rng.below(5)] + name
+}
+
+test "two names are the same just when their letters are" (a: Letters, b: Letters, seed: u32) {
+  var rng = random.new(seed)
+  var names = Names()
+  expect names.rename(:bear, disguised(a, edit rng))
+  expect names.refusal(:fox, disguised(a, edit rng)) == :taken
+  expect (names.refusal(:fox, disguised(b, edit rng)) is none) == (a != b)
+}
+
+test "only an opening “the” with a space after it is dropped, and only once" {
+  var names = Names()
+  expect names.rename(:bear, "Ohare")
+  expect names.refusal(:fox, each("Theohare", "the-Ohare", "O the hare", "Ohare the", "The"))
+    is none
+  expect names.refusal(:fox, each("the the Fox", "the the Bear", "thé Ohare")) is none
+}
+
+test "nothing else that the page names can be a puppet's name, however it's written" {
+  for puppet in Puppet.all {
+    for figure in Figure.all {
+      for layer in Layer.all {
+        // Between them, Nell's three voices have "Bare hands" too.
+        for name in [counterpart(figure, layer), voice_name(figure, layer, Names())[..]] {
+          bare = name.lower_ascii().replace("the ", "")
+          for typed in [name, bare, bare.replace(" ", ""), bare.replace(" ", "-"), "THE  {bare}"] {
+            is_its_own = figure == puppet.figure and layer == puppet.layer
+            expect (Names().refusal(puppet, typed) is none) == is_its_own
+          }
+        }
+      }
+    }
+  }
+}
+
 test "a puppet can have its own name again, and another can once it's given up" {
   var names = Names()
   expect names.rename(:fox, "THE FOX") and names.rename(:bear, "Bruno")
@@ -107,15 +166,17 @@ test "a saved name that breaks the rules is never given" {
 }
 
 // Spellings that read as the same name have the same number. One that no puppet may have has none.
-table Spelling | text: Str | reads_as: Int? {
-  jo           | "Jo-Jo"   | 1
-  loud_jo      | "JO-JO"   | 1
-  zoe          | "Zoé"     | 2
-  loud_zoe     | "ZOÉ"     | 2
-  plain_zoe    | "Zoe"     | 3
-  robot        | "R2D2"    | none
-  dad          | "dad"     | none
-  blank        | ""        | none
+table Spelling | text: Str    | reads_as: Int? {
+  jo           | "Jo-Jo"      | 1
+  loud_jo      | "JO-JO"      | 1
+  the_jo       | "the jo jo"  | 1
+  zoe          | "Zoé"        | 2
+  loud_zoe     | "ZOÉ"        | 2
+  plain_zoe    | "Zoe"        | 3
+  robot        | "R2D2"       | none
+  dad          | "dad"        | none
+  hands        | "Bare hands" | none
+  blank        | ""           | none
 }
 
 test "in any save, a name stays just if it's allowed and no earlier puppet has it" (
