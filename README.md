@@ -27,7 +27,8 @@ A keepsake can be said once in each of its evenings, and is never an admission. 
 **Who's who** has a field each for the Fox, the Mouse, the Bear and the Moth, on any day and in the middle of a conversation too. A name is taken when you press Enter, leave the field or close Who's who. An empty field gives the puppet its old name back.
 
 - A name has at most 12 characters, and a letter with its accents counts as one. They're letters of any alphabet, with spaces, hyphens or apostrophes between them, straight or curly. Spaces at either end are dropped.
-- No name may stand for two things, whatever its capitals. So a puppet can't have another's name, old or new, or any other name in Who's who, such as "Nell" or "the Heron".
+- No name may stand for two things. So a puppet can't have another's name, old or new, any other name in Who's who, such as "Nell" or "the Heron", or "Bare hands". It may have its own old name.
+- To compare two names, drop an opening "the" that has a space after it. They're then the same if their letters are, whatever their capitals, spaces, hyphens and apostrophes. So "O'Hare" is "The Ohare", and "Heron" is "the Heron". Accents still count, and other look-alikes pass, such as a Cyrillic "о" for a Latin "o".
 - A name that can't be used is refused with a sentence that says why, and the puppet keeps the name that it had.
 - A saved name that would be refused gives way to that puppet's old name, and the other names stay. Of two that are the same, the first of Fox, Mouse, Bear and Moth stays.
 
@@ -37,7 +38,8 @@ The name is shown just as it was typed, wherever the page speaks of that puppet,
 The proofs are about the rules. That the page passes them what you typed or pressed, saves the result and draws it is only tested. No proof covers two tabs that save within a few milliseconds, when the browser may lose one's change. REVIEWS.md has the bugs that are known.
 
 **Each real person and event keeps one counterpart in each layer.** The script marks a name as `[mother]`, which is looked up in one table of sixteen people, things and events. A person or event that comes up in only one remark and its answer, such as the van in the ford or the ward sister, needs no counterpart.
-- Proved: everyone in that table has a name in every layer, and no two of those names are exactly the same, whatever the puppets have been named. Refusing a name that differs only in its capitals is only tested. Other look-alikes, such as "O'Hare" and "O’Hare", are allowed, and so is "Bare hands".
+- Proved: everyone in that table has a name in every layer, and no two of those names are exactly the same, whatever the puppets have been named.
+- Proved: a name that a puppet was given, typed or saved, is never the same by the rule above as "Bare hands", or as anyone else's name, old or new. That the comparison follows that rule is only tested, on drawn disguises of a name and on every name in the table.
 - Tested, for each evening's whole script, his stock replies and his goodbyes: no spoken line spells out one of those names or borrows another layer's. Each evening is spoken from its own script, and a line's three tellings name the same figures.
 - Tested, in every telling of those lines: Nell and Dad are never mistaken for each other. Each time that she names one of them, it's checked against a table of whom she means. He never names Nell in a fable, or himself in the room.
 - Matched by hand: that table, the pronouns, the narration, and which details are only passing.

@@ -2,6 +2,7 @@
 import widgets/shortcuts { Command }
 import ./game
 import ./layer { Layer }
+import ./names { bare_hands }
 
 pub type Shortcut = speak_as(Layer) | say | take_back | hint
 
@@ -9,7 +10,7 @@ pub type Shortcut = speak_as(Layer) | say | take_back | hint
 pub const commands: List<Command<Shortcut>> = [
   Command { id: :speak_as(:pantry), label: "[The Mouse]", keys: "1" },
   Command { id: :speak_as(:wood), label: "[The Fox]", keys: "2" },
-  Command { id: :speak_as(:room), label: "Bare hands", keys: "3" },
+  Command { id: :speak_as(:room), label: bare_hands, keys: "3" },
   Command { id: :say, label: "Say it", keys: "s" },
   Command { id: :take_back, label: "Take it back", keys: "u" },
   Command { id: :hint, label: "Ask the smaller puppet", keys: "h" },

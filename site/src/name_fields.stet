@@ -1,5 +1,5 @@
 // A field for each puppet's name.
-import ./names { Puppet, Refusal, max_name_length }
+import ./names { Puppet, Refusal, bare_hands, max_name_length }
 import ./naming
 
 table reason(refusal: Refusal) -> Text {
@@ -7,6 +7,7 @@ table reason(refusal: Refusal) -> Text {
   :loose_end       => "A name begins and ends with a letter."
   :too_long        => "A name has at most {max_name_length} characters."
   :taken           => "That name belongs to someone or something else in Who's who."
+  :means_no_puppet => "“{bare_hands}” means speaking without a puppet."
 }
 
 pub view NameFields() {

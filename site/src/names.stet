@@ -7,6 +7,9 @@ import ./line { capitalized }
 
 pub const max_name_length = 12
 
+// The page shows this where a puppet's name would be, when there's no puppet.
+pub const bare_hands = "Bare hands"
+
 // A phone's keyboard may curl an apostrophe, and a pasted name may have a typesetter's hyphen.
 const joiners: List<Text> = [" ", "-", "\u{2010}", "\u{2011}", "'", "‘", "’"]
 
@@ -31,7 +34,7 @@ fn puppet_playing(figure: Figure, layer: Layer) -> Puppet? {
   Puppet.all.first_where(puppet => puppet.plays(figure, layer))
 }
 
-pub type Refusal = stray_character | loose_end | too_long | taken
+pub type Refusal = stray_character | loose_end | too_long | taken | means_no_puppet
 
 // A letter, with any accents that it has. Unicode counts a few blanks as letters, and this doesn't.
 fn is_letter(character: Str) -> Bool {
@@ -56,11 +59,18 @@ fn flaw_in(name: Str) -> Refusal? {
   if characters.size > max_name_length { :too_long } else { none }
 }
 
-// Capitals don't tell two names apart, since "the Heron" gets one at the start of a sentence.
+// All that tells one name from another: its letters and their accents, after any opening "the ".
+fn letters_of(name: Str) -> Text {
+  lower = name.lower_ascii()
+  var letters = Text(lower.strip_prefix("the ") else lower)
+  for joiner in joiners { letters = letters.replace(joiner, "") }
+  unicode.name_key(letters)
+}
+
 fn are_alike(a: Str, b: Str) -> Bool {
   claim result or a != b
 
-  unicode.name_key(a) == unicode.name_key(b)
+  letters_of(a) == letters_of(b)
 }
 
 // This has the other puppets' old names too, so that they can always go back to them.
@@ -72,16 +82,16 @@ fn is_anothers_in_the_cast(name: Str, puppet: Puppet) -> Bool {
 
 pub type Names { given: Map<Puppet, Text> = Map() }
   claim every _, name in @given { flaw_in(name) is none }
-  // No two puppets have the same name.
-  // allow(slow-guard): there are only four puppets.
+  claim every _, name in @given { not are_alike(name, bare_hands) }
+  // No two puppets have names that read the same.
   claim every puppet, name in @given {
-    every other, others in @given { puppet == other or name != others }
+    every other, others in @given { puppet == other or not are_alike(name, others) }
   }
   // No puppet has a name that the cast has for someone else.
   claim every puppet, name in @given {
-    Figure.all.all(figure => {
-      Layer.all.all(layer => puppet.plays(figure, layer) or name != counterpart(figure, layer))
-    })
+    Figure.all.all(figure => Layer.all.all(layer => {
+      puppet.plays(figure, layer) or not are_alike(name, counterpart(figure, layer))
+    }))
   }
 
 pub fn Names.new() -> Names { Names {} }
@@ -134,6 +144,7 @@ pub fn Names.refusal(self, puppet: Puppet, typed: Str) -> Refusal? {
   name = unicode.trim(typed)
   if name.is_empty() { return none }
   if flaw_in(name) is some(flaw) { return flaw }
+  if are_alike(name, bare_hands) { return :means_no_puppet }
   is_anothers = @given.any((other, others) => other != puppet and are_alike(name, others))
   if is_anothers or is_anothers_in_the_cast(name, puppet) { :taken } else { none }
 }
@@ -186,4 +197,18 @@ pub proof fn names_are_one_to_one(
   claim (names.called(a, a_layer) == names.called(b, b_layer)) == (a == b and a_layer == b_layer)
 
   counterparts_are_one_to_one(a, a_layer, b, b_layer)
+}
+
+// Nor does a name that was given read as anyone else's, old or new, or as having no puppet at all.
+pub proof fn given_names_read_as_nothing_else(
+  names: Names,
+  puppet: Puppet,
+  figure: Figure,
+  layer: Layer,
+) {
+  claim if names.given_to(puppet) is some(name) { not are_alike(name, bare_hands) }
+  claim if names.given_to(puppet) is some(name) and not puppet.plays(figure, layer) {
+    not are_alike(name, names.called(figure, layer))
+      and not are_alike(name, counterpart(figure, layer))
+  }
 }

@@ -19,7 +19,7 @@ test "a name is letters, with spaces, hyphens or apostrophes between them" {
     "Лиса",
     "きつね",
     "लोमड़ी",
-    "Heron",
+    "Herons",
   )
   var names = Names()
   expect names.rename(:fox, typed) and names.called(:daughter, :wood) == typed
@@ -71,7 +71,8 @@ test "each puppet's name goes to its own figure, in its own layer" {
 test "a name that stands for someone else is refused, in any capitals" {
   var names = Names()
   expect names.rename(:bear, "Zoé")
-  typed = each("Zoé", "ZOE\u{301}", " zoé ", "Nell", "dad", "The Heron", "the key", "the Bear")
+  typed =
+    each("Zoé", "ZOE\u{301}", " zoé ", "Nell", "dad", "The Heron", "Heron", "the key", "the Bear")
   expect names.refusal(:fox, typed) == :taken
 }
 

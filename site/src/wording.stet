@@ -1,7 +1,7 @@
 // How the page puts the rules' answers into words.
 import ./cast { Figure }
 import ./layer { Layer, outward }
-import ./names { Names }
+import ./names { Names, bare_hands }
 import ./remark { Move }
 import ./standing { Exchange, Standing }
 
@@ -11,7 +11,7 @@ pub fn manner(figure: Figure, layer: Layer, names: Names) -> Text {
 }
 
 pub fn voice_name(figure: Figure, layer: Layer, names: Names) -> Text {
-  if layer == :room { "Bare hands" } else { names.heading(figure, layer) }
+  if layer == :room { bare_hands } else { names.heading(figure, layer) }
 }
 
 // A change to a meter, such as "+2" or "−1".
