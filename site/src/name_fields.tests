@@ -110,6 +110,39 @@ test "two tabs that are typing at once keep each other's names, and can't both h
   expect listed(first) == ["Rusty", "The Mouse", "Bruno", "The Moth"]
 }
 
+// The Bear is Bruno, and that has just been refused for the Fox.
+fn open_with_bruno_refused() -> BrowserTab {
+  tab = open_whos_who()
+  enter(tab, "bear", "Bruno")
+  enter(tab, "fox", "Bruno")
+  expect refusals(tab).size == 1 and listed(tab)[0] == "The Fox"
+  tab
+}
+
+test "a name that was refused is given once it's free, by Enter, leaving the field or closing" {
+  set_time_limit(2m)
+  way = each("enter", "tab", "escape", "Back to the table")
+  tab = open_with_bruno_refused()
+  tab.type("Name the bear", "Teddy")
+  if way == "Back to the table" { tab.click(way) } else { tab.press(way) }
+  if way == "escape" or way == "Back to the table" { tab.click("Who's who") }
+  expect listed(tab) == ["Bruno", "The Mouse", "Teddy", "The Moth"] and refusals(tab).is_empty()
+  tab.reload()
+  tab.click("Who's who")
+  expect listed(tab) == ["Bruno", "The Mouse", "Teddy", "The Moth"]
+}
+
+test "Enter gives a name that another tab has freed" {
+  set_time_limit(2m)
+  (first, second) = (open_with_bruno_refused(), open_whos_who())
+  enter(second, "bear", "Teddy")
+  first.press(each("enter", "shift+enter"))
+  expect first.is_focused("Name the fox")
+  for tab in [first, second] {
+    expect listed(tab) == ["Bruno", "The Mouse", "Teddy", "The Moth"]
+  }
+}
+
 test "a tab that missed a name neither loses it nor gives it out again" {
   tab = open_whos_who()
   tab.store(:local, "smaller-puppet-names", `{"given": [["fox", "Rusty"]]}`, is_heard: false)
