@@ -1,3 +1,4 @@
+import random
 import test_tabs { BrowserTab, css, open_tab }
 import ./helpers { figures, name_puppets, open_after }
 import ./story/plays { best_play }
@@ -140,6 +141,26 @@ test "Enter gives a name that another tab has freed" {
   expect first.is_focused("Name the fox")
   for tab in [first, second] {
     expect listed(tab) == ["Bruno", "The Mouse", "Teddy", "The Moth"]
+  }
+}
+
+test "after Enter or leaving a field, each field has either its puppet's name or a refusal" {
+  set_time_limit(2m)
+  var rng = random.new(each(1, 2, 3))
+  (tab, other) = (open_whos_who(), open_whos_who())
+  animals = ["fox", "mouse", "bear", "moth"]
+  names = ["Ann", "Bo", "Cy", ""]  // With so few, a puppet is often waiting for another's.
+  for _ in 0..25 {
+    (animal, name) = (animals[rng.below(4)], names[rng.below(4)])
+    if rng.below(4) == 0 { enter(other, animal, name) } else { tab.type("Name the {animal}", name) }
+
+    if tab.count(css("input:focus")) == 0 { tab.focus("Name the fox") }
+    tab.press(["enter", "tab"][rng.below(2)])
+    for i, called in listed(tab) {
+      typed = tab.value("Name the {animals[i]}")
+      is_given = called == typed or (typed.is_empty() and called.starts_with("The "))
+      expect is_given == (tab.count(css("#refusal-{animals[i]}:not(:empty)")) == 0)
+    }
   }
 }
 
