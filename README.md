@@ -24,7 +24,7 @@ A keepsake can be said once in each of its evenings, and is never an admission. 
 **Monday** is the morning that the van comes, and nothing is said or taken back there. Until all three evenings have ended, won or lost, it only names those that haven't. Then it quotes each of the six admissions in the shallowest layer in which it was made. His comfort is 1, plus 2 for each of his that counts and 1 for each of hers, and he says goodbye in the layer that this allows. Six of six earns a last passage. Every evening's ending offers the earliest evening that hasn't ended, or else Monday.
 
 ## Naming the puppets
-**Who's who** has a field each for the Fox, the Mouse, the Bear and the Moth, on any day and in the middle of a conversation too. A name is taken when you press Enter, leave the field or close Who's who. An empty field gives the puppet its old name back.
+**Who's who** has a field each for the Fox, the Mouse, the Bear and the Moth, on any day and in the middle of a conversation too. Pressing Enter, leaving a field or closing Who's who takes every typed name that's then free, even one that was refused before, or that another tab has freed. If two fields are waiting for the same name, the first gets it. An empty field gives the puppet its old name back.
 
 - A name has at most 12 characters, and a letter with its accents counts as one. They're letters of any alphabet, with spaces, hyphens or apostrophes between them, straight or curly. Spaces at either end are dropped.
 - No name may stand for two things. So a puppet can't have another's name, old or new, any other name in Who's who, such as "Nell" or "the Heron", or "Bare hands". It may have its own old name.
@@ -47,6 +47,7 @@ The proofs are about the rules. That the page passes them what you typed or pres
 
 **Naming a puppet changes only what it's called.** The names are saved beside the moves, under a key of their own. The rules, the hints and the tunes are never told of them, and they go in only as the words are drawn. The narration marks a puppet as `[the Bear]`.
 - Proved: a name that's accepted is just what was typed, without the spaces at its ends, and no other name changes. One that's refused changes nothing. An empty one is never refused, and brings the old name back. Nobody but the four puppets ever has a new name. That naming leaves the game itself alone is only tested.
+- Proved: when the typed names are taken together, each is either given, or is left as it was typed and would still be refused. No other name changes. That Enter, leaving a field and closing Who's who each do this is only tested, in two tabs too.
 - Tested: which names are accepted and which refused, and the reasons. So is that a refused name is never taken in part, and that typing one plays nothing.
 - Tested, on every day of three weekends: with all four named, the screen reads the same but for the names. So do a Sunday's hints, with the Mouse named. Naming leaves the saved moves untouched, and another tab's hint and chosen remark too.
 - Tested, with names that are written from right to left: each of Nell's remarks draws them in the order that they're said. In the page's own sentences, none is next to another name or comes just before a number, where it would change places.

@@ -169,6 +169,32 @@ pub fn Names.rename(edit self, puppet: Puppet, typed: Str) -> Bool {
   true
 }
 
+// Takes every typed name that's free, or is freed by another of them, and returns the rest. If two
+// are waiting for the same name, the earlier puppet gets it.
+pub fn Names.rename_all(edit self, typed: Map<Puppet, Text>) -> Map<Puppet, Text> {
+  // What's left is just as it was typed, and has a refusal to show.
+  claim every puppet, name in result {
+    typed.get(puppet) == name and @refusal(puppet, name) is not none
+  }
+
+  // Every other typed name has been given, and nothing else has changed.
+  claim every puppet: Puppet {
+    if typed.get(puppet) is some(name) and not result.has(puppet) {
+      (@given_to(puppet) else "") == unicode.trim(name)
+    } else {
+      @given_to(puppet) == (old self).given_to(puppet)
+    }
+  }
+
+  var waiting = typed
+  loop {
+    puppet = Puppet.all.first_where(
+      it => waiting.get(it) is some(name) and @refusal(it, name) is none
+    ) else return waiting
+    _ = @rename(puppet, waiting.swap_remove(puppet) else panic("it was just found"))
+  }
+}
+
 // What a save holds. It may be from before a rule was made, or have been written by hand.
 pub type SavedNames { given: Map<Puppet, Text> = Map() }
 

@@ -139,6 +139,25 @@ test "a puppet can have its own name again, and another can once it's given up" 
   expect names.rename(:bear, "bruno") and names.rename(:bear, "") and names.rename(:fox, "Bruno")
 }
 
+fn fields(typed: [(Puppet, Str)]) -> Map<Puppet, Text> { Map.of(typed, it => (it.0, Text(it.1))) }
+
+test "names that are waiting for each other are all taken, whichever was typed first" {
+  var names = Names()
+  expect names.rename(:mouse, "Ann") and names.rename(:bear, "Bo") and names.rename(:moth, "Cy")
+  typed: List<(Puppet, Str)> = [(:fox, "Ann"), (:mouse, "Bo"), (:bear, "Cy"), (:moth, "Di")]
+  expect names.rename_all(fields(each(typed, typed.reversed()))).is_empty()
+  expect Puppet.all.map(puppet => names.given_to(puppet) else "") == ["Ann", "Bo", "Cy", "Di"]
+}
+
+test "a name that two are waiting for goes to the earlier, and two puppets can't swap theirs" {
+  var names = Names()
+  expect names.rename(:bear, "Bo")
+  expect names.rename_all(fields([(:moth, "Bo"), (:bear, "Cy"), (:mouse, "Bo")])).keys() == [:moth]
+  expect names.given_to(:mouse) == "Bo"
+  expect names.rename_all(fields([(:mouse, "Cy"), (:bear, "Bo")])).size == 2
+  expect names.given_to(:mouse) == "Bo" and names.given_to(:bear) == "Cy"
+}
+
 test "in the narration, a name replaces just the words that are marked" {
   source = "[The Bear] has [a Moth], and [the Fox]'s tiny [Mouse] has better mice."
   var names = Names()

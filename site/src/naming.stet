@@ -17,18 +17,16 @@ pub fn typed_for(puppet: Puppet) -> Text {
 
 pub fn draft(puppet: Puppet, typed: Str) { @drafts[puppet] = typed }
 
-// A name that's refused stays in its field, to be corrected.
+// A name that's refused stays in its field, to be corrected, or taken once it's free.
 pub fn take_drafts() {
-  for puppet, typed in copy @drafts {
-    is_taken = @saved.change(it => {
-      var names = it.allowed()
-      is_renamed = names.rename(puppet, typed)
-      it = names.to_save()
-      is_renamed
-    })
-
-    if is_taken { _ = @drafts.swap_remove(puppet) }
-  }
+  typed = @drafts
+  if typed.is_empty() { return }
+  @drafts = @saved.change(it => {
+    var names = it.allowed()
+    refused = names.rename_all(typed)
+    it = names.to_save()
+    refused
+  })
 }
 
 // A field that's closed while it has the focus never hears that it was left.

@@ -20,12 +20,23 @@ pub view Programme(leaflet: Leaflet, on.close) {
     on.close()
   }
 
-  <dialog.Dialog class="programme" aria-labelledby="leaflet" on.close={close()}>
+  // A field hears no change on Enter unless it was edited, but its name may have become free.
+  <dialog.Dialog
+    class="programme"
+    aria-labelledby="leaflet"
+    on.close={close()}
+    on.keydown={if event.key == "Enter" { naming.take_drafts() }}
+  >
     match leaflet {
       :how_to_play => <HowToPlay/>
       :whos_who => <WhosWho/>
     }
-    <footer><button class="primary" on.click={close()}>"Back to the table"</button></footer>
+    <footer>
+      // The press mustn't take the focus from a field, or a refusal could go and move the button.
+      <button class="primary" on.mousedown={event.prevent_default()} on.click={close()}>
+        "Back to the table"
+      </button>
+    </footer>
   </dialog.Dialog>
 }
 
