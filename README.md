@@ -2,7 +2,7 @@
 
 A retired puppeteer and his grown daughter can only talk in character. You are Nell, home for three evenings to help him pack, and each evening he has one thing to admit. Choose a remark, and whether it comes from you, your Fox, or the Fox's tiny Mouse. He answers as himself, as his Bear, or as the Bear's Moth. Get the Moth to admit it, then the Bear, and then the man, before midnight. What's said that way lasts until Monday, when the van comes.
 
-The page shows what a remark will do before you say it, and any remark can be taken back. If you're stuck, **Ask the smaller puppet** gives a hint, and **How to play** has the rest. The game is saved in your browser.
+The page shows what a remark will do before you say it, and any remark can be taken back. If you're stuck, **Ask the smaller puppet** gives a hint and scrolls to it, and **How to play** has the rest. The game is saved in your browser.
 
     stet run --watch    # serves it at http://127.0.0.1:8080
     stet test           # runs the tests, some of them in Chromium
@@ -34,8 +34,15 @@ A keepsake can be said once in each of its evenings, and is never an admission. 
 
 The name is shown just as it was typed, wherever the page speaks of that puppet, including what has already been said. It keeps its place in a sentence, whichever way it's written. "Nell" or "Dad" is still written above it in a fable, and words for the kind of animal, such as "better mice", stay. Names last through a reload, reach your other tabs, and are kept when an evening is started over.
 
+## Limits
+- To swap two puppets' names, one has to be emptied first.
+- Invisible joiners, as in some Persian and Sinhala spellings, are refused in a name.
+- A save that can't be read opens as a new game.
+- Shortcuts go by the character that's typed, and not by the key, so some need a Latin keyboard layout.
+- Forced colors hide the meters' bars, and leave their numbers.
+
 ## The rules that it keeps
-The proofs are about the rules. That the page passes them what you typed or pressed, saves the result and draws it is only tested. No proof covers two tabs that save within a few milliseconds, when the browser may lose one's change. REVIEWS.md has the bugs that are known.
+The proofs are about the rules. That the page passes them what you typed or pressed, saves the result and draws it is only tested. No proof covers two tabs that save within a few milliseconds, when the browser may lose one's change. REVIEWS.md has what the reviews found.
 
 **Each real person and event keeps one counterpart in each layer.** The script marks a name as `[mother]`, which is looked up in one table of sixteen people, things and events. A person or event that comes up in only one remark and its answer, such as the van in the ford or the ward sister, needs no counterpart.
 - Proved: everyone in that table has a name in every layer, and no two of those names are exactly the same, whatever the puppets have been named.
@@ -51,6 +58,7 @@ The proofs are about the rules. That the page passes them what you typed or pres
 - Tested: which names are accepted and which refused, and the reasons. So is that a refused name is never taken in part, and that typing one plays nothing.
 - Tested, on every day of three weekends: with all four named, the screen reads the same but for the names. So do a Sunday's hints, with the Mouse named. Naming leaves the saved moves untouched, and another tab's hint and chosen remark too.
 - Tested, with names that are written from right to left: each of Nell's remarks draws them in the order that they're said. In the page's own sentences, none is next to another name or comes just before a number, where it would change places.
+- Tested, on drawn saves: a saved name stays just if it's allowed, and no earlier puppet has it.
 - Tested: reloads, two tabs typing at once, full storage, a save from before the names, and saved names that can't be read, which cost no conversation. Twelve letters as wide as W fit from 320 pixels.
 
 **He answers at the shallowest layer that his present comfort allows.** That's his comfort once he has heard the remark: bare hands from 7, the Bear from 4, and the Moth below that.

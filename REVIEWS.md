@@ -1,4 +1,5 @@
 # Reviews
+The owner has since settled all that's below. The bugs are mended, and what stays is under "Limits" in README.md.
 
 ## 2027-01-09, after the puppets' names (f06d34b)
 I played the built page in Chromium, with key presses and mouse clicks.
