@@ -1,6 +1,6 @@
 import test_tabs { BrowserTab, css, open_tab, wait }
-import ./helpers { figures, go_to, last_words, open_after, open_weekend, save_after, say, speakers }
-import ./story/plays { best_play, plain_friday, saturday_with_the_diary }
+import ./helpers { figures, go_to, last_words, open_weekend, save_after, say, say_all, speakers }
+import ./story/plays { best_play, friday_with_hers_wasted, saturday_with_the_diary }
 
 with test_tabs
 
@@ -24,16 +24,12 @@ test "a keepsake's card names its evening, until he has admitted it with bare ha
   expect tab.is_disabled(book) and tab.is_disabled(envelope)
 
   go_to(tab, "friday")
-  say(tab, "She stopped writing", "The Mouse")
-  say(tab, "Did you read it?", "The Mouse")
-  say(tab, "She left it out", "Bare hands")
-  say(tab, "Did you read it?", "The Fox")
+  say_all(tab, :friday, best_play(:friday)[..4])
   go_to(tab, "saturday")
   expect tab.is_disabled(book)
 
   go_to(tab, "friday")
-  say(tab, "Why she came", "Bare hands")
-  say(tab, "Did you read it?", "Bare hands")
+  say_all(tab, :friday, best_play(:friday)[4..])
   go_to(tab, "saturday")
   expect tab.is_enabled(book) and missing(tab).is_empty()
   go_to(tab, "sunday")
@@ -51,7 +47,7 @@ test "Saturday gives the letter without Friday, and the cards give each one's nu
 }
 
 test "the green book can be waved off, and is said once in each of its evenings" {
-  tab = open_weekend([(:friday, plain_friday), (:saturday, [])])
+  tab = open_weekend([(:friday, friday_with_hers_wasted), (:saturday, [])])
   say(tab, book, "The Fox")
   expect speakers(tab).last() == "Dad" and tab.texts(css(".direction")) == ["waving it off"]
   expect figures(tab) == ["8", "0", "6"]
@@ -66,7 +62,7 @@ test "the green book can be waved off, and is said once in each of its evenings"
 
 test "undoing his admission takes the keepsake, but not what was said with it" {
   set_time_limit(2m)
-  tab = open_weekend([(:friday, plain_friday), (:saturday, [(:book, :room)])])
+  tab = open_weekend([(:friday, friday_with_hers_wasted), (:saturday, [(:book, :room)])])
   said = tab.texts(css(".speech"))
   go_to(tab, "friday")
   tab.click("Take it back")
@@ -101,7 +97,7 @@ test "a Saturday that was won with the diary still gives the letter once Friday 
 }
 
 test "a keepsake that's chosen in one tab goes when another undoes his admission" {
-  first = open_weekend([(:friday, plain_friday), (:saturday, [])])
+  first = open_weekend([(:friday, friday_with_hers_wasted), (:saturday, [])])
   second = open_tab("/")
   first.click(book)
   go_to(second, "friday")
@@ -111,7 +107,7 @@ test "a keepsake that's chosen in one tab goes when another undoes his admission
 }
 
 test "a tab that hasn't heard that the keepsake has gone can't say it" {
-  tab = open_weekend([(:friday, plain_friday), (:saturday, [])])
+  tab = open_weekend([(:friday, friday_with_hers_wasted), (:saturday, [])])
   tab.click(book)
   tab.store(:local, "smaller-puppet", save_after(:saturday, []), is_heard: false)
   tab.click(css(".say"))

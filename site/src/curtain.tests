@@ -1,12 +1,12 @@
 import test_tabs { BrowserTab, css, open_tab, wait }
-import ./helpers {
-  carry_friday_to_the_bear, figures, last_words, open_after, open_weekend, say, speakers,
-  win_friday,
-}
+import ./helpers { figures, last_words, open_after, open_weekend, say, say_all, speakers }
 import ./layer { Layer }
 import ./remark { Move, Remark }
 import ./story/night { Night }
-import ./story/plays { best_play, lost_saturday, plain_friday }
+import ./story/plays {
+  best_play, friday_up_to_the_bear, friday_with_hers_unsaid, friday_with_hers_wasted, lost_saturday,
+  stall, stalling, talk_after_trying,
+}
 
 with test_tabs
 
@@ -15,7 +15,7 @@ fn outcome(tab: BrowserTab) -> List<Text> { tab.texts(css("#ending, .verdict")) 
 test "an admission with bare hands ends the evening, and brings them together" {
   set_time_limit(2m)
   tab = open_tab("/")
-  win_friday(tab)
+  say_all(tab, :friday, friday_with_hers_unsaid)
   expect last_words(tab).starts_with("I read the diary, Nell.")
   expect outcome(tab)
     == ["He said it himself", "His admission counts. Nell kept her own to herself."]
@@ -29,12 +29,7 @@ test "an admission with bare hands ends the evening, and brings them together" {
 test "there's more to the ending if she has made her own admission with bare hands" {
   set_time_limit(2m)
   tab = open_tab("/")
-  say(tab, "She stopped writing", "The Mouse")
-  say(tab, "Did you read it?", "The Mouse")
-  say(tab, "She left it out", "Bare hands")
-  say(tab, "Did you read it?", "The Fox")
-  say(tab, "Why she came", "Bare hands")
-  say(tab, "Did you read it?", "Bare hands")
+  say_all(tab, :friday, best_play(:friday))
   expect outcome(tab)
     == ["Four bare hands", "His admission counts. Nell made hers with bare hands, so it counts."]
   expect tab.count(css(".epilogue")) == 2
@@ -43,9 +38,9 @@ test "there's more to the ending if she has made her own admission with bare han
 test "at midnight, what only the puppets said doesn't count" {
   set_time_limit(2m)
   tab = open_tab("/")
-  carry_friday_to_the_bear(tab)
+  say_all(tab, :friday, friday_up_to_the_bear)
   say(tab, "She left it out", "The Fox")
-  for _ in 0..7 { say(tab, "Did you read it?", "The Mouse") }
+  say_all(tab, :friday, stalling(7))
   expect outcome(tab) == [
     "Midnight",
     "He only admitted it through the Bear, so it doesn't count. "
@@ -57,7 +52,7 @@ test "at midnight, what only the puppets said doesn't count" {
 }
 
 test "a midnight with nothing admitted says so, and can be tried again without a question" {
-  tab = open_after(:sunday, List.filled(11, (Remark.question, Layer.pantry)))
+  tab = open_after(:sunday, stalling(11))
   expect outcome(tab) == ["Midnight", "He never said it outright. Nell kept her own to herself."]
   expect tab.has_text(css(".epilogue"), "It's as it always was.")
   expect tab.count(css(".advice")) == 0
@@ -70,7 +65,7 @@ test "the ending doesn't deny a slip that he made with bare hands" {
   tab = open_after(:saturday, [(:joke, :room), (:complaint, :room)])
   expect speakers(tab).last() == "Dad"
     and last_words(tab).contains("I couldn't give you the letter")
-  for _ in 0..8 { say(tab, "Did it ever come?", "The Mouse") }
+  say_all(tab, :saturday, stalling(8))
   expect outcome(tab) == ["Midnight", "He never said it outright. Nell kept her own to herself."]
 }
 
@@ -79,9 +74,8 @@ test "however an evening ends without his admission, the verdict says only that"
   night: Night,
   moves: List<Move>,
 ) {
-  var talk = Talk(night.script().terms)
-  for move in moves { _ = talk.say(move) }
-  while talk.ending() is none { expect talk.say(Move { remark: :question, voice: :pantry }) }
+  var talk = talk_after_trying(night.script().terms, moves)
+  while talk.ending() is none { expect talk.say(stall) }
   expect verdict(talk, Names()).starts_with("He never said it outright. Nell ")
     == not talk.exchanges.any(exchange => exchange.reply == :admitted)
 }
@@ -131,7 +125,7 @@ test "nor do the tabs, the cards or the toolbar give away that the evening is wo
 }
 
 test "a remark that's chosen while she makes her last one is never said" {
-  tab = open_after(:sunday, List.filled(10, (Remark.question, Layer.pantry)))
+  tab = open_after(:sunday, stalling(10))
   tab.click("Did they tell you?")
   tab.click(css(".say"))
   tab.click("Her reviews")
@@ -141,7 +135,7 @@ test "a remark that's chosen while she makes her last one is never said" {
 }
 
 test "starting over asks first while the page has yet to show that the evening is lost" {
-  tab = open_after(:sunday, List.filled(10, (Remark.question, Layer.pantry)))
+  tab = open_after(:sunday, stalling(10))
   tab.click("Did they tell you?")
   tab.click("The Mouse")
   tab.click(css(".say"))
@@ -186,8 +180,7 @@ test "a lost evening that holds Nell's admission is erased only after a yes" {
 
 test "at midnight, starting over asks if she made her admission, but not if a puppet did" {
   for voice in Layer.all {
-    stalling = List.filled(10, (Remark.question, Layer.pantry))
-    tab = open_after(:sunday, [(Remark.confession, voice)] + stalling)
+    tab = open_after(:sunday, [(Remark.confession, voice)] + stalling(10))
     expect tab.is_visible("Midnight")
     tab.click("Start over")
     expect tab.is_visible("Start Sunday over?") == (voice == :room)
@@ -199,7 +192,7 @@ test "at midnight, starting over asks if she made her admission, but not if a pu
 test "if he walks out on the last remark, he has gone to bed, though it's midnight too" {
   set_time_limit(2m)
   tab = open_tab("/")
-  for _ in 0..11 { say(tab, "Did you read it?", "The Mouse") }
+  say_all(tab, :friday, stalling(11))
   say(tab, "Row C", "Bare hands")
   expect tab.is_visible("0 remarks until midnight")
   expect outcome(tab)
@@ -213,7 +206,7 @@ test "every ending goes on to the earliest evening that hasn't ended, or to Mond
   expect speakers(tab).size == 3
   tab.close()
 
-  last = open_weekend([(:saturday, lost_saturday), (:friday, plain_friday)])
+  last = open_weekend([(:saturday, lost_saturday), (:friday, friday_with_hers_wasted)])
   last.click("Go on to Sunday")
   say(last, "The payphone", "Bare hands")
   expect last.texts(css(".curtain button")) == ["Try the evening again", "Go on to Monday"]

@@ -1,16 +1,16 @@
 import test_tabs { BrowserTab, css, open_tab, wait }
 import ./helpers { open_after, save_after, speakers }
-import ./story/plays { best_play }
+import ./story/plays { Play, best_play, lost_friday }
 
 with test_tabs
 
 // Another tab plays, and this one doesn't hear of it, as happens while it's frozen.
-fn miss(tab: BrowserTab, night: Night, play: [(Remark, Layer)]) {
+fn miss(tab: BrowserTab, night: Night, play: Play) {
   tab.store(:local, "smaller-puppet", save_after(night, play), is_heard: false)
 }
 
 test "trying a lost evening again doesn't erase the win that another tab has made of it" {
-  tab = open_after(:friday, [(:wound, :room)])
+  tab = open_after(:friday, lost_friday)
   miss(tab, :friday, best_play(:friday))
   tab.click("Try the evening again")
   expect tab.is_visible("Four bare hands")

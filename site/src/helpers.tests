@@ -1,36 +1,31 @@
+// Steps and questions that the page tests share.
 import json
 import test_tabs { BrowserTab, css, open_tab, wait }
 import ./layer { Layer }
 import ./progress { Progress }
-import ./remark { Move, Remark }
 import ./story/night { Night }
-
-pub type Plays = List<(Night, List<(Remark, Layer)>)>
+import ./story/plays { Play, Weekend, moves_of }
 
 // A game in which these have been played in turn, and the last is still open.
-pub fn progress_after(plays: Plays) -> Progress {
+pub fn progress_after(weekend: Weekend) -> Progress {
   var progress = Progress()
-  for (night, play) in plays {
+  for (night, play) in weekend {
     progress.open(:evening(night))
-    for (remark, voice) in play { expect progress.say(Move { remark, voice }, copy progress) }
+    for move in moves_of(play) { expect progress.say(move, copy progress) }
   }
 
   progress
 }
 
 // The save of a game in which this evening is open, and is the only one that has been played.
-pub fn save_after(night: Night, play: [(Remark, Layer)]) -> Text {
-  json.encode(progress_after([(night, play)]))
-}
+pub fn save_after(night: Night, play: Play) -> Text { json.encode(progress_after([(night, play)])) }
 
 // Opens the page partway through an evening, which is quicker than clicking through it.
-pub fn open_after(night: Night, play: [(Remark, Layer)]) -> BrowserTab {
-  open_weekend([(night, play)])
-}
+pub fn open_after(night: Night, play: Play) -> BrowserTab { open_weekend([(night, play)]) }
 
-pub fn open_weekend(plays: Plays) -> BrowserTab {
+pub fn open_weekend(weekend: Weekend) -> BrowserTab {
   tab = open_tab("/")
-  tab.store(:local, "smaller-puppet", json.encode(progress_after(plays)))
+  tab.store(:local, "smaller-puppet", json.encode(progress_after(weekend)))
   tab.reload()
   tab
 }
@@ -43,6 +38,17 @@ pub fn say(tab: BrowserTab, title: Str, voice: Str) {
   tab.click(voice)
   tab.click(css(".say"))
   wait(5s)
+}
+
+table button_for(voice: Layer) -> Str {
+  :room   => "Bare hands"
+  :wood   => "The Fox"
+  :pantry => "The Mouse"
+}
+
+// Clicks through these remarks, in the evening that's open.
+pub fn say_all(tab: BrowserTab, night: Night, play: Play) {
+  for (remark, voice) in play { say(tab, night.beat(remark).title, button_for(voice)) }
 }
 
 // Opens Who's who, names each of these puppets, and goes back to the table.
@@ -64,16 +70,3 @@ pub fn last_words(tab: BrowserTab) -> Text {
 
 // His comfort, what has sunk in, and her nerve.
 pub fn figures(tab: BrowserTab) -> List<Text> { tab.texts(css(".gauge .figure")) }
-
-pub fn carry_friday_to_the_bear(tab: BrowserTab) {
-  say(tab, "She stopped writing", "Bare hands")
-  say(tab, "Did you read it?", "The Mouse")
-  say(tab, "Nine days of rain", "Bare hands")
-  say(tab, "Did you read it?", "The Fox")
-}
-
-pub fn win_friday(tab: BrowserTab) {
-  carry_friday_to_the_bear(tab)
-  say(tab, "Why she came", "Bare hands")
-  say(tab, "Did you read it?", "Bare hands")
-}

@@ -2,7 +2,7 @@ import ./keepsake { Keepsakes }
 import ./search { every_move }
 import ./standing { Needs, Standing }
 import ./story/night { Night }
-import ./story/plays { best_play, sunday_with_both }
+import ./story/plays { best_play, moves_of, stall, sunday_with_both, talk_after_trying }
 import ./talk { Ending }
 
 const nothing = Keepsakes {}
@@ -22,7 +22,6 @@ test "doing as the Mouse says gives every evening its best ending, in the fewest
 
 test "the Mouse says how far back the evening was lost" {
   terms = Terms { comfort: 3, nerve: 6, turns: 7, needs: Needs { pantry: 1, wood: 2, room: 3 } }
-  stall = Move { remark: :question, voice: :pantry }
   expect hint(terms, [stall], nothing) is :say(_)
   expect hint(terms, [stall, stall], nothing) == :take_back(1)
   expect hint(terms, [stall, stall, stall, stall], nothing) == :take_back(3)
@@ -37,7 +36,7 @@ test "on terms that never allowed the best ending, the Mouse just leads to his a
 test "the Mouse never gives up on an evening that can still be won" {
   set_time_limit(2m)
   for night in Night.all {
-    moves = best_play(night).map(((remark, voice)) => Move { remark, voice })
+    moves = moves_of(best_play(night))
     for played in 0..moves.size {
       expect hint(night.script().terms, moves[..played], nothing) is :say(_)
     }
@@ -113,7 +112,7 @@ test "in the real evenings, the Mouse finds a shortest way to the best ending th
   set_time_limit(4m)
   for night in Night.all {
     terms = night.script().terms
-    play = best_play(night).map(((remark, voice)) => Move { remark, voice })
+    play = moves_of(best_play(night))
     for played in 1..play.size {
       for slip in every_move {
         var talk = Talk.replayed(terms, play[..played])
@@ -129,8 +128,7 @@ test "whatever has been said, the hints lead soonest to the best ending that's l
 ) {
   set_time_limit(5m)
   terms = night.script().terms
-  var talk = Talk(terms)
-  for move in moves { _ = talk.say(move) }
+  talk = talk_after_trying(terms, moves)
   expect_the_best_that_is_left(terms, talk, nothing)
 }
 
@@ -138,7 +136,7 @@ test "whatever has been said, the hints lead soonest to the best ending that's l
 test "with any keepsakes, the hints lead soonest to the best ending that's left" {
   set_time_limit(4m)
   terms = Night.sunday.script().terms
-  play = sunday_with_both.map(((remark, voice)) => Move { remark, voice })
+  play = moves_of(sunday_with_both)
   for held in [nothing, diary, letter, both] {
     for played in 3..play.size {
       for slip in every_move {
@@ -158,15 +156,12 @@ test "whatever she holds and has said, the hints lead soonest to the best ending
 ) {
   set_time_limit(5m)
   terms = (if is_sunday { Night.sunday } else { Night.saturday }).script().terms
-  var talk = Talk(terms)
-  for move in opening { _ = talk.say(move) }
-  for move in moves { _ = talk.say(move) }
+  talk = talk_after_trying(terms, opening + moves)
   expect_the_best_that_is_left(terms, talk, held)
 }
 
 test "taking back a keepsake that she has lost doesn't give it to her again" {
   terms = Night.sunday.script().terms
-  stall = Move { remark: :question, voice: :pantry }
   praise = Move { remark: :praise, voice: :pantry }
   moves = [stall, stall, stall, praise, Move { remark: :book, voice: :room }]
   for (held, count) in [(diary, 2), (nothing, 3)] {

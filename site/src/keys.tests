@@ -1,8 +1,6 @@
 import test_tabs { BrowserTab, css, open_tab, wait }
 import ./helpers { open_after, save_after }
-import ./remark { Remark }
-import ./story/plays { best_play }
-import ./story/night { Night }
+import ./story/plays { Weekend, best_play, stalling }
 
 with test_tabs
 
@@ -28,10 +26,10 @@ test "every shortcut does the same when it's held down as when it's pressed once
 
 test "whichever shortcut is pressed, an ending is seen from the room" {
   set_time_limit(2m)
-  endings: List<(Night, List<(Remark, Layer)>)> = [
+  endings: Weekend = [
     (:friday, best_play(:friday)),
     (:friday, [(:wound, :wood)]),
-    (:sunday, List.filled(11, (Remark.question, Layer.pantry))),
+    (:sunday, stalling(11)),
   ]
 
   for (night, play) in endings {

@@ -1,5 +1,6 @@
 import test_tabs { BrowserTab, css, open_tab }
 import ./helpers { figures, open_after, say }
+import ./story/plays { friday_up_to_the_bear }
 
 with test_tabs
 
@@ -104,7 +105,7 @@ test "the steps and the advice follow the admission outward" {
 }
 
 test "the advice names the voices that may ask, once the Mouse would be waved off" {
-  tab = open_after(:friday, [(:sorrow, :room), (:question, :pantry), (:memory, :room)])
+  tab = open_after(:friday, friday_up_to_the_bear[..3])
   expect forecast(tab, "Did you read it?", "The Mouse")
     == "He'll answer through the Bear, and wave it off as only a story."
   expect tab.texts(css(".advice")) == [

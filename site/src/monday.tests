@@ -1,8 +1,8 @@
 import test_tabs { BrowserTab, css, open_tab, wait }
-import ./helpers { Plays, figures, go_to, open_after, open_weekend, speakers }
-import ./remark { Remark }
+import ./helpers { figures, go_to, open_after, open_weekend, speakers }
 import ./story/plays {
-  best_play, lost_saturday, lost_sunday, plain_friday, saturday_with_the_diary, sunday_with_both,
+  Weekend, best_play, best_weekend, friday_with_hers_wasted, lost_after_friday, lost_sunday,
+  saturday_with_the_diary, stalling, sunday_with_both,
 }
 
 with test_tabs
@@ -44,8 +44,8 @@ test "the keys for playing do nothing on Monday" {
   expect speakers(tab).size == 3 and tab.texts(css(".voice[aria-pressed=true]")) == ["The Fox"]
 }
 
-fn open_monday(plays: Plays) -> BrowserTab {
-  tab = open_weekend(plays)
+fn open_monday(weekend: Weekend) -> BrowserTab {
+  tab = open_weekend(weekend)
   tab.click("Go on to Monday")
   tab
 }
@@ -74,12 +74,6 @@ fn expect_ending(tab: BrowserTab, comfort: Int, speaker: Str, passages: Int, tal
     == ["The end. Of the weekend's 6 admissions, {tally} came without a puppet."]
 }
 
-const best_weekend: Plays = [
-  (:friday, best_play(:friday)),
-  (:saturday, saturday_with_the_diary),
-  (:sunday, sunday_with_both),
-]
-
 test "six of six are quoted by evening, his before hers, and earn the last passage" {
   tab = open_monday(best_weekend)
   expect marks(tab).chunks(2).all(pair => pair == ["Dad: It counts", "Nell: It counts"])
@@ -92,7 +86,7 @@ test "six of six are quoted by evening, his before hers, and earn the last passa
 }
 
 test "with one admission that counts, the Moth says goodbye, and the unsaid stays unsaid" {
-  tab = open_monday([(:friday, plain_friday), (:saturday, lost_saturday), (:sunday, lost_sunday)])
+  tab = open_monday(lost_after_friday(friday_with_hers_wasted))
   expect marks(tab) == [
     "Dad: It counts", "The Fox: Only a story", "Dad: Never said", "Nell: Never said",
     "Dad: Never said", "Nell: Never said",
@@ -107,21 +101,13 @@ test "with one admission that counts, the Moth says goodbye, and the unsaid stay
 }
 
 test "her admission is enough to bring the Bear out" {
-  tab = open_monday([
-    (:friday, best_play(:friday)),
-    (:saturday, lost_saturday),
-    (:sunday, lost_sunday),
-  ])
+  tab = open_monday(lost_after_friday(best_play(:friday)))
   expect_ending(tab, 4, "The Bear", 0, 2)
   expect tab.has_text(css(".goodbye"), "The Bear is off now, for the big sleep.")
 }
 
 test "a weekend in which nothing was admitted still ends" {
-  tab = open_monday([
-    (:friday, List.filled(12, (Remark.question, Layer.pantry))),
-    (:saturday, lost_saturday),
-    (:sunday, lost_sunday),
-  ])
+  tab = open_monday(lost_after_friday(stalling(12)))
   expect tab.texts(css(".mark")) == List.filled(6, "Never said") and quotations(tab).is_empty()
   expect_ending(tab, 1, "The Moth", 0, 0)
 }
@@ -152,7 +138,7 @@ test "Monday quotes what only the puppets said, and follows the evenings as they
 
 test "five of six doesn't earn the last passage" {
   tab = open_monday([
-    (:friday, plain_friday),
+    (:friday, friday_with_hers_wasted),
     (:saturday, saturday_with_the_diary),
     (:sunday, sunday_with_both),
   ])

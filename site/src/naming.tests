@@ -1,9 +1,11 @@
 import test_tabs { BrowserTab, css, open_tab, wait }
-import ./helpers { Plays, figures, go_to, name_puppets, open_after, open_weekend, say, speakers }
-import ./layer { Layer }
-import ./remark { Remark }
+import ./helpers {
+  figures, go_to, name_puppets, open_after, open_weekend, right_to_left_names, say, speakers,
+}
 import ./story/night { Night }
-import ./story/plays { best_play, lost_saturday, lost_sunday }
+import ./story/plays {
+  Weekend, best_play, best_weekend, friday_with_hers_wasted, lost_after_friday, stalling,
+}
 
 with test_tabs
 
@@ -125,11 +127,7 @@ test "names that can't be read cost no conversation" {
 }
 
 test "a puppet can be named on Monday" {
-  tab = open_weekend([
-    (:friday, best_play(:friday)),
-    (:saturday, lost_saturday),
-    (:sunday, lost_sunday),
-  ])
+  tab = open_weekend(lost_after_friday(best_play(:friday)))
   go_to(tab, "monday")
   name_puppets(tab, [("bear", "Bruno")])
   expect figures(tab) == ["4"] and tab.texts(css(".goodbye .speaker")) == ["Bruno"]
@@ -160,17 +158,13 @@ fn with_new_names(screen: Str) -> Text {
 }
 
 // Between them these have each ending, each goodbye, and both keepsakes.
-const weekends: List<Plays> = [
+const weekends: List<Weekend> = [
+  best_weekend,
+  lost_after_friday(best_play(:friday)),
   [
-    (:friday, best_play(:friday)),
-    (:saturday, plays.saturday_with_the_diary),
-    (:sunday, plays.sunday_with_both),
-  ],
-  [(:friday, best_play(:friday)), (:saturday, lost_saturday), (:sunday, lost_sunday)],
-  [
-    (:friday, plays.plain_friday),
+    (:friday, friday_with_hers_wasted),
     (:saturday, best_play(:saturday)[..4] + [(:wound, :room)]),
-    (:sunday, List.filled(11, (Remark.question, Layer.pantry))),
+    (:sunday, stalling(11)),
   ],
 ]
 
@@ -209,7 +203,7 @@ fn sentences(tab: BrowserTab) -> Text { tab.texts(css("p, dt, dd, li, button")).
 // places with a name or a number that came next, unless there was an English word between them.
 fn expect_a_word_after_each_name(screen: Str) {
   var marked = Text(screen)
-  for (_, name) in helpers.right_to_left_names { marked = marked.replace(name, "@") }
+  for (_, name) in right_to_left_names { marked = marked.replace(name, "@") }
   expect marked.has('@')
   for line in marked.lines() {
     var follows_a_name = false
@@ -222,9 +216,9 @@ fn expect_a_word_after_each_name(screen: Str) {
 
 test "no sentence of the page's own lets a right-to-left name change places" {
   set_time_limit(2m)
-  for plays in weekends {
-    tab = open_weekend(plays)
-    name_puppets(tab, helpers.right_to_left_names)
+  for weekend in weekends {
+    tab = open_weekend(weekend)
+    name_puppets(tab, right_to_left_names)
     expect_a_word_after_each_name(screens_of(tab, () => sentences(tab)).join("\n"))
     tab.close()
   }

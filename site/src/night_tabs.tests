@@ -1,8 +1,6 @@
 import test_tabs { css, open_tab, wait }
-import ./helpers { carry_friday_to_the_bear, figures, say, speakers, win_friday }
-import ./names { Names }
-import ./story/plays { best_play, lost_saturday }
-import ./wording { voice_name }
+import ./helpers { figures, say, say_all, speakers }
+import ./story/plays { best_play, friday_up_to_the_bear, friday_with_hers_unsaid, lost_saturday }
 
 with test_tabs
 
@@ -31,11 +29,11 @@ test "clicking the evening that's already open drops nothing" {
 test "an evening gets a hand only when an admission counts, and leads on to the next" {
   set_time_limit(2m)
   tab = open_tab("/")
-  carry_friday_to_the_bear(tab)
+  say_all(tab, :friday, friday_up_to_the_bear)
   expect tab.count(css(".night .hands")) == 0
   tab.click("Start over")
   tab.click("Unsay it all")
-  win_friday(tab)
+  say_all(tab, :friday, friday_with_hers_unsaid)
   tab.click("Go on to Saturday")
   expect tab.attribute(css(".friday .hands"), "aria-label") == "1 admission counts"
   expect tab.count(css(".night .hands svg")) == 1 and tab.is_visible("10 remarks until midnight")
@@ -46,10 +44,7 @@ test "Sunday's ending leaves adding up the weekend to Monday" {
   tab = open_tab("/")
   say(tab, "She left it out", "Bare hands")
   tab.click(css(".night.sunday"))
-  for (remark, voice) in best_play(:sunday) {
-    say(tab, Night.sunday.beat(remark).title, voice_name(:daughter, voice, Names()))
-  }
-
+  say_all(tab, :sunday, best_play(:sunday))
   expect tab.count(css(".tally")) == 0 and not tab.has_text(css("main"), "The end.")
   expect tab.count(css(".sunday .hands svg")) == 2 and tab.count(css(".saturday .hands")) == 0
 
@@ -57,10 +52,7 @@ test "Sunday's ending leaves adding up the weekend to Monday" {
   say(tab, "Row C", "Bare hands")
   say(tab, "Six nights a week", "The Mouse")
   tab.click("Go on to Saturday")
-  for (remark, voice) in lost_saturday {
-    say(tab, Night.saturday.beat(remark).title, voice_name(:daughter, voice, Names()))
-  }
-
+  say_all(tab, :saturday, lost_saturday)
   tab.click("Go on to Monday")
   expect tab.texts(css(".tally"))
     == ["The end. Of the weekend's 6 admissions, 3 came without a puppet."]

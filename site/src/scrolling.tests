@@ -1,7 +1,7 @@
 // Where the toolbar and the hint are in the window.
 import test_tabs { BrowserTab, css, role, wait }
-import ./helpers { Plays, name_puppets, open_after, open_weekend }
-import ./story/plays { best_play, lost_saturday, sunday_with_both }
+import ./helpers { figures, name_puppets, open_after, open_weekend }
+import ./story/plays { best_friday_and_saturday, best_play, lost_saturday, sunday_with_both }
 
 with test_tabs
 
@@ -32,9 +32,7 @@ fn tap_at(tab: BrowserTab, point: (F64, F64)) {
 fn remarks_left(tab: BrowserTab) -> Int { tab.count(css(".speech.daughter")) }
 
 // His comfort, what has sunk in, and her nerve, before any forecast.
-fn meters(tab: BrowserTab) -> List<Text> {
-  helpers.figures(tab).map(figure => Text(figure.cut(' ').0))
-}
+fn meters(tab: BrowserTab) -> List<Text> { figures(tab).map(figure => Text(figure.cut(' ').0)) }
 
 const windows = [(768, 950), (844, 340), (390, 750), (1280, 800)]
 
@@ -77,8 +75,6 @@ const long_names: List<(Str, Str)> = [
   ("moth", "Maximilianww"),
 ]
 
-const both_keepsakes: Plays = [(:friday, best_play(:friday)), (:saturday, best_play(:saturday))]
-
 fn expect_to_stay_put(tab: BrowserTab, button: Str) {
   (x, y) = middle_of(tab, button)
   page = tab.bounding_box(css("html"))
@@ -93,7 +89,7 @@ test "in any window, and however it's scrolled, a button of the toolbar stays wh
   set_time_limit(2m)
   (width, height) = each(all_shapes)
   short_of_the_bottom = each(0.0, 12.0)
-  tab = open_weekend(both_keepsakes + [(:sunday, sunday_with_both)])
+  tab = open_weekend(best_friday_and_saturday + [(:sunday, sunday_with_both)])
   name_puppets(tab, long_names)
   tab.resize(width, height)
   scroll_to_the_bottom(tab)
@@ -175,7 +171,7 @@ test "a hint's warning can be read, whether it's asked for from the bottom or by
 }
 
 test "on a small laptop, Sunday's first hint can be read with both keepsakes and long names" {
-  tab = open_weekend(both_keepsakes + [(:sunday, [])])
+  tab = open_weekend(best_friday_and_saturday + [(:sunday, [])])
   name_puppets(tab, long_names)
   tab.resize(1366, 650)
   if each(true, false) { tab.click("Ask the smaller puppet") } else { tab.press("h") }

@@ -1,3 +1,5 @@
+import ./story/plays { stall }
+
 fn at(comfort: Comfort, sunk_in: Weight = 0, admitted_in: Layer? = none) -> Standing {
   needs = Needs { pantry: 2, wood: 4, room: 6 }
   keepsakes = Keepsakes { diary: true, letter: true }
@@ -103,9 +105,8 @@ test "each remark has its own effect on his comfort, her nerve and what has sunk
 }
 
 test "nothing more can be said once he has left, admitted it, or the time is up" {
-  ask = Move { remark: :question, voice: :pantry }
   for over in [at(0), at(8, sunk_in: 6, admitted_in: :room), Standing { ..at(5), turns_left: 0 }] {
-    expect over.obstacle_to(ask) == :evening_over and over.respond(ask) is none
+    expect over.obstacle_to(stall) == :evening_over and over.respond(stall) is none
   }
 }
 

@@ -1,42 +1,36 @@
 import ./remark { Remark }
+import ./story/plays {
+  Play, friday_up_to_the_bear, friday_with_hers_unsaid, moves_of, stalling, talk_after_trying,
+}
 
 const terms = Terms { comfort: 3, nerve: 6, turns: 7, needs: Needs { pantry: 1, wood: 2, room: 3 } }
 
-fn played(moves: [(Remark, Layer)]) -> Talk {
-  Talk.replayed(terms, moves.map(((remark, voice)) => Move { remark, voice }))
-}
-
-const up_to_the_bear: List<(Remark, Layer)> = [
-  (:sorrow, :room), (:question, :pantry), (:memory, :room), (:question, :wood),
-]
+fn played(play: Play) -> Talk { Talk.replayed(terms, moves_of(play)) }
 
 test "an admission from the Bear doesn't count, however the evening ends" {
-  expect played(up_to_the_bear).now.admitted_in == :wood
-  expect played(up_to_the_bear).ending() is none
+  expect played(friday_up_to_the_bear).now.admitted_in == :wood
+  expect played(friday_up_to_the_bear).ending() is none
 
-  stalling: List<(Remark, Layer)> = [(:joke, :wood), (:praise, :wood), (:question, :pantry)]
-  expect played(up_to_the_bear + stalling).ending() == :midnight
-  expect played(up_to_the_bear + [(:wound, :room)]).ending() == :walked_out
+  dawdling: Play = [(:joke, :wood), (:praise, :wood), (:question, :pantry)]
+  expect played(friday_up_to_the_bear + dawdling).ending() == :midnight
+  expect played(friday_up_to_the_bear + [(:wound, :room)]).ending() == :walked_out
 }
 
 test "an admission with bare hands counts, even on the last turn" {
-  finish: List<(Remark, Layer)> = [(:joke, :pantry), (:care, :room), (:question, :room)]
-  talk = played(up_to_the_bear + finish)
+  finish: Play = [(:joke, :pantry), (:care, :room), (:question, :room)]
+  talk = played(friday_up_to_the_bear + finish)
   expect talk.now.turns_left == 0 and talk.ending() == :he_admitted
 }
 
 test "leaving on the last remark isn't midnight" {
-  stalling = List.filled(6, (Remark.question, Layer.pantry))
-  talk = played(stalling + [(:complaint, :room)])
+  talk = played(stalling(6) + [(:complaint, :room)])
   expect talk.now.turns_left == 0 and talk.ending() == :walked_out
 }
 
 test "her own admission counts only with bare hands too" {
-  bare: List<(Remark, Layer)> = [(:sorrow, :pantry), (:question, :pantry), (:confession, :room)]
-  gloved: List<(Remark, Layer)> = [
-    (:sorrow, :wood), (:question, :pantry), (:confession, :wood), (:joke, :room),
-  ]
-  finish: List<(Remark, Layer)> = [(:question, :wood), (:care, :room), (:question, :room)]
+  bare: Play = [(:sorrow, :pantry), (:question, :pantry), (:confession, :room)]
+  gloved: Play = [(:sorrow, :wood), (:question, :pantry), (:confession, :wood), (:joke, :room)]
+  finish: Play = [(:question, :wood), (:care, :room), (:question, :room)]
   expect played(bare + finish).ending() == :both_admitted
   expect played(gloved + finish).ending() == :he_admitted
 }
@@ -46,13 +40,12 @@ test "a replay stops at the first move that the rules refuse" {
 }
 
 test "any talk is the same when its moves are replayed" (moves: List<Move>) {
-  var talk = Talk(terms)
-  for move in moves { _ = talk.say(move) }
+  talk = talk_after_trying(terms, moves)
   expect Talk.replayed(terms, talk.moves()) == talk
 }
 
 test "each admission that was made with bare hands is counted, even if the other wasn't" {
-  expect played(up_to_the_bear + [(:confession, :wood)]).admissions_that_count() == 0
-  expect played(up_to_the_bear + [(:confession, :room)]).admissions_that_count() == 1
-  expect played(up_to_the_bear + [(:care, :room), (:question, :room)]).admissions_that_count() == 1
+  expect played(friday_up_to_the_bear + [(:confession, :wood)]).admissions_that_count() == 0
+  expect played(friday_up_to_the_bear + [(:confession, :room)]).admissions_that_count() == 1
+  expect played(friday_with_hers_unsaid).admissions_that_count() == 1
 }

@@ -1,9 +1,7 @@
 import test_tabs { BrowserTab, css, open_tab, wait }
-import ./helpers { Plays, figures, go_to, name_puppets, open_after, open_weekend, say, speakers }
-import ./layer { Layer }
-import ./remark { Remark }
+import ./helpers { figures, go_to, name_puppets, open_after, open_weekend, say, say_all, speakers }
 import ./story/night { Night }
-import ./story/plays { best_play, plain_friday }
+import ./story/plays { Weekend, best_play, friday_with_hers_wasted, stalling }
 
 with test_tabs
 
@@ -72,8 +70,7 @@ fn warning(tab: BrowserTab) -> Text {
 test "the question names the diary once starting Friday over would take it" {
   tab = open_after(:friday, best_play(:friday)[..4])
   expect warning(tab) == "Everything that was said on Friday will be unsaid."
-  say(tab, "Why she came", "Bare hands")
-  say(tab, "Did you read it?", "Bare hands")
+  say_all(tab, :friday, best_play(:friday)[4..])
   expect warning(tab)
     == "Everything that was said on Friday will be unsaid. Nell will lose the diary."
 }
@@ -135,7 +132,7 @@ fn follow_the_mouse(tab: BrowserTab) -> (Text, Int) {
 
 test "the smaller puppet's hint is about the evening that's open" {
   // Friday could still be won after these, but Sunday has no time for them.
-  tab = open_after(:sunday, List.filled(3, (Remark.question, Layer.pantry)))
+  tab = open_after(:sunday, stalling(3))
   tab.click("Ask the smaller puppet")
   expect tab.texts(css(".whisper p")) == ["It can't be done from here. Take back 1 remark."]
 }
@@ -175,7 +172,11 @@ test "the smaller puppet uses the keepsakes that she holds" {
 
 test "the smaller puppet does without a keepsake that she has lost" {
   set_time_limit(2m)
-  tab = open_weekend([(:friday, plain_friday), (:saturday, [(:book, :room)]), (:friday, [])])
+  tab = open_weekend([
+    (:friday, friday_with_hers_wasted),
+    (:saturday, [(:book, :room)]),
+    (:friday, []),
+  ])
   tab.click("Take it back")
   go_to(tab, "sunday")
   expect follow_the_mouse(tab) == ("Four bare hands", 9)
@@ -183,8 +184,8 @@ test "the smaller puppet does without a keepsake that she has lost" {
 
 test "with a name and only the diary, the smaller puppet gives the same hints, and no envelope" {
   set_time_limit(2m)
-  plays: Plays = [(:friday, best_play(:friday)), (:sunday, [])]
-  tab = open_weekend(plays)
+  weekend: Weekend = [(:friday, best_play(:friday)), (:sunday, [])]
+  tab = open_weekend(weekend)
   (_, unnamed) = hints_to_the_end(tab)
   tab.click("Start over")
   tab.click("Unsay it all")

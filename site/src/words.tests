@@ -1,7 +1,7 @@
 import test_tabs { BrowserTab, css, open_tab, wait }
 import ./helpers { go_to, name_puppets, open_weekend, right_to_left_names }
 import ./story/night { Night }
-import ./story/plays { best_play }
+import ./story/plays { best_friday_and_saturday }
 
 with test_tabs
 
@@ -42,7 +42,7 @@ fn expect_reading_order(tab: BrowserTab, names: Str) {
 
 test "whichever way the names are written, every remark has them in the order that they're said" {
   set_time_limit(2m)
-  tab = open_weekend([(:friday, best_play(:friday)), (:saturday, best_play(:saturday))])
+  tab = open_weekend(best_friday_and_saturday)
   name_puppets(tab, right_to_left_names)
   for night in reverse Night.all {
     go_to(tab, night.name)

@@ -5,7 +5,7 @@ import ../names { Names, Puppet }
 import ../standing { Reply, Standing, Turns }
 import ../talk { Talk }
 import ./monday
-import ./plays { best_play }
+import ./plays { best_play, moves_of, talk_after_trying }
 
 fn tellings(night: Night) -> List<Telling> {
   var all: List<Telling> = [night.script().greeting, night.script().admission]
@@ -160,8 +160,7 @@ test "each keepsake has words on every evening after its own, and they name it i
 }
 
 test "each of them speaks in the layer that the rules gave" (night: Night, moves: List<Move>) {
-  var talk = Talk(night.script().terms)
-  for move in moves { _ = talk.say(move) }
+  talk = talk_after_trying(night.script().terms, moves)
   for exchange in talk.exchanges {
     expect night.her_line(exchange.move).layer == exchange.move.voice
     expect night.his_line(exchange).layer == exchange.layer
@@ -264,7 +263,7 @@ test "no two of an evening's remarks have the same title" {
 
 test "every evening can end with both admissions made, and no keepsake" {
   for night in Night.all {
-    moves = best_play(night).map(((remark, voice)) => Move { remark, voice })
+    moves = moves_of(best_play(night))
     expect moves.all(move => move.remark is not :book | :envelope)
     expect Talk.replayed(night.script().terms, moves).ending() == :both_admitted
   }
