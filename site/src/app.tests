@@ -1,5 +1,5 @@
 import test_tabs { css, open_tab, role, wait }
-import ./helpers { last_words, open_after, open_weekend, say, speakers }
+import ./helpers { go_to, last_words, open_after, open_save, open_weekend, say, speakers }
 import ./story/plays { best_play }
 
 with test_tabs
@@ -76,7 +76,7 @@ test "on a phone it fits the screen, and goes back up to the stage when she spea
 test "on a small laptop, the Say button is in view without scrolling" {
   tab = open_tab("/")
   tab.resize(1366, 650)
-  tab.click(css(".night.sunday"))
+  go_to(tab, "sunday")
   tab.click("The corridor")
   button = tab.bounding_box(css(".say"))
   expect button.y + button.height < 650.0
@@ -146,17 +146,13 @@ test "the evening can be played when nothing can be saved" {
 }
 
 test "a save that can't be read gives a fresh Friday" {
-  tab = open_tab("/")
-  tab.store(:local, "smaller-puppet", `{"night": "monday"}`)
-  tab.reload()
+  tab = open_save(`{"night": "monday"}`)
   expect speakers(tab) == ["The Moth"]
 }
 
 test "a save is only followed as far as the rules allow" {
-  tab = open_tab("/")
   joke = `{"remark": "joke", "voice": "wood"}`
-  tab.store(:local, "smaller-puppet", `{"moves": [["friday", [` + "{joke}, {joke}]]]\}")
-  tab.reload()
+  tab = open_save(`{"moves": [["friday", [` + "{joke}, {joke}]]]\}")
   say(tab, "Row C", "The Fox")
   expect speakers(tab) == ["The Moth", "The Fox", "The Bear", "The Fox", "The Moth"]
 }

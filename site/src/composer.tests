@@ -1,5 +1,8 @@
 import test_tabs { BrowserTab, css, open_tab, wait }
-import ./helpers { figures, go_to, last_words, open_weekend, save_after, say, say_all, speakers }
+import ./helpers {
+  figures, go_to, last_words, miss_save, open_save, open_weekend, save_after, say, say_all,
+  speakers, start_over,
+}
 import ./story/plays { best_play, friday_with_hers_wasted, saturday_with_the_diary }
 
 with test_tabs
@@ -88,8 +91,7 @@ test "a Saturday that was won with the diary still gives the letter once Friday 
     (:saturday, saturday_with_the_diary),
     (:friday, []),
   ])
-  tab.click("Start over")
-  tab.click("Unsay it all")
+  start_over(tab)
   go_to(tab, "saturday")
   expect tab.is_visible("Four bare hands")
   go_to(tab, "sunday")
@@ -109,7 +111,7 @@ test "a keepsake that's chosen in one tab goes when another undoes his admission
 test "a tab that hasn't heard that the keepsake has gone can't say it" {
   tab = open_weekend([(:friday, friday_with_hers_wasted), (:saturday, [])])
   tab.click(book)
-  tab.store(:local, "smaller-puppet", save_after(:saturday, []), is_heard: false)
+  miss_save(tab, save_after(:saturday, []))
   tab.click(css(".say"))
   wait(5s)
   expect speakers(tab) == ["Dad"] and tab.is_disabled(book) and tab.count(css(".say")) == 0
@@ -126,16 +128,12 @@ test "another tab can open an evening that has no place for the keepsake that sh
 }
 
 test "a save from before the keepsakes has all its conversations, and the diary" {
-  tab = open_tab("/")
-  tab.store(
-    :local,
-    "smaller-puppet",
+  tab = open_save(
     `{"night":"saturday","moves":[["friday",[{"remark":"sorrow","voice":"pantry"},`
       + `{"remark":"question","voice":"pantry"},{"remark":"confession","voice":"room"},`
       + `{"remark":"question","voice":"wood"},{"remark":"care","voice":"room"},`
-      + `{"remark":"question","voice":"room"}]],["saturday",[{"remark":"joke","voice":"room"}]]]}`,
+      + `{"remark":"question","voice":"room"}]],["saturday",[{"remark":"joke","voice":"room"}]]]}`
   )
-  tab.reload()
   expect speakers(tab) == ["Dad", "Nell", "Dad"] and figures(tab) == ["10", "0", "5"]
   expect tab.is_enabled(book)
   go_to(tab, "friday")

@@ -1,17 +1,12 @@
 import test_tabs { BrowserTab, css, open_tab, wait }
-import ./helpers { open_after, save_after, speakers }
-import ./story/plays { Play, best_play, lost_friday }
+import ./helpers { miss_save, open_after, save_after, speakers, store_save }
+import ./story/plays { best_play, lost_friday }
 
 with test_tabs
 
-// Another tab plays, and this one doesn't hear of it, as happens while it's frozen.
-fn miss(tab: BrowserTab, night: Night, play: Play) {
-  tab.store(:local, "smaller-puppet", save_after(night, play), is_heard: false)
-}
-
 test "trying a lost evening again doesn't erase the win that another tab has made of it" {
   tab = open_after(:friday, lost_friday)
-  miss(tab, :friday, best_play(:friday))
+  miss_save(tab, save_after(:friday, best_play(:friday)))
   tab.click("Try the evening again")
   expect tab.is_visible("Four bare hands")
 }
@@ -19,14 +14,14 @@ test "trying a lost evening again doesn't erase the win that another tab has mad
 test "a yes to starting over doesn't erase what another tab has said since the question" {
   tab = open_after(:friday, [(:joke, :room)])
   tab.click("Start over")
-  tab.store(:local, "smaller-puppet", save_after(:friday, best_play(:friday)))
+  store_save(tab, save_after(:friday, best_play(:friday)))
   tab.click("Unsay it all")
   expect tab.is_visible("Four bare hands")
 }
 
 test "taking back a remark on Friday doesn't undo the Sunday that another tab has won" {
   tab = open_after(:friday, [(:joke, :room)])
-  miss(tab, :sunday, best_play(:sunday))
+  miss_save(tab, save_after(:sunday, best_play(:sunday)))
   tab.click("Take it back")
   expect tab.is_visible("Four bare hands") and tab.count(css(".say")) == 0
 }
@@ -34,7 +29,7 @@ test "taking back a remark on Friday doesn't undo the Sunday that another tab ha
 test "a remark that was chosen on Friday isn't said on the Sunday that another tab has opened" {
   tab = open_tab("/")
   tab.click("Six nights a week")
-  miss(tab, :sunday, [])
+  miss_save(tab, save_after(:sunday, []))
   tab.click(css(".say"))
   wait(5s)
   expect speakers(tab) == ["The Moth"] and tab.is_visible("11 remarks until midnight")
@@ -48,7 +43,6 @@ test "remarks that couldn't be saved can still be taken back, or started over" {
   helpers.say(tab, "Row C", "The Fox")
   tab.click("Take it back")
   expect speakers(tab).size == 5
-  tab.click("Start over")
-  tab.click("Unsay it all")
+  helpers.start_over(tab)
   expect speakers(tab) == ["The Moth"]
 }

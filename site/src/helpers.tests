@@ -6,8 +6,29 @@ import ./progress { Progress }
 import ./story/night { Night }
 import ./story/plays { Play, Weekend, moves_of }
 
-// A game in which these have been played in turn, and the last is still open.
-pub fn progress_after(weekend: Weekend) -> Progress {
+// These are spelled out again here, since the players' browsers already have them.
+const save_key = "smaller-puppet"
+const names_key = "smaller-puppet-names"
+
+// The page hears of this as another tab's save.
+pub fn store_save(tab: BrowserTab, save: Str) { tab.store(:local, save_key, save) }
+
+// Another tab saves, and this one doesn't hear of it, as happens while it's frozen.
+pub fn miss_save(tab: BrowserTab, save: Str) { tab.store(:local, save_key, save, is_heard: false) }
+
+pub fn stored_save(tab: BrowserTab) -> Text? { tab.stored(:local, save_key) }
+
+pub fn store_names(tab: BrowserTab, save: Str, is_heard: Bool = true) {
+  tab.store(:local, names_key, save, is_heard: is_heard)
+}
+
+// What's saved of the names, for these pairs of an animal and its name.
+pub fn names_save(names: [(Str, Str)]) -> Text {
+  pairs = names.map(((animal, name)) => "[\"{animal}\", \"{name}\"]")
+  "\{\"given\": [{pairs.join(", ")}]\}"
+}
+
+fn progress_after(weekend: Weekend) -> Progress {
   var progress = Progress()
   for (night, play) in weekend {
     progress.open(:evening(night))
@@ -24,8 +45,12 @@ pub fn save_after(night: Night, play: Play) -> Text { json.encode(progress_after
 pub fn open_after(night: Night, play: Play) -> BrowserTab { open_weekend([(night, play)]) }
 
 pub fn open_weekend(weekend: Weekend) -> BrowserTab {
+  open_save(json.encode(progress_after(weekend)))
+}
+
+pub fn open_save(save: Str) -> BrowserTab {
   tab = open_tab("/")
-  tab.store(:local, "smaller-puppet", json.encode(progress_after(weekend)))
+  store_save(tab, save)
   tab.reload()
   tab
 }
@@ -51,6 +76,12 @@ pub fn say_all(tab: BrowserTab, night: Night, play: Play) {
   for (remark, voice) in play { say(tab, night.beat(remark).title, button_for(voice)) }
 }
 
+// Starts the open evening over, and agrees when it's asked.
+pub fn start_over(tab: BrowserTab) {
+  tab.click("Start over")
+  tab.click("Unsay it all")
+}
+
 // Opens Who's who, names each of these puppets, and goes back to the table.
 pub fn name_puppets(tab: BrowserTab, names: [(Str, Str)]) {
   tab.click("Who's who")
@@ -70,3 +101,9 @@ pub fn last_words(tab: BrowserTab) -> Text {
 
 // His comfort, what has sunk in, and her nerve.
 pub fn figures(tab: BrowserTab) -> List<Text> { tab.texts(css(".gauge .figure")) }
+
+pub fn hint_shown(tab: BrowserTab) -> Text? {
+  hints = tab.texts(css(".whisper p"))
+  expect hints.size <= 1
+  hints.first()
+}

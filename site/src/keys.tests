@@ -1,12 +1,12 @@
 import test_tabs { BrowserTab, css, open_tab, wait }
-import ./helpers { open_after, save_after }
+import ./helpers { open_after, save_after, store_save }
 import ./story/plays { Weekend, best_play, stalling }
 
 with test_tabs
 
 // What the page shows after a key has been down for this many repeats, with a remark ready to say.
 fn after_holding(tab: BrowserTab, key: Str, repeats: Int) -> Text {
-  tab.store(:local, "smaller-puppet", save_after(:friday, best_play(:friday)[..3]))
+  store_save(tab, save_after(:friday, best_play(:friday)[..3]))
   tab.reload()
   tab.click("Did you read it?")
   tab.key_down(key)

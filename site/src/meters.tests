@@ -1,5 +1,5 @@
 import test_tabs { BrowserTab, css, open_tab }
-import ./helpers { figures, open_after, say }
+import ./helpers { figures, go_to, open_after, say }
 import ./story/plays { friday_up_to_the_bear }
 
 with test_tabs
@@ -36,7 +36,7 @@ fn zone_sizes(tab: BrowserTab, gauge: Str) -> List<Int> {
 
 test "the gauges mark what each of his voices needs" {
   tab = open_tab("/")
-  tab.click(css(".night.saturday"))
+  go_to(tab, "saturday")
   expect zone_sizes(tab, "His comfort") == [3, 3, 4]
   expect zone_sizes(tab, "Sunk in") == [3, 1, 2]
 }

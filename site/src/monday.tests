@@ -1,5 +1,5 @@
 import test_tabs { BrowserTab, css, open_tab, wait }
-import ./helpers { figures, go_to, open_after, open_weekend, speakers }
+import ./helpers { figures, go_to, open_after, open_weekend, speakers, stored_save }
 import ./story/plays {
   Weekend, best_play, best_weekend, friday_with_hers_wasted, lost_after_friday, lost_sunday,
   saturday_with_the_diary, stalling, sunday_with_both,
@@ -33,11 +33,11 @@ test "the keys for playing do nothing on Monday" {
   tab = open_after(:friday, [(:joke, :room)])
   tab.click("His hands")
   go_to(tab, "monday")
-  (screen, save) = (tab.screen(), tab.stored(:local, "smaller-puppet"))
+  (screen, save) = (tab.screen(), stored_save(tab))
   for key in ["h", "s", "u", "1", "3"] {
     tab.press(key)
     wait(4s)
-    expect tab.screen() == screen and tab.stored(:local, "smaller-puppet") == save
+    expect tab.screen() == screen and stored_save(tab) == save
   }
 
   go_to(tab, "friday")

@@ -1,6 +1,6 @@
 import random
 import test_tabs { BrowserTab, css, open_tab }
-import ./helpers { figures, name_puppets, open_after }
+import ./helpers { figures, name_puppets, names_save, open_after, store_names }
 import ./story/plays { best_play }
 
 with test_tabs
@@ -166,7 +166,7 @@ test "after Enter or leaving a field, each field has either its puppet's name or
 
 test "a tab that missed a name neither loses it nor gives it out again" {
   tab = open_whos_who()
-  tab.store(:local, "smaller-puppet-names", `{"given": [["fox", "Rusty"]]}`, is_heard: false)
+  store_names(tab, `{"given": [["fox", "Rusty"]]}`, is_heard: false)
   enter(tab, "bear", "Rusty")
   expect refusals(tab).size == 1 and listed(tab) == ["Rusty", "The Mouse", "The Bear", "The Moth"]
 }
@@ -182,8 +182,7 @@ test "the puppets can be named when nothing can be saved" {
 // Opens Who's who in a save that has these names, and the first four remarks of Friday's best play.
 fn open_with_saved(names: [(Str, Str)]) -> BrowserTab {
   tab = open_after(:friday, best_play(:friday)[..4])
-  pairs = names.map(((animal, name)) => "[\"{animal}\", \"{name}\"]")
-  tab.store(:local, "smaller-puppet-names", "\{\"given\": [{pairs.join(", ")}]\}")
+  store_names(tab, names_save(names))
   tab.reload()
   expect tab.count(css(".speech.daughter")) == 4 and figures(tab) == ["4", "3", "5"]
   tab.click("Who's who")

@@ -1,5 +1,6 @@
 import json
 import random
+import ./helpers { names_save }
 import ./wording { voice_name }
 
 fn refusal_of(typed: Str) -> Refusal? { Names().refusal(:fox, typed) }
@@ -202,8 +203,7 @@ table Spelling | text: Str    | reads_as: Int? {
 test "in any save, a name stays just if it's allowed and no earlier puppet has it" (
   saved: Map<Puppet, Spelling>,
 ) {
-  pairs = saved.map((puppet, spelling) => "[\"{puppet.name}\", \"{spelling.text}\"]")
-  names = names_in("\{\"given\": [{pairs.join(", ")}]\}")
+  names = names_in(names_save(saved.map((puppet, spelling) => (puppet.name, spelling.text))))
   var used = List<Int>()
   for puppet in [Puppet.fox, :mouse, :bear, :moth] {
     if saved.get(puppet) is some(spelling) and spelling.reads_as is some(it) and not used.has(it) {

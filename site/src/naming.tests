@@ -1,6 +1,7 @@
 import test_tabs { BrowserTab, css, open_tab, wait }
 import ./helpers {
-  figures, go_to, name_puppets, open_after, open_weekend, right_to_left_names, say, speakers,
+  figures, go_to, hint_shown, name_puppets, open_after, open_save, open_weekend,
+  right_to_left_names, say, speakers, start_over, store_names, stored_save,
 }
 import ./story/night { Night }
 import ./story/plays {
@@ -55,8 +56,7 @@ test "an emptied field brings the old name back, and starting over keeps the oth
   name_puppets(tab, [("fox", "")])
   expect her_last_line(tab)
     == "The Fox: The Fox would like to know where Old Bruno learned the secret song."
-  tab.click("Start over")
-  tab.click("Unsay it all")
+  start_over(tab)
   expect speakers(tab) == ["The Moth"]
   expect tab.texts(css(".steps li")) == ["The Moth", "Old Bruno", "Bare hands"]
 }
@@ -70,11 +70,11 @@ test "typing a name never plays the game, though its letters are shortcuts" {
   for key in ["1", "backspace", "shift+h", "u", "s", "h", "enter", "escape"] { tab.press(key) }
   wait(5s)
   expect speakers(tab) == ["The Moth", "The Fox", "The Moth"]
-  expect tab.count(css(".whisper p")) == 0 and tab.is_visible("Say it through the Fox")
+  expect hint_shown(tab) is none and tab.is_visible("Say it through the Fox")
   expect tab.texts(css(".remark[aria-pressed=true] .title")) == ["His hands"]
   tab.click("Take it back")
   tab.click("Ask the smaller puppet")
-  expect tab.texts(css(".whisper p")) == ["Psst. Try “She stopped writing” through Hush."]
+  expect hint_shown(tab) == "Psst. Try “She stopped writing” through Hush."
 }
 
 test "the greeting keeps its speaker when a name is refused" {
@@ -101,19 +101,17 @@ test "naming a puppet leaves another tab's hint, and the remark that it has chos
   (first, second) = (open_tab("/"), open_tab("/"))
   second.click("Ask the smaller puppet")
   name_puppets(first, [("mouse", "Hush")])
-  expect second.texts(css(".whisper p")) == ["Psst. Try “She stopped writing” through Hush."]
+  expect hint_shown(second) == "Psst. Try “She stopped writing” through Hush."
   expect second.is_visible("Say it through Hush")
 }
 
 test "a save from before the names loads whole, and naming a puppet doesn't touch it" {
-  tab = open_tab("/")
   save = `{"night":"saturday","is_monday":false,"moves":[["friday",[{"remark":"praise","voice":"wood"}]],`
     + `["saturday",[{"remark":"book","voice":"pantry"}]]]}`
-  tab.store(:local, "smaller-puppet", save)
-  tab.reload()
+  tab = open_save(save)
   expect speakers(tab) == ["Dad", "The Mouse", "Dad"]
   name_puppets(tab, [("bear", "Bruno")])
-  expect tab.stored(:local, "smaller-puppet") == save
+  expect stored_save(tab) == save
   go_to(tab, "friday")
   expect speakers(tab) == ["The Moth", "The Fox", "Bruno"]
 }
@@ -121,7 +119,7 @@ test "a save from before the names loads whole, and naming a puppet doesn't touc
 test "names that can't be read cost no conversation" {
   tab = open_after(:friday, [(:praise, :wood)])
   names = each(`{"given": [["fox", "[mother]"]]}`, `{"given": [["fox", "Rus`)
-  tab.store(:local, "smaller-puppet-names", names)
+  store_names(tab, names)
   tab.reload()
   expect speakers(tab) == ["The Moth", "The Fox", "The Bear"]
 }

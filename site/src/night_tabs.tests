@@ -1,5 +1,5 @@
 import test_tabs { css, open_tab, wait }
-import ./helpers { figures, say, say_all, speakers }
+import ./helpers { figures, go_to, say, say_all, speakers, start_over }
 import ./story/plays { best_play, friday_up_to_the_bear, friday_with_hers_unsaid, lost_saturday }
 
 with test_tabs
@@ -8,21 +8,20 @@ test "each evening keeps its own conversation, even when it's left in mid-senten
   tab = open_tab("/")
   tab.click("His hands")
   tab.click(css(".say"))
-  tab.click(css(".night.saturday"))
+  go_to(tab, "saturday")
   wait(2s)
   expect speakers(tab) == ["Dad"] and figures(tab) == ["8", "0", "5"]
   expect tab.count(css(".talking")) == 0
   say(tab, "Waiting for the post", "Bare hands")
-  tab.click("Start over")
-  tab.click("Unsay it all")
-  tab.click(css(".night.friday"))
+  start_over(tab)
+  go_to(tab, "friday")
   expect speakers(tab) == ["The Moth", "The Fox", "The Bear"]
 }
 
 test "clicking the evening that's already open drops nothing" {
   tab = open_tab("/")
   tab.click("Ask the smaller puppet")
-  tab.click(css(".night.friday"))
+  go_to(tab, "friday")
   expect tab.count(css(".whisper p, .say")) == 2
 }
 
@@ -31,8 +30,7 @@ test "an evening gets a hand only when an admission counts, and leads on to the 
   tab = open_tab("/")
   say_all(tab, :friday, friday_up_to_the_bear)
   expect tab.count(css(".night .hands")) == 0
-  tab.click("Start over")
-  tab.click("Unsay it all")
+  start_over(tab)
   say_all(tab, :friday, friday_with_hers_unsaid)
   tab.click("Go on to Saturday")
   expect tab.attribute(css(".friday .hands"), "aria-label") == "1 admission counts"
@@ -43,7 +41,7 @@ test "Sunday's ending leaves adding up the weekend to Monday" {
   set_time_limit(2m)
   tab = open_tab("/")
   say(tab, "She left it out", "Bare hands")
-  tab.click(css(".night.sunday"))
+  go_to(tab, "sunday")
   say_all(tab, :sunday, best_play(:sunday))
   expect tab.count(css(".tally")) == 0 and not tab.has_text(css("main"), "The end.")
   expect tab.count(css(".sunday .hands svg")) == 2 and tab.count(css(".saturday .hands")) == 0

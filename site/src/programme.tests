@@ -1,5 +1,5 @@
 import test_tabs { css, open_tab, wait }
-import ./helpers { speakers }
+import ./helpers { hint_shown, speakers }
 
 with test_tabs
 
@@ -40,7 +40,7 @@ test "the keys do what the help says, but not while it's open" {
   expect speakers(tab) == ["The Moth", "The Mouse", "The Bear"]
   tab.press("u")
   tab.press("h")
-  expect speakers(tab) == ["The Moth"] and tab.count(css(".whisper p")) == 1
+  expect speakers(tab) == ["The Moth"] and hint_shown(tab) is not none
 }
 
 test "all three of who's who's columns fit on a phone" {

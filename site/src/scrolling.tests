@@ -1,6 +1,6 @@
 // Where the toolbar and the hint are in the window.
 import test_tabs { BrowserTab, css, role, wait }
-import ./helpers { figures, name_puppets, open_after, open_weekend }
+import ./helpers { figures, hint_shown, miss_save, name_puppets, open_after, open_weekend }
 import ./story/plays { best_friday_and_saturday, best_play, lost_saturday, sunday_with_both }
 
 with test_tabs
@@ -135,7 +135,7 @@ test "taking a remark back by a key leaves a phone looking at the stage" {
 
 test "a press that finds Monday open in the save, and so takes the toolbar away, does no harm" {
   tab = open_after(:friday, best_play(:friday))
-  tab.store(:local, "smaller-puppet", `{"is_monday": true}`, is_heard: false)
+  miss_save(tab, `{"is_monday": true}`)
   tab.click("Take it back")
   wait(1s)
   expect tab.is_visible("The van hasn't come yet") and tab.count(role(:alert)) == 0
@@ -164,9 +164,8 @@ test "a hint's warning can be read, whether it's asked for from the bottom or by
     tab.press("h")
   }
 
-  expect tab.texts(css(".whisper p")) == [
-    "Psst. Try “Row C” through the Fox. The best ending is out of reach unless you take back 1 remark.",
-  ]
+  expect hint_shown(tab)
+    == "Psst. Try “Row C” through the Fox. The best ending is out of reach unless you take back 1 remark."
   expect_readable_hint(tab, height)
 }
 

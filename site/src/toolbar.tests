@@ -1,5 +1,8 @@
 import test_tabs { BrowserTab, css, open_tab, wait }
-import ./helpers { figures, go_to, name_puppets, open_after, open_weekend, say, say_all, speakers }
+import ./helpers {
+  figures, go_to, hint_shown, name_puppets, open_after, open_weekend, say, say_all, speakers,
+  start_over,
+}
 import ./story/night { Night }
 import ./story/plays { Weekend, best_play, friday_with_hers_wasted, stalling }
 
@@ -30,12 +33,12 @@ test "a remark that's taken back while she's speaking is never answered" {
 test "taking a remark back leaves the other evenings alone" {
   tab = open_tab("/")
   say(tab, "His hands", "The Fox")
-  tab.click(css(".night.saturday"))
+  go_to(tab, "saturday")
   say(tab, "The plum brandy", "Bare hands")
   tab.click("Take it back")
   expect speakers(tab) == ["Dad"]
   tab.reload()
-  tab.click(css(".night.friday"))
+  go_to(tab, "friday")
   expect speakers(tab) == ["The Moth", "The Fox", "The Bear"]
 }
 
@@ -45,8 +48,7 @@ test "starting over asks first" {
   tab.click("Start over")
   tab.press("escape")
   expect speakers(tab).size == 3
-  tab.click("Start over")
-  tab.click("Unsay it all")
+  start_over(tab)
   expect speakers(tab) == ["The Moth"] and figures(tab) == ["3", "0", "6"]
 }
 
@@ -89,8 +91,7 @@ test "starting over drops the hint, and the remark that was chosen" {
   tab = open_after(:friday, [(:joke, :pantry)])
   tab.click("Ask the smaller puppet")
   expect tab.count(css(".whisper p, .say")) == 2
-  tab.click("Start over")
-  tab.click("Unsay it all")
+  start_over(tab)
   expect tab.count(css(".whisper p, .say")) == 0
 }
 
@@ -98,17 +99,17 @@ test "it's the evening that was asked about that starts over, though another tab
   first = open_after(:friday, [(:praise, :wood)])
   second = open_tab("/")
   first.click("Start over")
-  second.click(css(".night.saturday"))
+  go_to(second, "saturday")
   say(second, "The plum brandy", "Bare hands")
   first.click("Unsay it all")
   expect speakers(second) == ["Dad", "Nell", "Dad"]
-  second.click(css(".night.friday"))
+  go_to(second, "friday")
   expect speakers(second) == ["The Moth"]
 }
 
 fn ask_the_mouse(tab: BrowserTab) -> Text {
   tab.click("Ask the smaller puppet")
-  tab.texts(css(".whisper p")).join("")
+  hint_shown(tab) else panic("no hint was given")
 }
 
 // Says whatever is hinted until the evening ends. Returns the ending, and each hint.
@@ -117,7 +118,7 @@ fn hints_to_the_end(tab: BrowserTab) -> (Text, List<Text>) {
   while tab.count(css("#ending")) == 0 {
     hints.push(ask_the_mouse(tab))
     tab.click(css(".say"))
-    expect tab.count(css(".whisper p")) == 0
+    expect hint_shown(tab) is none
     wait(4s)
   }
 
@@ -134,7 +135,7 @@ test "the smaller puppet's hint is about the evening that's open" {
   // Friday could still be won after these, but Sunday has no time for them.
   tab = open_after(:sunday, stalling(3))
   tab.click("Ask the smaller puppet")
-  expect tab.texts(css(".whisper p")) == ["It can't be done from here. Take back 1 remark."]
+  expect hint_shown(tab) == "It can't be done from here. Take back 1 remark."
 }
 
 test "the smaller puppet names Nell's puppet only when that's who should speak" {
@@ -152,7 +153,7 @@ test "the smaller puppet picks a remark and a voice, and its advice gives the be
 
   // Going backward, she never holds a keepsake.
   for (night, fewest) in [("sunday", 9), ("saturday", 9), ("friday", 6)] {
-    tab.click(css(".night.{night}"))
+    go_to(tab, night)
     expect follow_the_mouse(tab) == ("Four bare hands", fewest)
     expect tab.is_disabled("Ask the smaller puppet")
   }
@@ -187,8 +188,7 @@ test "with a name and only the diary, the smaller puppet gives the same hints, a
   weekend: Weekend = [(:friday, best_play(:friday)), (:sunday, [])]
   tab = open_weekend(weekend)
   (_, unnamed) = hints_to_the_end(tab)
-  tab.click("Start over")
-  tab.click("Unsay it all")
+  start_over(tab)
   name_puppets(tab, [("mouse", "Hush")])
   (ending, hints) = hints_to_the_end(tab)
   expect ending == "Four bare hands" and hints.size == 8
@@ -231,7 +231,7 @@ test "the smaller puppet says when the evening can't be saved" {
   tab.click("Ask the smaller puppet")
   expect tab.is_visible("It can't be done from here. Take back 1 remark.")
   tab.click("Take it back")
-  expect tab.count(css(".whisper p")) == 0
+  expect hint_shown(tab) is none
 }
 
 test "where neither ending is left, the smaller puppet counts back to his admission" {

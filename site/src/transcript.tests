@@ -1,5 +1,5 @@
 import test_tabs { BrowserTab, css, open_tab }
-import ./helpers { figures, last_words, say }
+import ./helpers { figures, go_to, last_words, say }
 
 with test_tabs
 
@@ -34,7 +34,7 @@ test "each kind of reply has its own words and its own stage direction" {
 
 test "he waves off Nell's own admission if it comes from deeper than he answers" {
   tab = open_tab("/")
-  tab.click(css(".night.saturday"))
+  go_to(tab, "saturday")
   expect reply_to(tab, "She picked the day", "The Fox")
     .starts_with("That's a nice bit of business.")
   expect tab.texts(css(".direction")) == ["waving it off"] and figures(tab) == ["9", "0", "2"]

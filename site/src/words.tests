@@ -1,5 +1,5 @@
 import test_tabs { BrowserTab, css, open_tab, wait }
-import ./helpers { go_to, name_puppets, open_weekend, right_to_left_names }
+import ./helpers { go_to, name_puppets, open_weekend, right_to_left_names, start_over }
 import ./story/night { Night }
 import ./story/plays { best_friday_and_saturday }
 
@@ -47,10 +47,7 @@ test "whichever way the names are written, every remark has them in the order th
   for night in reverse Night.all {
     go_to(tab, night.name)
     expect_reading_order(tab, ".transcript .counterpart")
-    if night != :sunday {
-      tab.click("Start over")
-      tab.click("Unsay it all")
-    }
+    if night != :sunday { start_over(tab) }
 
     for remark in night.remarks() {
       tab.click(night.beat(remark).title)

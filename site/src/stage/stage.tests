@@ -1,5 +1,5 @@
 import test_tabs { BrowserTab, css, open_tab, wait }
-import ../helpers { say, speakers }
+import ../helpers { go_to, say, speakers }
 import ../story/night { Night }
 
 with test_tabs
@@ -101,7 +101,7 @@ test "the workshop is packed up over the weekend" {
     (Night.saturday, 1, 3),
     (Night.sunday, 0, 6),
   ] {
-    tab.click(css(".night.{night.name}"))
+    go_to(tab, night.name)
     expect (tab.count(css(".marionette")), tab.count(css(".carton"))) == (marionettes, cartons)
   }
 }
