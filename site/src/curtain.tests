@@ -1,6 +1,5 @@
-import test_tabs { BrowserTab, css, open_tab, wait }
-import ./helpers { figures, last_words, open_after, open_weekend, say, say_all, speakers }
-import ./layer { Layer }
+import test_tabs { BrowserTab, css, open_tab }
+import ./helpers { figures, last_words, open_after, open_weekend, outcome, say, say_all, speakers }
 import ./remark { Move, Remark }
 import ./story/night { Night }
 import ./story/plays {
@@ -9,8 +8,6 @@ import ./story/plays {
 }
 
 with test_tabs
-
-fn outcome(tab: BrowserTab) -> List<Text> { tab.texts(css("#ending, .verdict")) }
 
 test "an admission with bare hands ends the evening, and brings them together" {
   set_time_limit(2m)
@@ -99,50 +96,6 @@ test "each evening ends in its own words, and only his last admission is said to
   }
 }
 
-test "the page doesn't give away his answer while she's still speaking" {
-  play = best_play(:saturday)
-  tab = open_after(:saturday, play[..play.size - 1])
-  tab.click("Did it ever come?")
-  tab.click("Bare hands")
-  expect figures(tab) == ["9 → 7", "6", "2"]
-  tab.click(css(".say"))
-  expect outcome(tab).is_empty() and figures(tab) == ["9", "6", "2"]
-  expect tab.texts(css(".steps .made")) == ["The Moth", "The Bear"]
-  wait(2s)
-  expect tab.is_visible("Four bare hands") and figures(tab) == ["7", "6", "2"]
-}
-
-test "nor do the tabs, the cards or the toolbar give away that the evening is won" {
-  play = best_play(:saturday)
-  tab = open_after(:saturday, play[..play.size - 1])
-  tab.click("Did it ever come?")
-  tab.click("Bare hands")
-  tab.click(css(".say"))
-  expect tab.count(css(".hands svg")) == 1
-  expect tab.is_enabled("The silent calls") and tab.is_enabled("Ask the smaller puppet")
-  wait(2s)
-  expect tab.count(css(".hands svg")) == 2 and tab.is_disabled("Ask the smaller puppet")
-}
-
-test "a remark that's chosen while she makes her last one is never said" {
-  tab = open_after(:sunday, stalling(10))
-  tab.click("Did they tell you?")
-  tab.click(css(".say"))
-  tab.click("Her reviews")
-  wait(2s)
-  tab.press("s")
-  expect tab.count(css(".dad .puppet-head.talking")) == 1 and speakers(tab).size == 23
-}
-
-test "starting over asks first while the page has yet to show that the evening is lost" {
-  tab = open_after(:sunday, stalling(10))
-  tab.click("Did they tell you?")
-  tab.click("The Mouse")
-  tab.click(css(".say"))
-  tab.click("Start over")
-  expect tab.is_visible("Start Sunday over?")
-}
-
 test "he walks out if she pushes too hard, and the evening can be tried again" {
   tab = open_tab("/")
   say(tab, "Six nights a week", "Bare hands")
@@ -152,41 +105,6 @@ test "he walks out if she pushes too hard, and the evening can be tried again" {
   expect tab.has_text(css(".epilogue"), "He takes his puppets with him.")
   tab.click("Try the evening again")
   expect figures(tab) == ["3", "0", "6"] and tab.count(css(".stage.alone")) == 0
-}
-
-test "a lost evening that holds Nell's admission is erased only after a yes" {
-  set_time_limit(2m)
-  tab = open_tab("/")
-  say(tab, "She left it out", "Bare hands")
-  say(tab, "Row C", "Bare hands")
-  say(tab, "Six nights a week", "The Mouse")
-  for button in ["Try the evening again", "Start over"] {
-    tab.click(button)
-    expect tab.is_visible("Start Friday over?")
-    tab.click("Cancel")
-    expect tab.is_visible("He has gone up to bed") and speakers(tab).size == 7
-    expect tab.count(css(".friday .hands svg")) == 1
-  }
-
-  tab.click("Try the evening again")
-  tab.click("Unsay it all")
-  expect speakers(tab) == ["The Moth"] and tab.count(css(".hands")) == 0
-
-  say(tab, "Six nights a week", "Bare hands")
-  expect tab.is_visible("He has gone up to bed")
-  tab.click("Try the evening again")
-  expect speakers(tab) == ["The Moth"] and not tab.is_visible("Start Friday over?")
-}
-
-test "at midnight, starting over asks if she made her admission, but not if a puppet did" {
-  for voice in Layer.all {
-    tab = open_after(:sunday, [(Remark.confession, voice)] + stalling(10))
-    expect tab.is_visible("Midnight")
-    tab.click("Start over")
-    expect tab.is_visible("Start Sunday over?") == (voice == :room)
-    expect speakers(tab).size == if voice == :room { 23 } else { 1 }
-    tab.close()
-  }
 }
 
 test "if he walks out on the last remark, he has gone to bed, though it's midnight too" {

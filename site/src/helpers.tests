@@ -107,3 +107,6 @@ pub fn hint_shown(tab: BrowserTab) -> Text? {
   expect hints.size <= 1
   hints.first()
 }
+
+// The ending's headline and its verdict, once there is one.
+pub fn outcome(tab: BrowserTab) -> List<Text> { tab.texts(css("#ending, .verdict")) }

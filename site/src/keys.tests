@@ -1,5 +1,5 @@
 import test_tabs { BrowserTab, css, open_tab, wait }
-import ./helpers { open_after, save_after, store_save }
+import ./helpers { go_to, hint_shown, open_after, save_after, speakers, store_save, stored_save }
 import ./story/plays { Weekend, best_play, stalling }
 
 with test_tabs
@@ -43,4 +43,54 @@ test "whichever shortcut is pressed, an ending is seen from the room" {
 
     tab.close()
   }
+}
+
+test "holding U down takes back one remark, and not the whole evening" {
+  tab = open_after(:friday, best_play(:friday))
+  tab.key_down("u")
+  for _ in 0..10 { tab.key_repeat("u") }
+  tab.key_up("u")
+  expect speakers(tab).size == 11 and tab.is_visible("Say it with bare hands")
+}
+
+test "the keys do what the help says, but not while it's open" {
+  tab = open_tab("/")
+  tab.click("His hands")
+  tab.click("How to play")
+  expect tab.has_text(css(".rules"), "bare hands from 7 up, through the Bear from 4")
+  expect tab.has_text(css(".rules"), "Friday gives Nell the diary, and Saturday the letter")
+  expect tab.has_text(css(".rules"), "1, plus 2 for each of his admissions that counts")
+  tab.press("s")
+  tab.press("escape")
+  expect speakers(tab) == ["The Moth"]
+
+  for (key, manner) in [
+    ("3", "with bare hands"), ("2", "through the Fox"), ("1", "through the Mouse"),
+  ] {
+    tab.press(key)
+    expect tab.is_visible("Say it {manner}")
+  }
+
+  tab.press("s")
+  tab.press("s")
+  wait(5s)
+  expect speakers(tab) == ["The Moth", "The Mouse", "The Bear"]
+  tab.press("u")
+  tab.press("h")
+  expect speakers(tab) == ["The Moth"] and hint_shown(tab) is not none
+}
+
+test "the keys for playing do nothing on Monday" {
+  tab = open_after(:friday, [(:joke, :room)])
+  tab.click("His hands")
+  go_to(tab, "monday")
+  (screen, save) = (tab.screen(), stored_save(tab))
+  for key in ["h", "s", "u", "1", "3"] {
+    tab.press(key)
+    wait(4s)
+    expect tab.screen() == screen and stored_save(tab) == save
+  }
+
+  go_to(tab, "friday")
+  expect speakers(tab).size == 3 and tab.texts(css(".voice[aria-pressed=true]")) == ["The Fox"]
 }

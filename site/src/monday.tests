@@ -1,8 +1,8 @@
 import test_tabs { BrowserTab, css, open_tab, wait }
-import ./helpers { figures, go_to, open_after, open_weekend, speakers, stored_save }
+import ./helpers { figures, go_to, open_after, open_weekend, say, say_all, speakers }
 import ./story/plays {
-  Weekend, best_play, best_weekend, friday_with_hers_wasted, lost_after_friday, lost_sunday,
-  saturday_with_the_diary, stalling, sunday_with_both,
+  Weekend, best_play, best_weekend, friday_with_hers_wasted, lost_after_friday, lost_saturday,
+  lost_sunday, saturday_with_the_diary, stalling, sunday_with_both,
 }
 
 with test_tabs
@@ -27,21 +27,6 @@ test "an evening that's under way hasn't ended, and a lost one has" {
   expect ways(tab) == ["Go to Friday", "Go to Saturday"]
   tab.click("Go to Friday")
   expect speakers(tab).size == 11
-}
-
-test "the keys for playing do nothing on Monday" {
-  tab = open_after(:friday, [(:joke, :room)])
-  tab.click("His hands")
-  go_to(tab, "monday")
-  (screen, save) = (tab.screen(), stored_save(tab))
-  for key in ["h", "s", "u", "1", "3"] {
-    tab.press(key)
-    wait(4s)
-    expect tab.screen() == screen and stored_save(tab) == save
-  }
-
-  go_to(tab, "friday")
-  expect speakers(tab).size == 3 and tab.texts(css(".voice[aria-pressed=true]")) == ["The Fox"]
 }
 
 fn open_monday(weekend: Weekend) -> BrowserTab {
@@ -165,4 +150,23 @@ test "on a phone, going on to Monday starts from its picture" {
   tab.click("Go on to Monday")
   wait(1s)
   expect tab.bounding_box(css(".street")).y > -1.0
+}
+
+test "Sunday's ending leaves adding up the weekend to Monday" {
+  set_time_limit(2m)
+  tab = open_tab("/")
+  say(tab, "She left it out", "Bare hands")
+  go_to(tab, "sunday")
+  say_all(tab, :sunday, best_play(:sunday))
+  expect tab.count(css(".tally")) == 0 and not tab.has_text(css("main"), "The end.")
+  expect tab.count(css(".sunday .hands svg")) == 2 and tab.count(css(".saturday .hands")) == 0
+
+  tab.click("Go on to Friday")
+  say(tab, "Row C", "Bare hands")
+  say(tab, "Six nights a week", "The Mouse")
+  tab.click("Go on to Saturday")
+  say_all(tab, :saturday, lost_saturday)
+  tab.click("Go on to Monday")
+  expect tab.texts(css(".tally"))
+    == ["The end. Of the weekend's 6 admissions, 3 came without a puppet."]
 }

@@ -1,6 +1,6 @@
 import test_tabs { css, open_tab, wait }
 import ./helpers { figures, go_to, say, say_all, speakers, start_over }
-import ./story/plays { best_play, friday_up_to_the_bear, friday_with_hers_unsaid, lost_saturday }
+import ./story/plays { friday_up_to_the_bear, friday_with_hers_unsaid }
 
 with test_tabs
 
@@ -35,23 +35,4 @@ test "an evening gets a hand only when an admission counts, and leads on to the 
   tab.click("Go on to Saturday")
   expect tab.attribute(css(".friday .hands"), "aria-label") == "1 admission counts"
   expect tab.count(css(".night .hands svg")) == 1 and tab.is_visible("10 remarks until midnight")
-}
-
-test "Sunday's ending leaves adding up the weekend to Monday" {
-  set_time_limit(2m)
-  tab = open_tab("/")
-  say(tab, "She left it out", "Bare hands")
-  go_to(tab, "sunday")
-  say_all(tab, :sunday, best_play(:sunday))
-  expect tab.count(css(".tally")) == 0 and not tab.has_text(css("main"), "The end.")
-  expect tab.count(css(".sunday .hands svg")) == 2 and tab.count(css(".saturday .hands")) == 0
-
-  tab.click("Go on to Friday")
-  say(tab, "Row C", "Bare hands")
-  say(tab, "Six nights a week", "The Mouse")
-  tab.click("Go on to Saturday")
-  say_all(tab, :saturday, lost_saturday)
-  tab.click("Go on to Monday")
-  expect tab.texts(css(".tally"))
-    == ["The end. Of the weekend's 6 admissions, 3 came without a puppet."]
 }

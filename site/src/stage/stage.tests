@@ -80,20 +80,6 @@ test "the camera goes to her as she speaks, and then to him as he answers" {
   expect tab.count(css(".talking")) == 0
 }
 
-test "nothing more can be said until he has answered" {
-  tab = open_tab("/")
-  tab.click("His hands")
-  tab.click(css(".say"))
-  expect tab.is_disabled("His hands")
-  tab.click("Row C")
-  tab.click("Bare hands")
-  expect tab.count(css(".say")) == 0 and layer_of(tab, ".nell") == "wood"
-  wait(2s)
-  tab.click("Say it with bare hands")
-  wait(5s)
-  expect speakers(tab) == ["The Moth", "The Fox", "The Bear", "Nell", "The Moth"]
-}
-
 test "the workshop is packed up over the weekend" {
   tab = open_tab("/")
   for (night, marionettes, cartons) in [

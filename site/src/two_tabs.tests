@@ -1,5 +1,6 @@
-import test_tabs { BrowserTab, css, open_tab, wait }
-import ./helpers { miss_save, open_after, save_after, speakers, store_save }
+// One game in two tabs, either of which may be out of date.
+import test_tabs { css, open_tab, wait }
+import ./helpers { go_to, miss_save, open_after, save_after, say, speakers, start_over, store_save }
 import ./story/plays { best_play, lost_friday }
 
 with test_tabs
@@ -39,10 +40,22 @@ test "a remark that was chosen on Friday isn't said on the Sunday that another t
 test "remarks that couldn't be saved can still be taken back, or started over" {
   tab = open_after(:friday, [(:joke, :wood)])
   tab.set_storage_full(true)
-  helpers.say(tab, "His hands", "The Fox")
-  helpers.say(tab, "Row C", "The Fox")
+  say(tab, "His hands", "The Fox")
+  say(tab, "Row C", "The Fox")
   tab.click("Take it back")
   expect speakers(tab).size == 5
-  helpers.start_over(tab)
+  start_over(tab)
   expect speakers(tab) == ["The Moth"]
+}
+
+test "it's the evening that was asked about that starts over, though another tab moves on" {
+  first = open_after(:friday, [(:praise, :wood)])
+  second = open_tab("/")
+  first.click("Start over")
+  go_to(second, "saturday")
+  say(second, "The plum brandy", "Bare hands")
+  first.click("Unsay it all")
+  expect speakers(second) == ["Dad", "Nell", "Dad"]
+  go_to(second, "friday")
+  expect speakers(second) == ["The Moth"]
 }

@@ -1,3 +1,4 @@
+// Winning a keepsake, saying it and losing it.
 import test_tabs { BrowserTab, css, open_tab, wait }
 import ./helpers {
   figures, go_to, last_words, miss_save, open_save, open_weekend, save_after, say, say_all,

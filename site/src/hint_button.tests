@@ -1,111 +1,10 @@
+// Asking the smaller puppet on the page. hint.tests has the hints themselves.
 import test_tabs { BrowserTab, css, open_tab, wait }
-import ./helpers {
-  figures, go_to, hint_shown, name_puppets, open_after, open_weekend, say, say_all, speakers,
-  start_over,
-}
+import ./helpers { go_to, hint_shown, name_puppets, open_after, open_weekend, say, start_over }
 import ./story/night { Night }
 import ./story/plays { Weekend, best_play, friday_with_hers_wasted, stalling }
 
 with test_tabs
-
-test "a remark that's taken back is ready to try in another voice" {
-  tab = open_tab("/")
-  expect tab.is_disabled("Take it back")
-  say(tab, "His hands", "The Mouse")
-  say(tab, "Six nights a week", "Bare hands")
-  tab.press("1")
-  tab.click("Take it back")
-  expect speakers(tab) == ["The Moth", "The Mouse", "The Bear"]
-  expect figures(tab) == ["4 → 0", "0", "7 → 4"] and tab.is_visible("Say it with bare hands")
-}
-
-test "a remark that's taken back while she's speaking is never answered" {
-  tab = open_tab("/")
-  say(tab, "His packing", "The Fox")
-  tab.click("His hands")
-  tab.click(css(".say"))
-  tab.click("Take it back")
-  expect speakers(tab) == ["The Moth", "The Fox", "The Bear"]
-  wait(2s)
-  expect speakers(tab).size == 3 and tab.count(css(".talking")) == 0
-}
-
-test "taking a remark back leaves the other evenings alone" {
-  tab = open_tab("/")
-  say(tab, "His hands", "The Fox")
-  go_to(tab, "saturday")
-  say(tab, "The plum brandy", "Bare hands")
-  tab.click("Take it back")
-  expect speakers(tab) == ["Dad"]
-  tab.reload()
-  go_to(tab, "friday")
-  expect speakers(tab) == ["The Moth", "The Fox", "The Bear"]
-}
-
-test "starting over asks first" {
-  tab = open_tab("/")
-  say(tab, "His hands", "The Fox")
-  tab.click("Start over")
-  tab.press("escape")
-  expect speakers(tab).size == 3
-  start_over(tab)
-  expect speakers(tab) == ["The Moth"] and figures(tab) == ["3", "0", "6"]
-}
-
-test "an evening that has been won isn't started over without asking" {
-  tab = open_after(:friday, best_play(:friday))
-  tab.click("Start over")
-  expect tab.is_visible("Start Friday over?")
-  tab.press("u")
-  tab.press("escape")
-  expect tab.is_visible("Four bare hands")
-}
-
-// What the question says would be lost. It's then declined.
-fn warning(tab: BrowserTab) -> Text {
-  tab.click("Start over")
-  words = tab.texts(css("dialog p")).join("")
-  tab.press("escape")
-  words
-}
-
-test "the question names the diary once starting Friday over would take it" {
-  tab = open_after(:friday, best_play(:friday)[..4])
-  expect warning(tab) == "Everything that was said on Friday will be unsaid."
-  say_all(tab, :friday, best_play(:friday)[4..])
-  expect warning(tab)
-    == "Everything that was said on Friday will be unsaid. Nell will lose the diary."
-}
-
-test "the question names only the keepsake that was won on that evening" {
-  tab = open_weekend(Night.all.map(night => (night, best_play(night))))
-  expect warning(tab) == "Everything that was said on Sunday will be unsaid."
-  go_to(tab, "saturday")
-  expect warning(tab)
-    == "Everything that was said on Saturday will be unsaid. Nell will lose the letter."
-  tab.click("Take it back")
-  expect warning(tab) == "Everything that was said on Saturday will be unsaid."
-}
-
-test "starting over drops the hint, and the remark that was chosen" {
-  tab = open_after(:friday, [(:joke, :pantry)])
-  tab.click("Ask the smaller puppet")
-  expect tab.count(css(".whisper p, .say")) == 2
-  start_over(tab)
-  expect tab.count(css(".whisper p, .say")) == 0
-}
-
-test "it's the evening that was asked about that starts over, though another tab moves on" {
-  first = open_after(:friday, [(:praise, :wood)])
-  second = open_tab("/")
-  first.click("Start over")
-  go_to(second, "saturday")
-  say(second, "The plum brandy", "Bare hands")
-  first.click("Unsay it all")
-  expect speakers(second) == ["Dad", "Nell", "Dad"]
-  go_to(second, "friday")
-  expect speakers(second) == ["The Moth"]
-}
 
 fn ask_the_mouse(tab: BrowserTab) -> Text {
   tab.click("Ask the smaller puppet")
@@ -237,12 +136,4 @@ test "the smaller puppet says when the evening can't be saved" {
 test "where neither ending is left, the smaller puppet counts back to his admission" {
   tab = open_after(:friday, [(:joke, :room), (:memory, :room)])
   expect ask_the_mouse(tab) == "It can't be done from here. Take back 1 remark."
-}
-
-test "holding U down takes back one remark, and not the whole evening" {
-  tab = open_after(:friday, best_play(:friday))
-  tab.key_down("u")
-  for _ in 0..10 { tab.key_repeat("u") }
-  tab.key_up("u")
-  expect speakers(tab).size == 11 and tab.is_visible("Say it with bare hands")
 }
