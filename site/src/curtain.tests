@@ -1,4 +1,4 @@
-import test_tabs { BrowserTab, css, open_tab }
+import test_tabs { css, open_tab }
 import ./helpers { figures, last_words, open_after, open_weekend, outcome, say, say_all, speakers }
 import ./remark { Move, Remark }
 import ./story/night { Night }

@@ -110,3 +110,16 @@ pub fn hint_shown(tab: BrowserTab) -> Text? {
 
 // The ending's headline and its verdict, once there is one.
 pub fn outcome(tab: BrowserTab) -> List<Text> { tab.texts(css("#ending, .verdict")) }
+
+// Chooses a remark and a voice, and reads what that would do.
+pub fn forecast_of(tab: BrowserTab, title: Str, voice: Str) -> Text {
+  tab.click(title)
+  tab.click(voice)
+  tab.texts(css(".forecast")).join("")
+}
+
+pub fn open_monday(weekend: Weekend) -> BrowserTab {
+  tab = open_weekend(weekend)
+  tab.click("Go on to Monday")
+  tab
+}

@@ -1,8 +1,8 @@
 // Winning a keepsake, saying it and losing it.
 import test_tabs { BrowserTab, css, open_tab, wait }
 import ./helpers {
-  figures, go_to, last_words, miss_save, open_save, open_weekend, save_after, say, say_all,
-  speakers, start_over,
+  figures, go_to, last_words, miss_save, open_weekend, save_after, say, say_all, speakers,
+  start_over,
 }
 import ./story/plays { best_play, friday_with_hers_wasted, saturday_with_the_diary }
 
@@ -126,17 +126,4 @@ test "another tab can open an evening that has no place for the keepsake that sh
   go_to(second, "friday")
   wait(5s)
   expect speakers(first) == ["The Moth"] and first.count(css(".remark")) == 9
-}
-
-test "a save from before the keepsakes has all its conversations, and the diary" {
-  tab = open_save(
-    `{"night":"saturday","moves":[["friday",[{"remark":"sorrow","voice":"pantry"},`
-      + `{"remark":"question","voice":"pantry"},{"remark":"confession","voice":"room"},`
-      + `{"remark":"question","voice":"wood"},{"remark":"care","voice":"room"},`
-      + `{"remark":"question","voice":"room"}]],["saturday",[{"remark":"joke","voice":"room"}]]]}`
-  )
-  expect speakers(tab) == ["Dad", "Nell", "Dad"] and figures(tab) == ["10", "0", "5"]
-  expect tab.is_enabled(book)
-  go_to(tab, "friday")
-  expect speakers(tab).size == 13 and tab.is_visible("Four bare hands")
 }

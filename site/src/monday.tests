@@ -1,8 +1,8 @@
-import test_tabs { BrowserTab, css, open_tab, wait }
-import ./helpers { figures, go_to, open_after, open_weekend, say, say_all, speakers }
+import test_tabs { BrowserTab, css, open_tab }
+import ./helpers { figures, go_to, open_after, open_monday, open_weekend, say, say_all, speakers }
 import ./story/plays {
-  Weekend, best_play, best_weekend, friday_with_hers_wasted, lost_after_friday, lost_saturday,
-  lost_sunday, saturday_with_the_diary, stalling, sunday_with_both,
+  best_play, best_weekend, friday_with_hers_wasted, lost_after_friday, lost_saturday, lost_sunday,
+  saturday_with_the_diary, stalling, sunday_with_both,
 }
 
 with test_tabs
@@ -27,12 +27,6 @@ test "an evening that's under way hasn't ended, and a lost one has" {
   expect ways(tab) == ["Go to Friday", "Go to Saturday"]
   tab.click("Go to Friday")
   expect speakers(tab).size == 11
-}
-
-fn open_monday(weekend: Weekend) -> BrowserTab {
-  tab = open_weekend(weekend)
-  tab.click("Go on to Monday")
-  tab
 }
 
 // Who is named over each admission, and how it's marked.
@@ -128,28 +122,6 @@ test "five of six doesn't earn the last passage" {
     (:sunday, sunday_with_both),
   ])
   expect_ending(tab, 9, "Dad", 0, 5)
-}
-
-// The widths include both sides of each point at which the layout changes.
-test "at any size of window, all four tabs are in view and nothing on Monday spills out" {
-  set_time_limit(2m)
-  tab = open_monday(best_weekend)
-  for width in [320, 360, 576, 577, 704, 705, 896, 897, 1280, 2560] {
-    for height in [320, 800] {
-      tab.resize(width, height)
-      expect tab.bounding_box(css(".reckoning")).height > 100.0
-      expect not tab.overflows_horizontally(css("html, .nights, .reckoning, .comfort, .farewell"))
-    }
-  }
-}
-
-test "on a phone, going on to Monday starts from its picture" {
-  tab = open_weekend(best_weekend)
-  tab.resize(360, 700)
-  tab.scroll_by(css("html"), 0, 600)
-  tab.click("Go on to Monday")
-  wait(1s)
-  expect tab.bounding_box(css(".street")).y > -1.0
 }
 
 test "Sunday's ending leaves adding up the weekend to Monday" {

@@ -14,11 +14,3 @@ test "who's who lists each figure beside its two counterparts" {
   tab.click("Back to the table")
   expect tab.count(css("dialog td")) == 0
 }
-
-test "all three of who's who's columns fit on a phone" {
-  tab = open_tab("/")
-  tab.resize(360, 740)
-  tab.click("Who's who")
-  cell = tab.bounding_box(css("td", text: "The Mouse"))
-  expect cell.x + cell.width < 345.0
-}

@@ -1,5 +1,5 @@
 import test_tabs { BrowserTab, css, open_tab }
-import ./helpers { figures, go_to, last_words, say }
+import ./helpers { figures, go_to, last_words, say, speakers }
 
 with test_tabs
 
@@ -38,4 +38,12 @@ test "he waves off Nell's own admission if it comes from deeper than he answers"
   expect reply_to(tab, "She picked the day", "The Fox")
     .starts_with("That's a nice bit of business.")
   expect tab.texts(css(".direction")) == ["waving it off"] and figures(tab) == ["9", "0", "2"]
+}
+
+test "he answers from further out as he grows comfortable, whichever voice she uses" {
+  tab = open_tab("/")
+  say(tab, "His hands", "The Mouse")
+  say(tab, "Nine days of rain", "The Fox")
+  expect speakers(tab) == ["The Moth", "The Mouse", "The Bear", "The Fox", "Dad"]
+  expect last_words(tab).starts_with("Three socks.")
 }

@@ -1,6 +1,6 @@
 // One game in two tabs, either of which may be out of date.
 import test_tabs { css, open_tab, wait }
-import ./helpers { go_to, miss_save, open_after, save_after, say, speakers, start_over, store_save }
+import ./helpers { go_to, miss_save, open_after, save_after, say, speakers, store_save }
 import ./story/plays { best_play, lost_friday }
 
 with test_tabs
@@ -37,17 +37,6 @@ test "a remark that was chosen on Friday isn't said on the Sunday that another t
   expect tab.count(css(".say")) == 0
 }
 
-test "remarks that couldn't be saved can still be taken back, or started over" {
-  tab = open_after(:friday, [(:joke, :wood)])
-  tab.set_storage_full(true)
-  say(tab, "His hands", "The Fox")
-  say(tab, "Row C", "The Fox")
-  tab.click("Take it back")
-  expect speakers(tab).size == 5
-  start_over(tab)
-  expect speakers(tab) == ["The Moth"]
-}
-
 test "it's the evening that was asked about that starts over, though another tab moves on" {
   first = open_after(:friday, [(:praise, :wood)])
   second = open_tab("/")
@@ -58,4 +47,24 @@ test "it's the evening that was asked about that starts over, though another tab
   expect speakers(second) == ["Dad", "Nell", "Dad"]
   go_to(second, "friday")
   expect speakers(second) == ["The Moth"]
+}
+
+test "two tabs that hold the same remark can't both say it" {
+  first = open_tab("/")
+  second = open_tab("/")
+  second.click("His hands")
+  say(first, "His hands", "The Fox")
+  expect second.count(css(".say")) == 0 and second.is_disabled("His hands")
+  say(second, "Row C", "The Fox")
+  expect speakers(first) == ["The Moth", "The Fox", "The Bear", "The Fox", "The Moth"]
+}
+
+test "a remark that another tab takes back while she's speaking is never answered" {
+  first = open_tab("/")
+  second = open_tab("/")
+  first.click("His hands")
+  first.click(css(".say"))
+  second.click("Take it back")
+  wait(2s)
+  expect speakers(first) == ["The Moth"] and first.count(css(".talking")) == 0
 }

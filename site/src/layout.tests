@@ -1,0 +1,94 @@
+// That the page fits its window. scrolling.tests has the toolbar and the hint staying in view.
+import test_tabs { css, open_tab, wait }
+import ./helpers { go_to, open_after, open_monday, open_weekend, say }
+import ./story/plays { best_play, best_weekend }
+
+with test_tabs
+
+test "on a phone it fits the screen, and goes back up to the stage when she speaks" {
+  tab = open_tab("/")
+  tab.resize(360, 700)
+  tab.click("Six nights a week")
+  expect not tab.overflows_horizontally(css("html"))
+  tab.scroll_by(css("html"), 0, 600)
+  expect tab.bounding_box(css(".stage")).y < -100.0
+  tab.click(css(".say"))
+  wait(1s)
+  expect tab.bounding_box(css(".stage")).y > -1.0
+  wait(4s)
+  expect tab.is_visible("He has gone up to bed") and tab.bounding_box(css(".stage")).y > -1.0
+}
+
+test "on a small laptop, the Say button is in view without scrolling" {
+  tab = open_tab("/")
+  tab.resize(1366, 650)
+  go_to(tab, "sunday")
+  tab.click("The corridor")
+  button = tab.bounding_box(css(".say"))
+  expect button.y + button.height < 650.0
+}
+
+test "on a small laptop, the keepsakes leave the hint and the toolbar in view" {
+  tab = open_weekend([(:friday, best_play(:friday)), (:sunday, [])])
+  tab.resize(1366, 650)
+  tab.click("Ask the smaller puppet")
+  (toolbar, desk) = (tab.bounding_box(css(".toolbar")), tab.bounding_box(css(".desk")))
+  expect toolbar.y + toolbar.height <= desk.y + desk.height
+}
+
+test "in a short, wide window, his answer can be read" {
+  tab = open_tab("/")
+  tab.resize(1280, 360)
+  say(tab, "His hands", "The Fox")
+  expect tab.bounding_box(css(".transcript")).height > 100.0
+}
+
+test "on the narrowest phone, the page doesn't scroll sideways" {
+  tab = open_tab("/")
+  tab.resize(320, 640)
+  expect not tab.overflows_horizontally(css("html"))
+}
+
+// The widths include both sides of each point at which the layout changes.
+test "at any size of window, the conversation has room and nothing spills out" {
+  set_time_limit(2m)
+  tab = open_after(:sunday, best_play(:sunday)[..7])
+  tab.click("Did they tell you?")
+  for width in [320, 360, 576, 577, 896, 897, 1280, 2560] {
+    for height in [320, 480, 800, 1400] {
+      tab.resize(width, height)
+      expect tab.bounding_box(css(".transcript")).height > 100.0
+      expect not tab.overflows_horizontally(css("html, .meters, .voices, .remarks, .transcript"))
+    }
+  }
+}
+
+// The widths include both sides of each point at which the layout changes.
+test "at any size of window, all four tabs are in view and nothing on Monday spills out" {
+  set_time_limit(2m)
+  tab = open_monday(best_weekend)
+  for width in [320, 360, 576, 577, 704, 705, 896, 897, 1280, 2560] {
+    for height in [320, 800] {
+      tab.resize(width, height)
+      expect tab.bounding_box(css(".reckoning")).height > 100.0
+      expect not tab.overflows_horizontally(css("html, .nights, .reckoning, .comfort, .farewell"))
+    }
+  }
+}
+
+test "on a phone, going on to Monday starts from its picture" {
+  tab = open_weekend(best_weekend)
+  tab.resize(360, 700)
+  tab.scroll_by(css("html"), 0, 600)
+  tab.click("Go on to Monday")
+  wait(1s)
+  expect tab.bounding_box(css(".street")).y > -1.0
+}
+
+test "all three of who's who's columns fit on a phone" {
+  tab = open_tab("/")
+  tab.resize(360, 740)
+  tab.click("Who's who")
+  cell = tab.bounding_box(css("td", text: "The Mouse"))
+  expect cell.x + cell.width < 345.0
+}
