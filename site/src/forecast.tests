@@ -1,6 +1,6 @@
 // What the page says a remark will do, before it is said.
-import test_tabs { css, open_tab }
-import ./helpers { forecast_of, open_after, say }
+import test_tabs { css, open_tab, wait }
+import ./helpers { figures, forecast_of, name_puppets, open_after, say, say_all, speakers }
 
 with test_tabs
 
@@ -44,4 +44,15 @@ test "the forecast warns that her admission would be wasted, even if he'd wave i
   expect forecast_of(tab, "She picked the day", "The Fox")
     == "He'll answer with bare hands, and wave it off as only a story. {waste_warning}"
   expect forecast_of(tab, "She picked the day", "Bare hands") == "He'll answer with bare hands."
+}
+
+test "a remark that she hasn't the nerve for says so, in the puppet's name, and can't be said" {
+  tab = open_tab("/")
+  name_puppets(tab, [("fox", "Rusty")])
+  say_all(tab, :friday, [(:care, :room), (:praise, :room)])
+  expect forecast_of(tab, "She left it out", "Rusty")
+    == "That takes 3 nerve through Rusty, and she has 2."
+  tab.press("s")
+  wait(5s)
+  expect speakers(tab).size == 5 and figures(tab) == ["10", "0", "2"]
 }

@@ -1,8 +1,8 @@
 // Winning a keepsake, saying it and losing it.
 import test_tabs { BrowserTab, css, open_tab, wait }
 import ./helpers {
-  figures, go_to, last_words, miss_save, open_weekend, save_after, say, say_all, speakers,
-  start_over,
+  figures, go_to, last_words, miss_save, open_save, open_weekend, save_after, say, say_all,
+  speakers, start_over, stored_save,
 }
 import ./story/plays { best_play, friday_with_hers_wasted, saturday_with_the_diary }
 
@@ -126,4 +126,36 @@ test "another tab can open an evening that has no place for the keepsake that sh
   go_to(second, "friday")
   wait(5s)
   expect speakers(first) == ["The Moth"] and first.count(css(".remark")) == 9
+}
+
+const save_with_a_lost_envelope = `{"night":"sunday","is_monday":false,`
+  + `"moves":[["saturday",[]],["sunday",[{"remark":"envelope","voice":"room"}]]]}`
+
+test "an envelope that was said outlasts the letter, and is saved, until it's taken back" {
+  set_time_limit(2m)
+  tab = open_tab("/")
+  go_to(tab, "saturday")
+  say_all(tab, :saturday, best_play(:saturday))
+  expect tab.is_visible("Four bare hands")
+  go_to(tab, "sunday")
+  say(tab, envelope, "Bare hands")
+  go_to(tab, "saturday")
+  tab.click("Start over")
+  expect tab.texts(css("dialog p"))
+    == ["Everything that was said on Saturday will be unsaid. Nell will lose the letter."]
+  tab.click("Unsay it all")
+
+  go_to(tab, "sunday")
+  expect speakers(tab).size == 3 and figures(tab) == ["5", "2", "4"]
+  expect missing(tab) == ["Win it on Friday", "Win it on Saturday"]
+  expect stored_save(tab) == save_with_a_lost_envelope
+  tab.click("Take it back")
+  expect figures(tab) == ["2", "0", "6"] and tab.count(css(".remark[aria-pressed=true]")) == 0
+  expect tab.is_disabled(envelope)
+}
+
+test "a browser that has only that save opens with the envelope said" {
+  tab = open_save(save_with_a_lost_envelope)
+  expect tab.count(css("[aria-selected=true] .sunday")) == 1
+  expect speakers(tab) == ["The Moth", "Nell", "The Bear"] and figures(tab) == ["5", "2", "4"]
 }

@@ -92,3 +92,13 @@ test "all three of who's who's columns fit on a phone" {
   cell = tab.bounding_box(css("td", text: "The Mouse"))
   expect cell.x + cell.width < 345.0
 }
+
+test "in a tall, narrow window, an evening reaches the bottom, and Monday doesn't stretch" {
+  tab = open_tab("/")
+  tab.resize(768, 2200)
+  toolbar = tab.bounding_box(css(".toolbar"))
+  expect 2180.0 <= toolbar.y + toolbar.height <= 2200.0
+  go_to(tab, "monday")
+  waiting = tab.bounding_box(css(".waiting"))
+  expect waiting.height < 300.0 and waiting.y + waiting.height < 1100.0
+}

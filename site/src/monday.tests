@@ -1,8 +1,10 @@
 import test_tabs { BrowserTab, css, open_tab }
-import ./helpers { figures, go_to, open_after, open_monday, open_weekend, say, say_all, speakers }
+import ./helpers {
+  figures, go_to, name_puppets, open_after, open_monday, open_weekend, say, say_all, speakers,
+}
 import ./story/plays {
-  best_play, best_weekend, friday_with_hers_wasted, lost_after_friday, lost_saturday, lost_sunday,
-  saturday_with_the_diary, stalling, sunday_with_both,
+  best_play, best_weekend, friday_with_hers_wasted, lost_after_friday, lost_friday, lost_saturday,
+  lost_sunday, saturday_with_the_diary, stalling, sunday_with_both,
 }
 
 with test_tabs
@@ -141,4 +143,21 @@ test "Sunday's ending leaves adding up the weekend to Monday" {
   tab.click("Go on to Monday")
   expect tab.texts(css(".tally"))
     == ["The end. Of the weekend's 6 admissions, 3 came without a puppet."]
+}
+
+test "the narration, the picture and both faces follow the puppet that says goodbye" {
+  for (friday, comfort, puppet, mood) in [
+    (lost_friday, "1", "Zoé", "wretched"),
+    (best_play(:friday), "4", "Bruno", "guarded"),
+  ] {
+    tab = open_monday(lost_after_friday(friday))
+    name_puppets(tab, [("bear", "Bruno"), ("moth", "Zoé")])
+    expect figures(tab) == [comfort] and tab.count(css(".street .mouth.{mood}")) == 2
+    expect tab.attribute(css(".street"), "aria-label")
+      == "The van has come, and Dad says goodbye through {puppet}."
+    expect tab.is_visible(
+      "It's raining. When there's nothing left to load, he holds up Bruno, and Bruno holds up Zoé."
+    ) == (puppet == "Zoé")
+    tab.close()
+  }
 }

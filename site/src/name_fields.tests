@@ -144,6 +144,21 @@ test "Enter gives a name that another tab has freed" {
   }
 }
 
+test "a name that two are waiting for goes to the earlier, and the other's is gone on closing" {
+  tab = open_whos_who()
+  for (animal, name) in [("bear", "Bo"), ("moth", "Bo"), ("mouse", "Bo"), ("bear", "Cy")] {
+    enter(tab, animal, name)
+  }
+
+  expect listed(tab) == ["The Fox", "Bo", "Cy", "The Moth"]
+  expect refusals(tab) == [
+    "That name belongs to someone or something else in Who's who. This puppet is still the Moth.",
+  ]
+  tab.press("escape")
+  tab.click("Who's who")
+  expect tab.value("Name the moth") == "" and refusals(tab).is_empty()
+}
+
 test "after Enter or leaving a field, each field has either its puppet's name or a refusal" {
   set_time_limit(2m)
   var rng = random.new(each(1, 2, 3))

@@ -47,3 +47,13 @@ test "he answers from further out as he grows comfortable, whichever voice she u
   expect speakers(tab) == ["The Moth", "The Mouse", "The Bear", "The Fox", "Dad"]
   expect last_words(tab).starts_with("Three socks.")
 }
+
+test "he waves off the same question in different words each time" {
+  tab = open_tab("/")
+  go_to(tab, "saturday")
+  for opening in ["That's a nice bit of business.", "Poor creature.", "Lovely voice work."] {
+    expect reply_to(tab, "Did it ever come?", "The Mouse").starts_with(opening)
+  }
+
+  expect figures(tab) == ["8", "0", "5"]
+}

@@ -1,5 +1,5 @@
 import test_tabs { BrowserTab, css, open_tab, wait }
-import ../helpers { go_to, say, speakers }
+import ../helpers { figures, go_to, say, say_all, speakers }
 import ../story/night { Night }
 
 with test_tabs
@@ -90,4 +90,13 @@ test "the workshop is packed up over the weekend" {
     go_to(tab, night.name)
     expect (tab.count(css(".marionette")), tab.count(css(".carton"))) == (marionettes, cartons)
   }
+}
+
+test "her face follows her nerve, and his follows his comfort" {
+  tab = open_tab("/")
+  say_all(tab, :friday, [(:care, :room), (:praise, :room)])
+  expect figures(tab) == ["10", "0", "2"] and tab.count(css(".nell .mouth.guarded")) == 1
+  say(tab, "Row C", "Bare hands")
+  expect figures(tab) == ["7", "3", "1"]
+  expect tab.count(css(".nell .mouth.wretched, .dad .mouth.easy")) == 2
 }
