@@ -1,11 +1,11 @@
 // Where the player chooses a remark and a voice, and says it.
 import icons { Icon }
 import ./game
+import ./keepsake { keepsake_for }
 import ./layer { outward }
 import ./naming
 import ./remark { Move, Tone }
 import ./stage/portrait { VoicePortrait }
-import ./story/night { won_on }
 import ./wording { manner, signed, voice_name }
 import ./words { Narration, Words }
 
@@ -85,8 +85,8 @@ view RemarkCard(move: Move) {
     <small class="tone">{tone_name(move.remark.tone)}</small>
     <span class="title">{@title}</span>
     <span class="effects" id="effects-{move.remark.name}">
-      if not @is_held and won_on(move.remark) is some(night) {
-        "Win it on {night.day}"
+      if not @is_held and keepsake_for(move.remark) is some(keepsake) {
+        "Win it on {keepsake.won_on.day}"
       } else {
         <Effect icon={icons.heart} name="comfort" change={move.warmth()}/>
         <Effect icon={icons.anchor} name="sunk in" change={move.weight()}/>

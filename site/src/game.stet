@@ -128,7 +128,10 @@ pub action start_over() {
   is_lost = @unanswered is none and seen.is_lost()
   is_worthless = is_lost and seen.talk(evening).admissions_that_count() == 0
   var detail = "Everything that was said on {evening.day} will be unsaid."
-  if seen.keepsake_at_stake() is some(keepsake) { detail.add(" Nell will lose {keepsake.room}.") }
+  if seen.keepsake_at_stake() is some(keepsake) {
+    detail.add(" Nell will lose {keepsake.thing.room}.")
+  }
+
   if is_worthless
       or await dialog.confirm("Start {evening.day} over?", detail, accept: "Unsay it all") {
     @saved.change(it => it.start_over(seen))

@@ -5,10 +5,10 @@ import ./story/night { Night }
 import ./story/plays { best_play, moves_of, stall, sunday_with_both, talk_after_trying }
 import ./talk { Ending }
 
-const nothing = Keepsakes {}
-const diary = Keepsakes { diary: true }
-const letter = Keepsakes { letter: true }
-const both = Keepsakes { diary: true, letter: true }
+const nothing = Keepsakes.of([])
+const diary = Keepsakes.of([:diary])
+const letter = Keepsakes.of([:letter])
+const both = Keepsakes.of([:diary, :letter])
 
 test "doing as the Mouse says gives every evening its best ending, in the fewest remarks" {
   set_time_limit(2m)
@@ -52,8 +52,8 @@ fn fewest_remarks(talk: Talk, held: Keepsakes, with_hers: Bool) -> Int? {
     var next = Set<(Standing, Bool)>()
     for (standing, had_hers) in reached {
       for move in every_move {
-        if move.remark == :book and not held.diary { continue }
-        if move.remark == :envelope and not held.letter { continue }
+        if move.remark == :book and not held.has(:diary) { continue }
+        if move.remark == :envelope and not held.has(:letter) { continue }
         var after = (standing.respond(move) else continue).after
         has_hers = had_hers or move == counted
         if after.admitted_in is :room and (has_hers or not with_hers) { return count }

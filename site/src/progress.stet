@@ -1,10 +1,9 @@
 // What's kept between visits: the day that's open, and the moves made in each evening.
 import json { Json }
-import ./cast { Figure }
 import ./day { Day }
-import ./keepsake { Keepsakes }
+import ./keepsake { Keepsake, Keepsakes, keepsake_for }
 import ./remark { Move, Remark }
-import ./story/night { Night, won_on }
+import ./story/night { Night }
 import ./talk { Talk, replaying_loses_nothing }
 
 // Other files can't write the fields, so a remark can be lost only by the methods below.
@@ -37,28 +36,31 @@ pub fn Progress.talk(self, night: Night) -> Talk {
 }
 
 // This isn't saved, so a keepsake lasts just as long as the admission that gave it.
+fn Progress.holds(self, keepsake: Keepsake) -> Bool {
+  @talk(keepsake.won_on).now.has_admitted_in(:room)
+}
+
 pub fn Progress.held(self) -> Keepsakes {
-  claim result.diary == @talk(:friday).he_said_it_himself()
-  claim result.letter == @talk(:saturday).he_said_it_himself()
+  // These two don't go by the table of keepsakes, so they would catch a slip in it.
+  spec friday = @talk(:friday).he_said_it_himself()
+  spec saturday = @talk(:saturday).he_said_it_himself()
+  claim result.has(:diary) == friday and result.allow(:book) == friday
+  claim result.has(:letter) == saturday and result.allow(:envelope) == saturday
   claim every remark: Remark {
     result.allow(remark)
-      == if won_on(remark) is some(night) { @talk(night).he_said_it_himself() } else { true }
+      == if keepsake_for(remark)?.won_on is some(night) {
+        @talk(night).he_said_it_himself()
+      } else {
+        true
+      }
   }
 
-  Keepsakes {
-    diary: @talk(:friday).now.has_admitted_in(:room),
-    letter: @talk(:saturday).now.has_admitted_in(:room),
-  }
+  Keepsakes.those(keepsake => @holds(keepsake))
 }
 
 // The keepsake that Nell would lose if the open evening were started over.
-pub fn Progress.keepsake_at_stake(self) -> Figure? {
-  held = @held()
-  match @night {
-    :friday if held.diary => :diary
-    :saturday if held.letter => :letter
-    else => none
-  }
+pub fn Progress.keepsake_at_stake(self) -> Keepsake? {
+  Keepsake.all.first_where(keepsake => keepsake.won_on == @night and @holds(keepsake))
 }
 
 // The evenings that have been neither won nor lost.
@@ -168,10 +170,10 @@ pub fn Progress.start_over(edit self, seen: Progress) {
 
   // She loses just the keepsake that the player was warned of.
   spec had = (old self).held()
-  spec lost = seen.keepsake_at_stake()
+  spec lost = seen.keepsake_at_stake()?.thing
   claim if is_as_seen {
-    (lost is :diary) == (had.diary and not @held().diary)
-      and (lost is :letter) == (had.letter and not @held().letter)
+    (lost is :diary) == (had.has(:diary) and not @held().has(:diary))
+      and (lost is :letter) == (had.has(:letter) and not @held().has(:letter))
   }
 
   if @has_talk_of(seen) { @moves[seen.night] = [] }

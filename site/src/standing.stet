@@ -1,5 +1,5 @@
 // Where the two of them stand, and how one remark changes that.
-import ./keepsake { Keepsakes }
+import ./keepsake { Keepsakes, no_keepsakes }
 import ./layer { Comfort, Layer, answering_layer, max_comfort }
 import ./remark { Move, Remark }
 
@@ -30,7 +30,7 @@ pub data Standing {
   turns_left: Turns,
   needs: Needs,
   // These are all that the evening has a place for, until `holding` leaves just those that she has.
-  keepsakes: Keepsakes = Keepsakes {},
+  keepsakes: Keepsakes = no_keepsakes,
   sunk_in: Weight = 0,
   // This is the shallowest layer in which he has made his admission.
   admitted_in: Layer? = none,

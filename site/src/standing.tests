@@ -2,7 +2,7 @@ import ./story/plays { stall }
 
 fn at(comfort: Comfort, sunk_in: Weight = 0, admitted_in: Layer? = none) -> Standing {
   needs = Needs { pantry: 2, wood: 4, room: 6 }
-  keepsakes = Keepsakes { diary: true, letter: true }
+  keepsakes = Keepsakes.of([:diary, :letter])
   Standing { comfort, nerve: 5, turns_left: 9, needs, keepsakes, sunk_in, admitted_in }
 }
 
@@ -121,8 +121,8 @@ test "a keepsake is muffled, and waved off from deeper than he answers, even the
 test "a keepsake can be said once, if she holds it and the evening has a place for it" {
   (book, envelope) =
     (Move { remark: :book, voice: :room }, Move { remark: :envelope, voice: :room })
-  now = at(5).holding(Keepsakes { diary: true })
+  now = at(5).holding(Keepsakes.of([:diary]))
   expect now.obstacle_to(book) is none and now.obstacle_to(envelope) == :no_keepsake
-  expect now.holding(Keepsakes { letter: true }).obstacle_to(envelope) == :no_keepsake
+  expect now.holding(Keepsakes.of([:letter])).obstacle_to(envelope) == :no_keepsake
   expect say(now, :book, :pantry).after.obstacle_to(book) == :already_said
 }

@@ -1,5 +1,5 @@
 // One evening's conversation, from its first remark to its ending.
-import ./keepsake { Keepsakes }
+import ./keepsake { Keepsakes, no_keepsakes }
 import ./layer { Comfort, Layer, answering_layer }
 import ./remark { Move }
 import ./standing { Exchange, Needs, Nerve, Standing, Turns, max_turns }
@@ -12,7 +12,7 @@ pub data Terms {
   needs: Needs,
   // The evening has a place for these. A talk doesn't know which of them she holds, so that losing
   // one can't change what has been said.
-  keepsakes: Keepsakes = Keepsakes {},
+  keepsakes: Keepsakes = no_keepsakes,
 }
 
 pub type Ending = both_admitted | he_admitted | walked_out | midnight

@@ -33,7 +33,7 @@ test "doing as the advice says gets his admission, and it rules out no voice tha
 
 test "whatever he'd answer, she's warned just when a puppet would make her admission" {
   needs = Needs { pantry: 1, wood: 2, room: 3 }
-  keepsakes = Keepsakes { diary: true, letter: true }
+  keepsakes = Keepsakes.of([:diary, :letter])
   for comfort in 1..=max_comfort {
     now = Standing { comfort, nerve: 5, turns_left: 5, needs, keepsakes }
     for remark in Remark.all {

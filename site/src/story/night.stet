@@ -18,13 +18,6 @@ pub table Night | day: Str {
 
 pub Night is Json
 
-// The evening whose admission gives her this remark, if it's a keepsake.
-pub table won_on(remark: Remark) -> Night? {
-  :book     => :friday
-  :envelope => :saturday
-  else      => none
-}
-
 pub fn Night.script(self) -> Script {
   match self {
     :friday => friday.evening

@@ -13,7 +13,7 @@ pub const evening = Script {
     nerve: 5,
     turns: 10,
     needs: Needs { pantry: 3, wood: 4, room: 6 },
-    keepsakes: Keepsakes { diary: true },
+    keepsakes: Keepsakes.of([:diary]),
   },
   prologue: "He has opened the plum brandy and is being charming, which is the best puppet he owns. "
     + "At eighteen, Nell waited all summer to hear from the college, heard nothing, "

@@ -13,7 +13,7 @@ pub const evening = Script {
     nerve: 6,
     turns: 11,
     needs: Needs { pantry: 2, wood: 4, room: 6 },
-    keepsakes: Keepsakes { diary: true, letter: true },
+    keepsakes: Keepsakes.of([:diary, :letter]),
   },
   prologue: "Everything is packed but Mum's picture. On the night that she died, Nell was seventeen, "
     + "and rang the theatre from the hospital during the interval. He finished the show. "
