@@ -1,13 +1,14 @@
 // A field for each puppet's name.
-import ./names { Puppet, Refusal, bare_hands, max_name_length }
+import ./names { Puppet, Refusal, bare_hands }
 import ./naming
+import ./spelling { max_name_length }
 
 table reason(refusal: Refusal) -> Text {
-  :stray_character => "A name has only letters, with spaces, hyphens or apostrophes between them."
-  :loose_end       => "A name begins and ends with a letter."
-  :too_long        => "A name has at most {max_name_length} characters."
-  :taken           => "That name belongs to someone or something else in Who's who."
-  :means_no_puppet => "“{bare_hands}” means speaking without a puppet."
+  :misspelled(:stray_character) => "A name has only letters, with spaces, hyphens or apostrophes between them."
+  :misspelled(:loose_end)       => "A name begins and ends with a letter."
+  :misspelled(:too_long)        => "A name has at most {max_name_length} characters."
+  :taken                        => "That name belongs to someone or something else in Who's who."
+  :means_no_puppet              => "“{bare_hands}” means speaking without a puppet."
 }
 
 pub view NameFields() {

@@ -4,14 +4,10 @@ import unicode
 import ./cast { Figure, counterpart, counterparts_are_one_to_one }
 import ./layer { Layer }
 import ./line { capitalized }
-
-pub const max_name_length = 12
+import ./spelling { Flaw, flaw_in, read_the_same }
 
 // The page shows this where a puppet's name would be, when there's no puppet.
 pub const bare_hands = "Bare hands"
-
-// A phone's keyboard may curl an apostrophe, and a pasted name may have a typesetter's hyphen.
-const joiners: List<Text> = [" ", "-", "\u{2010}", "\u{2011}", "'", "‘", "’"]
 
 pub table Puppet | figure: Figure | layer: Layer {
   fox            | :daughter      | :wood
@@ -34,63 +30,26 @@ fn puppet_playing(figure: Figure, layer: Layer) -> Puppet? {
   Puppet.all.first_where(puppet => puppet.plays(figure, layer))
 }
 
-pub type Refusal = stray_character | loose_end | too_long | taken | means_no_puppet
-
-// A letter, with any accents that it has. Unicode counts a few blanks as letters, and this doesn't.
-fn is_letter(character: Str) -> Bool {
-  var has_letter = false
-  for code in character.chars {
-    is_accent = has_letter and unicode.mark_category(code) is :nonspacing_mark | :spacing_mark
-    if unicode.is_default_ignorable(code) or not (unicode.is_letter(code) or is_accent) {
-      return false
-    }
-
-    has_letter = true
-  }
-
-  has_letter
-}
-
-fn flaw_in(name: Str) -> Refusal? {
-  characters = unicode.graphemes(name).list()
-  if not characters.all(it => is_letter(it) or joiners.has(it)) { return :stray_character }
-  if characters.is_empty() or not is_letter(characters[0]) { return :loose_end }
-  if not is_letter(characters[characters.size - 1]) { return :loose_end }
-  if characters.size > max_name_length { :too_long } else { none }
-}
-
-// All that tells one name from another: its letters and their accents, after any opening "the ".
-fn letters_of(name: Str) -> Text {
-  lower = name.lower_ascii()
-  var letters = Text(lower.strip_prefix("the ") else lower)
-  for joiner in joiners { letters = letters.replace(joiner, "") }
-  unicode.name_key(letters)
-}
-
-fn are_alike(a: Str, b: Str) -> Bool {
-  claim result or a != b
-
-  letters_of(a) == letters_of(b)
-}
+pub type Refusal = misspelled(Flaw) | taken | means_no_puppet
 
 // This has the other puppets' old names too, so that they can always go back to them.
 fn is_anothers_in_the_cast(name: Str, puppet: Puppet) -> Bool {
   Figure.all.any(figure => Layer.all.any(layer => {
-    not puppet.plays(figure, layer) and are_alike(name, counterpart(figure, layer))
+    not puppet.plays(figure, layer) and read_the_same(name, counterpart(figure, layer))
   }))
 }
 
 pub type Names { given: Map<Puppet, Text> = Map() }
   claim every _, name in @given { flaw_in(name) is none }
-  claim every _, name in @given { not are_alike(name, bare_hands) }
+  claim every _, name in @given { not read_the_same(name, bare_hands) }
   // No two puppets have names that read the same.
   claim every puppet, name in @given {
-    every other, others in @given { puppet == other or not are_alike(name, others) }
+    every other, others in @given { puppet == other or not read_the_same(name, others) }
   }
   // No puppet has a name that the cast has for someone else.
   claim every puppet, name in @given {
     Figure.all.all(figure => Layer.all.all(layer => {
-      puppet.plays(figure, layer) or not are_alike(name, counterpart(figure, layer))
+      puppet.plays(figure, layer) or not read_the_same(name, counterpart(figure, layer))
     }))
   }
 
@@ -143,9 +102,9 @@ pub fn Names.narrate(self, source: Str) -> Text {
 pub fn Names.refusal(self, puppet: Puppet, typed: Str) -> Refusal? {
   name = unicode.trim(typed)
   if name.is_empty() { return none }
-  if flaw_in(name) is some(flaw) { return flaw }
-  if are_alike(name, bare_hands) { return :means_no_puppet }
-  is_anothers = @given.any((other, others) => other != puppet and are_alike(name, others))
+  if flaw_in(name) is some(flaw) { return :misspelled(flaw) }
+  if read_the_same(name, bare_hands) { return :means_no_puppet }
+  is_anothers = @given.any((other, others) => other != puppet and read_the_same(name, others))
   if is_anothers or is_anothers_in_the_cast(name, puppet) { :taken } else { none }
 }
 
@@ -232,9 +191,9 @@ pub proof fn given_names_read_as_nothing_else(
   figure: Figure,
   layer: Layer,
 ) {
-  claim if names.given_to(puppet) is some(name) { not are_alike(name, bare_hands) }
+  claim if names.given_to(puppet) is some(name) { not read_the_same(name, bare_hands) }
   claim if names.given_to(puppet) is some(name) and not puppet.plays(figure, layer) {
-    not are_alike(name, names.called(figure, layer))
-      and not are_alike(name, counterpart(figure, layer))
+    not read_the_same(name, names.called(figure, layer))
+      and not read_the_same(name, counterpart(figure, layer))
   }
 }
