@@ -6,7 +6,7 @@ import ./names { bare_hands }
 
 pub type Shortcut = speak_as(Layer) | say | take_back | hint
 
-// The labels mark the puppets, for `Names.narrate`.
+// The labels mark the puppets, for `wording.narrate`.
 pub const commands: List<Command<Shortcut>> = [
   Command { id: :speak_as(:pantry), label: "[The Mouse]", keys: "1" },
   Command { id: :speak_as(:wood), label: "[The Fox]", keys: "2" },

@@ -26,17 +26,30 @@ pub fn capitalized(text: Str) -> Text {
   first.upper_ascii() + text[first.size..]
 }
 
-pub fn read_line(source: Str, layer: Layer) -> Line {
-  var pieces = List<Piece>(), rest = source
+// Splits text at its marks. Each stretch of words comes with what's in the brackets after it, and
+// the last stretch with none.
+pub fn split_at_marks(source: Str) -> List<(Str, Str?)> {
+  var stretches = List<(Str, Str?)>(), rest = source
   loop {
     (words, marked) = rest.cut('[')
-    if not words.is_empty() { pieces.push(Piece { text: words }) }
     (mark, after) = (marked else break).cut(']')
-    figure = Figure.from_name(mark) else panic("the script names someone who isn't in the cast")
+    stretches.push((words, mark))
+    rest = after else panic("a mark has no closing bracket")
+  }
+
+  stretches.push((rest, none))
+  stretches
+}
+
+pub fn read_line(source: Str, layer: Layer) -> Line {
+  var pieces = List<Piece>()
+  for (words, mark) in split_at_marks(source) {
+    if not words.is_empty() { pieces.push(Piece { text: words }) }
+    figure =
+      Figure.from_name(mark else break) else panic("the script names someone who isn't in the cast")
     name = counterpart(figure, layer)
     starts_sentence = pieces.is_empty() or ends_sentence(words)
     pieces.push(Piece { text: if starts_sentence { capitalized(name) } else { name }, figure })
-    rest = after else panic("a name in the script has no closing bracket")
   }
 
   Line { layer, pieces }

@@ -1,15 +1,7 @@
 // A field for each puppet's name.
 import ./names { Puppet, Refusal, bare_hands }
 import ./naming
-import ./spelling { max_name_length }
-
-table reason(refusal: Refusal) -> Text {
-  :misspelled(:stray_character) => "A name has only letters, with spaces, hyphens or apostrophes between them."
-  :misspelled(:loose_end)       => "A name begins and ends with a letter."
-  :misspelled(:too_long)        => "A name has at most {max_name_length} characters."
-  :taken                        => "That name belongs to someone or something else in Who's who."
-  :means_no_puppet              => "“{bare_hands}” means speaking without a puppet."
-}
+import ./wording
 
 pub view NameFields() {
   <div class="names" role="group" aria-label="The puppets' names">
@@ -37,9 +29,7 @@ view NameField(puppet: Puppet) {
       />
     </label>
     <p class="refusal" id="refusal-{puppet.name}" role="status">
-      if @refusal is some(why) {
-        "{reason(why)} This puppet is still {naming.current.called(puppet.figure, puppet.layer)}."
-      }
+      if @refusal is some(why) { {wording.name_refused(why, puppet, naming.current)} }
     </p>
   </div>
 }

@@ -3,7 +3,6 @@ import json { Json }
 import unicode
 import ./cast { Figure, counterpart, counterparts_are_one_to_one }
 import ./layer { Layer }
-import ./line { capitalized }
 import ./spelling { Flaw, flaw_in, read_the_same }
 
 // The page shows this where a puppet's name would be, when there's no puppet.
@@ -74,28 +73,6 @@ pub fn Names.has_named(self, figure: Figure, layer: Layer) -> Bool {
 // What this figure is called in this layer, in the middle of a sentence.
 pub fn Names.called(self, figure: Figure, layer: Layer) -> Text {
   @given_for(figure, layer) else counterpart(figure, layer)
-}
-
-// The same, standing by itself. A name that was given keeps the capitals that it was typed with.
-pub fn Names.heading(self, figure: Figure, layer: Layer) -> Text {
-  @given_for(figure, layer) else capitalized(counterpart(figure, layer))
-}
-
-// Outside the spoken lines, a puppet is marked as in "behind [a Bear]" or "the tiny [Mouse]". The
-// last word says which one it is, and its name, if it has one, replaces all that's in the brackets.
-pub fn Names.narrate(self, source: Str) -> Text {
-  var text = "", rest = source
-  loop {
-    (words, marked) = rest.cut('[')
-    text.add(words)
-    (mark, after) = (marked else break).cut(']')
-    puppet = Puppet.all.first_where(it => mark.lower_ascii().ends_with(it.name))
-      else panic("the narration marks someone who isn't a puppet")
-    text.add(@given_to(puppet) else mark)
-    rest = after else panic("a puppet in the narration has no closing bracket")
-  }
-
-  text
 }
 
 // Why the puppet can't have what's been typed for it, if it can't.

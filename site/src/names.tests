@@ -66,16 +66,6 @@ test "a name that two are waiting for goes to the earlier, and two puppets can't
   expect names.given_to(:mouse) == "Bo" and names.given_to(:bear) == "Cy"
 }
 
-test "in the narration, a name replaces just the words that are marked" {
-  source = "[The Bear] has [a Moth], and [the Fox]'s tiny [Mouse] has better mice."
-  var names = Names()
-  expect names.narrate(source) == "The Bear has a Moth, and the Fox's tiny Mouse has better mice."
-  expect names.rename(:bear, "old Moth")
-    and names.rename(:moth, "Zoé")
-    and names.rename(:mouse, "Hush")
-  expect names.narrate(source) == "old Moth has Zoé, and the Fox's tiny Hush has better mice."
-}
-
 fn names_in(save: Str) -> Names { json.decode<SavedNames>(save).allowed() }
 
 test "any names read back as they were saved" (attempts: List<(Puppet, Text)>) {

@@ -10,6 +10,7 @@ import ./name_fields { NameFields }
 import ./names { Names }
 import ./naming
 import ./standing { heartening }
+import ./wording { heading, narrate }
 import ./words { Narration }
 
 pub type Leaflet = how_to_play | whos_who
@@ -43,7 +44,7 @@ pub view Programme(leaflet: Leaflet, on.close) {
 view HowToPlay() {
   live commands = keys.commands.map(command => shortcuts.Command {
     ..command,
-    label: naming.current.narrate(command.label),
+    label: narrate(command.label, naming.current),
   })
 
   <h2 id="leaflet" tabindex="-1" autofocus>"How to play"</h2>
@@ -97,9 +98,9 @@ Part is fields.Fields
 
 fn parts(names: Names) -> List<Part> {
   Figure.all.map(figure => Part {
-    room: names.heading(figure, :room),
-    wood: names.heading(figure, :wood),
-    pantry: names.heading(figure, :pantry),
+    room: heading(figure, :room, names),
+    wood: heading(figure, :wood, names),
+    pantry: heading(figure, :pantry, names),
   })
 }
 

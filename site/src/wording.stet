@@ -1,8 +1,10 @@
 // How the page puts the rules' answers into words.
-import ./cast { Figure }
+import ./cast { Figure, counterpart }
 import ./layer { Layer, outward }
-import ./names { Names, bare_hands }
+import ./line { capitalized, split_at_marks }
+import ./names { Names, Puppet, Refusal, bare_hands }
 import ./remark { Move }
+import ./spelling { max_name_length }
 import ./standing { Exchange, Standing }
 
 // This finishes a sentence such as "He answers…".
@@ -10,8 +12,28 @@ pub fn manner(figure: Figure, layer: Layer, names: Names) -> Text {
   if layer == :room { "with bare hands" } else { "through {names.called(figure, layer)}" }
 }
 
+// A name that stands by itself. One that the player gave keeps the capitals that it was typed with.
+pub fn heading(figure: Figure, layer: Layer, names: Names) -> Text {
+  names.given_for(figure, layer) else capitalized(counterpart(figure, layer))
+}
+
 pub fn voice_name(figure: Figure, layer: Layer, names: Names) -> Text {
-  if layer == :room { bare_hands } else { names.heading(figure, layer) }
+  if layer == :room { bare_hands } else { heading(figure, layer, names) }
+}
+
+// Outside the spoken lines, a puppet is marked as in "behind [a Bear]" or "the tiny [Mouse]". The
+// last word says which one it is, and its name, if it has one, replaces all that's in the brackets.
+pub fn narrate(source: Str, names: Names) -> Text {
+  var text = ""
+  for (words, marked) in split_at_marks(source) {
+    text.add(words)
+    mark = marked else break
+    puppet = Puppet.all.first_where(it => mark.lower_ascii().ends_with(it.name))
+      else panic("the narration marks someone who isn't a puppet")
+    text.add(names.given_to(puppet) else mark)
+  }
+
+  text
 }
 
 // A change to a meter, such as "+2" or "−1".
@@ -75,4 +97,16 @@ pub fn direction(exchange: Exchange) -> Str? {
     :admitted => "admitting it, in the story"
     :walked_out => "leaving"
   }
+}
+
+table reason(refusal: Refusal) -> Text {
+  :misspelled(:stray_character) => "A name has only letters, with spaces, hyphens or apostrophes between them."
+  :misspelled(:loose_end)       => "A name begins and ends with a letter."
+  :misspelled(:too_long)        => "A name has at most {max_name_length} characters."
+  :taken                        => "That name belongs to someone or something else in Who's who."
+  :means_no_puppet              => "“{bare_hands}” means speaking without a puppet."
+}
+
+pub fn name_refused(why: Refusal, puppet: Puppet, names: Names) -> Text {
+  "{reason(why)} This puppet is still {names.called(puppet.figure, puppet.layer)}."
 }

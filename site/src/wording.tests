@@ -47,3 +47,13 @@ test "whatever he'd answer, she's warned just when a puppet would make her admis
     }
   }
 }
+
+test "in the narration, a name replaces just the words that are marked" {
+  source = "[The Bear] has [a Moth], and [the Fox]'s tiny [Mouse] has better mice."
+  var names = Names()
+  expect narrate(source, names) == "The Bear has a Moth, and the Fox's tiny Mouse has better mice."
+  expect names.rename(:bear, "old Moth")
+    and names.rename(:moth, "Zoé")
+    and names.rename(:mouse, "Hush")
+  expect narrate(source, names) == "old Moth has Zoé, and the Fox's tiny Hush has better mice."
+}

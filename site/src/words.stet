@@ -3,6 +3,7 @@ import ./cast { Figure }
 import ./layer { Layer }
 import ./line { Line }
 import ./naming
+import ./wording { heading, narrate }
 
 pub view Words(line: Line) {
   <span class="words" data-layer={line.layer.name}>
@@ -21,9 +22,9 @@ pub view Words(line: Line) {
 // Who says a line.
 pub view Name(figure: Figure, layer: Layer) {
   <span class.named={naming.current.has_named(figure, layer)}>
-    {naming.current.heading(figure, layer)}
+    {heading(figure, layer, naming.current)}
   </span>
 }
 
 // Words of the page's own, in which the puppets are marked.
-pub view Narration(source: Str) { {naming.current.narrate(source)} }
+pub view Narration(source: Str) { {narrate(source, naming.current)} }

@@ -9,7 +9,7 @@ pub const goodbye = Telling {
   pantry: "Once, after [move], there was no shelf left, and [father] went wherever moths go. It is not recorded that he looked back. Goodbye.",
 }
 
-// What happens before and after he says it. These two can mark a puppet, for `Names.narrate`.
+// What happens before and after he says it. These two can mark a puppet, for `wording.narrate`.
 pub data Parting { title: Text, before: Text, after: Text }
 
 pub table parting(layer: Layer) -> Parting {

@@ -4,6 +4,7 @@ import ../line { Telling }
 import ../names { Names, Puppet }
 import ../standing { Reply, Standing, Turns }
 import ../talk { Talk }
+import ../wording { narrate }
 import ./monday
 import ./plays { best_play, moves_of, talk_after_trying }
 
@@ -249,8 +250,8 @@ test "the rest of the narration marks each puppet that it speaks of, and no mark
   partings =
     Layer.all.flat_map(layer => [monday.parting(layer).before, monday.parting(layer).after])
   for text in endings + partings {
-    expect not text.is_blank() and not Names().narrate(text).has('[')
-    expect not names_a_character(names.narrate(text))
+    expect not text.is_blank() and not narrate(text, Names()).has('[')
+    expect not names_a_character(narrate(text, names))
   }
 }
 

@@ -13,7 +13,7 @@ pub data Script {
   greeting: Telling,
   admission: Telling,
   // What happens once he has said it with bare hands, and what follows if she has too. These two
-  // can mark a puppet, for `Names.narrate`.
+  // can mark a puppet, for `wording.narrate`.
   epilogue: Text,
   coda: Text,
 }
