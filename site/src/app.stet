@@ -5,17 +5,18 @@ import widgets/tabs
 import ./composer { Composer }
 import ./curtain { Curtain }
 import ./game
+import ./how_to_play { HowToPlay }
 import ./keys
 import ./meters { Meters }
 import ./monday { Farewell, Reckoning, Waiting }
 import ./music_box
 import ./night_tabs { NightTabs }
-import ./programme { Leaflet, Programme }
 import ./progress { Progress }
 import ./stage/stage { Stage }
 import ./stage/street { Street }
 import ./toolbar { Toolbar }
 import ./transcript { Transcript }
+import ./whos_who { WhosWho }
 
 // No handler starts an evening over unless the player has agreed, or that evening was lost anyway.
 claim before Progress.start_over(_, seen) { dialog.confirm returned true or seen.is_lost() }
@@ -24,6 +25,8 @@ claim before Progress.start_over(_, seen) { dialog.confirm returned true or seen
 claim before Progress.start_over(_, seen) {
   dialog.confirm returned true or seen.talk(seen.night).admissions_that_count() == 0
 }
+
+type Leaflet = how_to_play | whos_who
 
 view Page() {
   var leaflet: Leaflet? = none
@@ -57,9 +60,8 @@ view Page() {
         if game.day == :monday { <Monday/> } else { <Evening/> }
       </tabs.Panel>
     </main>
-    if @leaflet is some(leaflet) {
-      <Programme leaflet={leaflet} on.close={@leaflet = none}/>
-    }
+    if @leaflet is :how_to_play { <HowToPlay on.close={@leaflet = none}/> }
+    if @leaflet is :whos_who { <WhosWho on.close={@leaflet = none}/> }
     <dialog.ConfirmDialog/>
   </div>
 }
