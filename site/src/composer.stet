@@ -3,8 +3,8 @@ import icons { Icon }
 import ./game
 import ./keepsake { keepsake_for }
 import ./layer { outward }
-import ./naming
 import ./remark { Move, Tone }
+import ./saved_names
 import ./stage/portrait { VoicePortrait }
 import ./wording { manner, signed, voice_name }
 import ./words { Narration, Words }
@@ -23,13 +23,13 @@ pub view Composer() {
       for voice in outward {
         <button
           class="plain voice"
-          class.named={naming.current.has_named(:daughter, voice)}
+          class.named={saved_names.current.has_named(:daughter, voice)}
           data-layer={voice.name}
           aria-pressed={game.voice == voice}
           on.click={game.choose_voice(voice)}
         >
           <VoicePortrait voice={voice}/>
-          {voice_name(:daughter, voice, naming.current)}
+          {voice_name(:daughter, voice, saved_names.current)}
         </button>
       }
     </div>
@@ -115,15 +115,15 @@ view Rehearsal(move: Move) {
         class.wasteful={move.wastes_her_admission()}
         role="status"
       >
-        {wording.forecast(exchange, naming.current)}
+        {wording.forecast(exchange, saved_names.current)}
       </p>
     } else {
       <p class="forecast" role="status">
-        {wording.shortfall(move, game.shown.now, naming.current)}
+        {wording.shortfall(move, game.shown.now, saved_names.current)}
       </p>
     }
     <button class="primary say" disabled={game.forecast is none} on.click={game.say()}>
-      "Say it {manner(:daughter, move.voice, naming.current)}"
+      "Say it {manner(:daughter, move.voice, saved_names.current)}"
     </button>
   </div>
 }

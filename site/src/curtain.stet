@@ -1,7 +1,7 @@
 // How the evening ended. This takes the place of the remarks.
 import ./game
 import ./names { Names }
-import ./naming
+import ./saved_names
 import ./story/script { Script }
 import ./talk { Ending, Talk }
 import ./wording
@@ -62,7 +62,7 @@ pub view Curtain(ending: Ending) {
     for i, paragraph in paragraphs(game.shown, ending, game.night.script()) key i {
       <p class="epilogue"><Narration source={paragraph}/></p>
     }
-    <p class="verdict">{verdict(game.shown, naming.current)}</p>
+    <p class="verdict">{verdict(game.shown, saved_names.current)}</p>
     <div class="ways">
       if not @is_won {
         <button class="primary" on.click={game.start_over()}>"Try the evening again"</button>

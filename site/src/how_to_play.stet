@@ -2,8 +2,8 @@
 import widgets/shortcuts
 import ./keys
 import ./layer { Layer }
-import ./naming
 import ./programme { Programme }
+import ./saved_names
 import ./standing { heartening }
 import ./wording { narrate }
 import ./words { Narration }
@@ -11,7 +11,7 @@ import ./words { Narration }
 pub view HowToPlay(on.close) {
   live commands = keys.commands.map(command => shortcuts.Command {
     ..command,
-    label: narrate(command.label, naming.current),
+    label: narrate(command.label, saved_names.current),
   })
 
   <Programme title="How to play" on.close={on.close()}>

@@ -2,7 +2,7 @@
 import icons { Icon }
 import ./game
 import ./layer { Layer, max_comfort, outward }
-import ./naming
+import ./saved_names
 import ./standing { Needs, Standing, max_nerve }
 import ./wording { voice_name }
 
@@ -72,18 +72,18 @@ view Admission(now: Standing) {
       <li
         data-layer={layer.name}
         class.made={is_made}
-        class.named={naming.current.has_named(:father, layer)}
+        class.named={saved_names.current.has_named(:father, layer)}
         aria-current={if not is_made and now.next_layer() == layer { "step" } else { none }}
       >
         if is_made {
           <Icon name={icons.check} role="img" aria-label="Admitted"/>
         }
-        {voice_name(:father, layer, naming.current)}
+        {voice_name(:father, layer, saved_names.current)}
       </li>
     }
   </ol>
   if not now.is_over() {
-    <p class="advice">{wording.advice(now, naming.current)}</p>
+    <p class="advice">{wording.advice(now, saved_names.current)}</p>
   }
 }
 
@@ -113,8 +113,8 @@ view Gauge(label: Str, icon: icons.Drawing, value: Int, next: Int, most: Int, zo
             ></span>
           }
           if zone.layer is some(layer) {
-            <small class.named={naming.current.has_named(:father, layer)}>
-              {voice_name(:father, layer, naming.current)}
+            <small class.named={saved_names.current.has_named(:father, layer)}>
+              {voice_name(:father, layer, saved_names.current)}
             </small>
           }
         </div>

@@ -1,4 +1,4 @@
-// The names that the player has given the puppets, and which names can be used.
+// Which puppet has been given which name, and the rule that no name stands for two things.
 import json { Json }
 import unicode
 import ./cast { Figure, counterpart, counterparts_are_one_to_one }
@@ -38,7 +38,7 @@ fn is_anothers_in_the_cast(name: Str, puppet: Puppet) -> Bool {
   }))
 }
 
-pub type Names { given: Map<Puppet, Text> = Map() }
+pub type Names { pub readonly given: Map<Puppet, Text> = Map() }
   claim every _, name in @given { flaw_in(name) is none }
   claim every _, name in @given { not read_the_same(name, bare_hands) }
   // No two puppets have names that read the same.
@@ -129,23 +129,6 @@ pub fn Names.rename_all(edit self, typed: Map<Puppet, Text>) -> Map<Puppet, Text
     ) else return waiting
     _ = @rename(puppet, waiting.swap_remove(puppet) else panic("it was just found"))
   }
-}
-
-// What a save holds. It may be from before a rule was made, or have been written by hand.
-pub type SavedNames { given: Map<Puppet, Text> = Map() }
-
-pub SavedNames is Json
-
-pub fn Names.to_save(self) -> SavedNames { SavedNames { given: @given } }
-
-// Each saved name is taken as if it had been typed, so one that's refused costs only itself.
-pub fn SavedNames.allowed(self) -> Names {
-  var names = Names()
-  for puppet in Puppet.all {
-    if @given.get(puppet) is some(name) { _ = names.rename(puppet, name) }
-  }
-
-  names
 }
 
 // Whatever the puppets have been named, a name never stands for two things.

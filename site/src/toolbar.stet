@@ -3,13 +3,13 @@ import browser
 import icons { Icon }
 import ./game
 import ./hint { Hint }
-import ./naming
 import ./remark { Move }
+import ./saved_names
 import ./stage/portrait { VoicePortrait }
 import ./wording { manner }
 
 fn suggestion(move: Move) -> Text {
-  "Psst. Try “{game.night.beat(move.remark).title}” {manner(:daughter, move.voice, naming.current)}."
+  "Psst. Try “{game.night.beat(move.remark).title}” {manner(:daughter, move.voice, saved_names.current)}."
 }
 
 fn remarks(count: Int) -> Text { count.with_noun("remark", "remarks") }

@@ -3,8 +3,8 @@ import fields
 import extra/data_table
 import ./cast { Figure }
 import ./names { Names, Puppet }
-import ./naming
 import ./programme { Programme }
+import ./saved_names
 import ./wording { heading }
 
 pub view WhosWho(on.close) {
@@ -15,7 +15,7 @@ pub view WhosWho(on.close) {
   // The names are taken on Enter, on leaving a field and on closing. A field's own events can't
   // tell all three: it hears no change on Enter unless it was edited, though its name may have
   // become free, and if it's closed while it has the focus, it never hears that it was left.
-  fn take_drafts() { @drafts = naming.give(@drafts) }
+  fn take_drafts() { @drafts = saved_names.give(@drafts) }
 
   <Programme
     title="Who's who"
@@ -31,7 +31,7 @@ pub view WhosWho(on.close) {
       for puppet in Puppet.all {
         <NameField
           puppet={puppet}
-          typed={@drafts.get(puppet) else naming.current.given_to(puppet) else ""}
+          typed={@drafts.get(puppet) else saved_names.current.given_to(puppet) else ""}
           on.draft={@drafts[puppet] = value}
           on.finish={take_drafts()}
         />
@@ -46,7 +46,7 @@ pub view WhosWho(on.close) {
 
 view NameField(puppet: Puppet, typed: Str, on.draft: Text, on.finish) {
   // This follows the typing, so that the reason is seen even if the next press closes Who's who.
-  live refusal = naming.current.refusal(puppet, typed)
+  live refusal = saved_names.current.refusal(puppet, typed)
 
   <div data-layer={puppet.layer.name}>
     <label>
@@ -64,7 +64,7 @@ view NameField(puppet: Puppet, typed: Str, on.draft: Text, on.finish) {
       />
     </label>
     <p class="refusal" id="refusal-{puppet.name}" role="status">
-      if @refusal is some(why) { {wording.name_refused(why, puppet, naming.current)} }
+      if @refusal is some(why) { {wording.name_refused(why, puppet, saved_names.current)} }
     </p>
   </div>
 }
@@ -86,7 +86,8 @@ view Counterparts() {
     data_table.column("wood", "In the wood", sortable: false, cell_class: "wrap"),
     data_table.column("pantry", "In the pantry", sortable: false, cell_class: "wrap"),
   ]
-  live table = data_table.table(parts(naming.current), part => part.room, @columns, is_paged: false)
+  live table =
+    data_table.table(parts(saved_names.current), part => part.room, @columns, is_paged: false)
 
   <data_table.Table table={@table} label="Counterparts" cards={false}/>
 }

@@ -2,7 +2,7 @@
 import ./cast { Figure }
 import ./layer { Layer }
 import ./line { Line }
-import ./naming
+import ./saved_names
 import ./wording { heading, narrate }
 
 pub view Words(line: Line) {
@@ -10,7 +10,7 @@ pub view Words(line: Line) {
     for i, piece in line.pieces key i {
       if piece.figure is some(figure) and line.layer != :room {
         <span class="counterpart" data-real={figure.room}>
-          {naming.current.given_for(figure, line.layer) else piece.text}
+          {saved_names.current.given_for(figure, line.layer) else piece.text}
         </span>
       } else {
         {piece.text}
@@ -21,10 +21,10 @@ pub view Words(line: Line) {
 
 // Who says a line.
 pub view Name(figure: Figure, layer: Layer) {
-  <span class.named={naming.current.has_named(figure, layer)}>
-    {heading(figure, layer, naming.current)}
+  <span class.named={saved_names.current.has_named(figure, layer)}>
+    {heading(figure, layer, saved_names.current)}
   </span>
 }
 
 // Words of the page's own, in which the puppets are marked.
-pub view Narration(source: Str) { {narrate(source, naming.current)} }
+pub view Narration(source: Str) { {narrate(source, saved_names.current)} }

@@ -1,7 +1,7 @@
 // The picture. Its camera moves in to the layer of whoever is being watched.
 import ../game
 import ../layer { Layer, answering_layer }
-import ../naming
+import ../saved_names
 import ../standing { Standing }
 import ../wording { manner }
 import ./people { Mood }
@@ -44,7 +44,7 @@ pub view Stage() {
     class.alone={@now.comfort == 0 and game.speaker is none}
     viewBox="0 0 1200 560"
     role="img"
-    aria-label="Nell speaks {manner(:daughter, @her_layer, naming.current)}, and Dad {manner(:father, @his_layer, naming.current)}."
+    aria-label="Nell speaks {manner(:daughter, @her_layer, saved_names.current)}, and Dad {manner(:father, @his_layer, saved_names.current)}."
   >
     <g class="camera" data-layer={@camera.name}>
       <scenery.Room turns_left={@now.turns_left} is_lit={@now.has_admitted_in(:room)}/>

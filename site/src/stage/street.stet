@@ -1,6 +1,6 @@
 // Monday's picture: the street outside the workshop, seen over its front wall.
 import ../layer { Layer }
-import ../naming
+import ../saved_names
 import ../wording { manner }
 import ./people { Mood }
 import ./props { Carton }
@@ -40,7 +40,7 @@ pub view Street(goodbye: Layer?) {
 
 fn description(goodbye: Layer?) -> Text {
   layer = goodbye else return "The street is empty at dawn, and the boxes wait on the wall."
-  "The van has come, and Dad says goodbye {manner(:father, layer, naming.current)}."
+  "The van has come, and Dad says goodbye {manner(:father, layer, saved_names.current)}."
 }
 
 table mood_at_parting(layer: Layer) -> Mood {
