@@ -89,9 +89,17 @@ pub fn name_puppets(tab: BrowserTab, names: [(Str, Str)]) {
   tab.click("Back to the table")
 }
 
-pub const right_to_left_names: List<(Str, Str)> = [
-  ("fox", "שועל"), ("mouse", "فأر"), ("bear", "דובי"), ("moth", "עש קטן"),
-]
+// Who's who has to be open.
+pub fn enter_name(tab: BrowserTab, animal: Str, name: Str) {
+  tab.type("Name the {animal}", name)
+  tab.press("enter")
+}
+
+// What Who's who calls the fox, the mouse, the bear and the moth.
+pub fn names_listed(tab: BrowserTab) -> List<Text> {
+  cells = tab.texts(css("dialog td"))
+  cells[1..3] + cells[4..6]
+}
 
 pub fn speakers(tab: BrowserTab) -> List<Text> { tab.texts(css(".speech .speaker")) }
 
@@ -122,4 +130,21 @@ pub fn open_monday(weekend: Weekend) -> BrowserTab {
   tab = open_weekend(weekend)
   tab.click("Go on to Monday")
   tab
+}
+
+// Each day as it ended, and each evening with its last remark taken back and ready to say again.
+pub fn screens_of(tab: BrowserTab, shown: fn() -> Text) -> List<Text> {
+  go_to(tab, "monday")
+  expect tab.count(css(".goodbye")) == 1
+  var screens: List<Text> = [shown()]
+  for night in reverse Night.all {
+    go_to(tab, night.name)
+    screens.push(shown())
+    tab.click("Take it back")
+    screens.push(shown())
+    tab.click(css(".say"))
+    wait(4s)
+  }
+
+  screens
 }

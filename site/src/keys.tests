@@ -1,5 +1,7 @@
 import test_tabs { BrowserTab, css, open_tab, wait }
-import ./helpers { go_to, hint_shown, open_after, save_after, speakers, store_save, stored_save }
+import ./helpers {
+  go_to, hint_shown, open_after, save_after, say, speakers, store_save, stored_save,
+}
 import ./story/plays { Weekend, best_play, stalling }
 
 with test_tabs
@@ -93,4 +95,20 @@ test "the keys for playing do nothing on Monday" {
 
   go_to(tab, "friday")
   expect speakers(tab).size == 3 and tab.texts(css(".voice[aria-pressed=true]")) == ["The Fox"]
+}
+
+test "typing a name never plays the game, though its letters are shortcuts" {
+  tab = open_tab("/")
+  say(tab, "Row C", "The Fox")
+  tab.click("His hands")
+  tab.click("Who's who")
+  tab.focus("Name the mouse")
+  for key in ["1", "backspace", "shift+h", "u", "s", "h", "enter", "escape"] { tab.press(key) }
+  wait(5s)
+  expect speakers(tab) == ["The Moth", "The Fox", "The Moth"]
+  expect hint_shown(tab) is none and tab.is_visible("Say it through the Fox")
+  expect tab.texts(css(".remark[aria-pressed=true] .title")) == ["His hands"]
+  tab.click("Take it back")
+  tab.click("Ask the smaller puppet")
+  expect hint_shown(tab) == "Psst. Try “She stopped writing” through Hush."
 }

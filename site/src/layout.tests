@@ -1,7 +1,8 @@
 // That the page fits its window. scrolling.tests has the toolbar and the hint staying in view.
-import test_tabs { css, open_tab, wait }
-import ./helpers { go_to, open_after, open_monday, open_weekend, say }
-import ./story/plays { best_play, best_weekend }
+import test_tabs { BrowserTab, css, open_tab, wait }
+import ./helpers { go_to, name_puppets, open_after, open_monday, open_weekend, say }
+import ./story/night { Night }
+import ./story/plays { best_play, best_weekend, varied_weekends }
 
 with test_tabs
 
@@ -101,4 +102,44 @@ test "in a tall, narrow window, an evening reaches the bottom, and Monday doesn'
   go_to(tab, "monday")
   waiting = tab.bounding_box(css(".waiting"))
   expect waiting.height < 300.0 and waiting.y + waiting.height < 1100.0
+}
+
+const ordinary_long_names = ["Wilhelmina-M", "Mademoiselle", "Maximilianus", "Bartholomews"]
+const widest_names = ["WWWWWWWWWWWW", "WWWWWWWWWWWM", "WWWWWWWWWWWÆ", "MWWWWWWWWWWW"]
+
+// None of these is cut off or spills out, at each side of each point at which the layout changes.
+fn expect_to_fit(tab: BrowserTab, holders: Str) {
+  for width in [320, 352, 353, 416, 417, 448, 449, 576, 577, 897, 1280] {
+    tab.resize(width, 700)
+    expect not tab.overflows_horizontally(css("html, {holders}"))
+  }
+}
+
+test "the longest names fit on every day and in both leaflets, from 320 pixels up" {
+  set_time_limit(2m)
+  names = each(ordinary_long_names, widest_names)
+  tab = open_weekend(varied_weekends[2])
+  name_puppets(tab, [
+    ("fox", names[0]),
+    ("mouse", names[1]),
+    ("bear", names[2]),
+    ("moth", names[3]),
+  ])
+  go_to(tab, "monday")
+  expect tab.texts(css(".goodbye .speaker")) == [names[3]]
+  expect_to_fit(tab, ".reckoning, .quote, .cue, .comfort, .zones, .zone small, .farewell")
+
+  for night in Night.all {
+    go_to(tab, night.name)
+    expect_to_fit(tab, ".transcript, .speech, .steps li, .curtain")
+    tab.click("Take it back")
+    tab.click(names[0])
+    expect_to_fit(tab, ".meters, .zones, .zone small, .voices, .voice, .rehearsal, .say")
+  }
+
+  for (leaflet, holders) in [("Who's who", "input, td, td *"), ("How to play", ".rules, .keys")] {
+    tab.click(leaflet)
+    expect_to_fit(tab, "dialog, {holders}")
+    tab.press("escape")
+  }
 }

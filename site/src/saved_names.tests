@@ -1,5 +1,10 @@
 import json
-import ./helpers { names_save }
+import test_tabs { BrowserTab, css, open_tab }
+import ./helpers {
+  enter_name, figures, go_to, name_puppets, names_listed, names_save, open_after, open_save,
+  speakers, store_names, stored_save,
+}
+import ./story/plays { best_play }
 
 fn names_in(save: Str) -> Names { json.decode<SavedNames>(save).allowed() }
 
@@ -45,4 +50,60 @@ test "in any save, a name stays just if it's allowed and no earlier puppet has i
       expect names.given_to(puppet) is none
     }
   }
+}
+
+test "the puppets can be named when nothing can be saved" with test_tabs {
+  tab = open_tab("/")
+  tab.set_storage_full(true)
+  name_puppets(tab, [("fox", "Rusty"), ("bear", "Bruno")])
+  tab.click("Who's who")
+  expect names_listed(tab) == ["Rusty", "The Mouse", "Bruno", "The Moth"]
+}
+
+// Opens Who's who in a save that has these names, and the first four remarks of Friday's best play.
+fn open_with_saved(names: [(Str, Str)]) -> BrowserTab {
+  tab = open_after(:friday, best_play(:friday)[..4])
+  store_names(tab, names_save(names))
+  tab.reload()
+  expect tab.count(css(".speech.daughter")) == 4 and figures(tab) == ["4", "3", "5"]
+  tab.click("Who's who")
+  tab
+}
+
+test "a saved name that would be refused gives way to the old one, and the others stay"
+    with test_tabs {
+  tab = open_with_saved([("fox", "Rusty"), ("mouse", "dad"), ("bear", "R2D2")])
+  expect names_listed(tab) == ["Rusty", "The Mouse", "The Bear", "The Moth"]
+}
+
+test "of two saved names that read the same the first stays, and Bare hands never does"
+    with test_tabs {
+  tab = open_with_saved([
+    ("moth", "Bare hands"), ("bear", "jo jo"), ("mouse", "Hush"), ("fox", "Jo-Jo"),
+  ])
+  expect names_listed(tab) == ["Jo-Jo", "Hush", "The Bear", "The Moth"]
+
+  // The name that gave way doesn't come back by itself.
+  enter_name(tab, "fox", "Rusty")
+  expect names_listed(tab) == ["Rusty", "Hush", "The Bear", "The Moth"]
+}
+
+test "a save from before the names loads whole, and naming a puppet doesn't touch it"
+    with test_tabs {
+  save = `{"night":"saturday","is_monday":false,"moves":[["friday",[{"remark":"praise","voice":"wood"}]],`
+    + `["saturday",[{"remark":"book","voice":"pantry"}]]]}`
+  tab = open_save(save)
+  expect speakers(tab) == ["Dad", "The Mouse", "Dad"]
+  name_puppets(tab, [("bear", "Bruno")])
+  expect stored_save(tab) == save
+  go_to(tab, "friday")
+  expect speakers(tab) == ["The Moth", "The Fox", "Bruno"]
+}
+
+test "names that can't be read cost no conversation" with test_tabs {
+  tab = open_after(:friday, [(:praise, :wood)])
+  names = each(`{"given": [["fox", "[mother]"]]}`, `{"given": [["fox", "Rus`)
+  store_names(tab, names)
+  tab.reload()
+  expect speakers(tab) == ["The Moth", "The Fox", "The Bear"]
 }

@@ -1,7 +1,6 @@
 import random
 import test_tabs { BrowserTab, css, open_tab }
-import ./helpers { figures, name_puppets, names_save, open_after, store_names }
-import ./story/plays { best_play }
+import ./helpers { enter_name, name_puppets, names_listed, speakers, store_names }
 
 with test_tabs
 
@@ -24,17 +23,6 @@ fn open_whos_who() -> BrowserTab {
   tab
 }
 
-fn enter(tab: BrowserTab, animal: Str, name: Str) {
-  tab.type("Name the {animal}", name)
-  tab.press("enter")
-}
-
-// What the table calls the fox, the mouse, the bear and the moth.
-fn listed(tab: BrowserTab) -> List<Text> {
-  cells = tab.texts(css("dialog td"))
-  cells[1..3] + cells[4..6]
-}
-
 fn refusals(tab: BrowserTab) -> List<Text> { tab.texts(css(".refusal:not(:empty)")) }
 
 test "each field names its own puppet, and an empty one gives the old name back" {
@@ -42,18 +30,18 @@ test "each field names its own puppet, and an empty one gives the old name back"
   for (animal, name) in [
     ("fox", "rusty"), ("mouse", "Hush"), ("bear", "  Old Bruno "), ("moth", "Zoé"),
   ] {
-    enter(tab, animal, name)
+    enter_name(tab, animal, name)
   }
 
-  expect listed(tab) == ["rusty", "Hush", "Old Bruno", "Zoé"] and refusals(tab).is_empty()
+  expect names_listed(tab) == ["rusty", "Hush", "Old Bruno", "Zoé"] and refusals(tab).is_empty()
   expect tab.value("Name the bear") == "Old Bruno"
-  enter(tab, "mouse", "")
-  expect listed(tab) == ["rusty", "The Mouse", "Old Bruno", "Zoé"]
+  enter_name(tab, "mouse", "")
+  expect names_listed(tab) == ["rusty", "The Mouse", "Old Bruno", "Zoé"]
 }
 
 test "a name that's refused gets a reason, and no part of it is taken" {
   tab = open_whos_who()
-  enter(tab, "moth", "Zoé")
+  enter_name(tab, "moth", "Zoé")
   letters = "A name has only letters, with spaces, hyphens or apostrophes between them."
   for (name, why) in [
     ("Bartholomew's", "A name has at most 12 characters."),
@@ -62,18 +50,18 @@ test "a name that's refused gets a reason, and no part of it is taken" {
     ("Bo-", "A name begins and ends with a letter."),
     ("Dad", "That name belongs to someone or something else in Who's who."),
   ] {
-    enter(tab, "moth", name)
-    expect refusals(tab) == ["{why} This puppet is still Zoé."] and listed(tab)[3] == "Zoé"
+    enter_name(tab, "moth", name)
+    expect refusals(tab) == ["{why} This puppet is still Zoé."] and names_listed(tab)[3] == "Zoé"
     expect tab.value("Name the moth") == name
   }
 
-  enter(tab, "moth", "Bartholomews")
-  expect refusals(tab).is_empty() and listed(tab)[3] == "Bartholomews"
+  enter_name(tab, "moth", "Bartholomews")
+  expect refusals(tab).is_empty() and names_listed(tab)[3] == "Bartholomews"
 }
 
 test "a name that reads as something else is refused, and the reason is true" {
   tab = open_whos_who()
-  enter(tab, "fox", "O'Hare")
+  enter_name(tab, "fox", "O'Hare")
   in_the_table = "That name belongs to someone or something else in Who's who."
   no_puppet = "“Bare hands” means speaking without a puppet."
   for (name, why) in [
@@ -81,14 +69,14 @@ test "a name that reads as something else is refused, and the reason is true" {
     ("Bare hands", no_puppet), ("bare-hands", no_puppet), ("Fox", in_the_table),
     ("the  Fox", in_the_table), ("Heron", in_the_table),
   ] {
-    enter(tab, "bear", name)
+    enter_name(tab, "bear", name)
     expect refusals(tab) == ["{why} This puppet is still the Bear."]
-    expect listed(tab)[2] == "The Bear"
+    expect names_listed(tab)[2] == "The Bear"
   }
 
   for name in ["Bear", "Theo", "O'Haré"] {
-    enter(tab, "bear", name)
-    expect refusals(tab).is_empty() and listed(tab)[2] == name
+    enter_name(tab, "bear", name)
+    expect refusals(tab).is_empty() and names_listed(tab)[2] == name
   }
 }
 
@@ -96,15 +84,15 @@ test "a name is taken on leaving its field, or on closing Who's who from inside 
   tab = open_whos_who()
   tab.type("Name the fox", "Rusty")
   tab.type("Name the bear", "Bruno")
-  expect listed(tab) == ["Rusty", "The Mouse", "The Bear", "The Moth"]
+  expect names_listed(tab) == ["Rusty", "The Mouse", "The Bear", "The Moth"]
   tab.press("escape")
   tab.click("Who's who")
-  expect listed(tab) == ["Rusty", "The Mouse", "Bruno", "The Moth"]
+  expect names_listed(tab) == ["Rusty", "The Mouse", "Bruno", "The Moth"]
 }
 
 test "the reason shows before Enter is pressed, and a refused name is gone on the next visit" {
   tab = open_whos_who()
-  enter(tab, "fox", "Rusty")
+  enter_name(tab, "fox", "Rusty")
   tab.type("Name the fox", "Rusty 2")
   expect refusals(tab).size == 1
   tab.click("Back to the table")
@@ -115,21 +103,21 @@ test "the reason shows before Enter is pressed, and a refused name is gone on th
 test "two tabs that are typing at once keep each other's names, and can't both have the same one" {
   (first, second) = (open_whos_who(), open_whos_who())
   second.type("Name the bear", "Rusty")
-  enter(first, "fox", "Rusty")
+  enter_name(first, "fox", "Rusty")
   second.press("enter")
   expect refusals(second).size == 1 and second.value("Name the fox") == "Rusty"
-  enter(second, "bear", "Bruno")
+  enter_name(second, "bear", "Bruno")
   first.reload()
   first.click("Who's who")
-  expect listed(first) == ["Rusty", "The Mouse", "Bruno", "The Moth"]
+  expect names_listed(first) == ["Rusty", "The Mouse", "Bruno", "The Moth"]
 }
 
 // The Bear is Bruno, and that has just been refused for the Fox.
 fn open_with_bruno_refused() -> BrowserTab {
   tab = open_whos_who()
-  enter(tab, "bear", "Bruno")
-  enter(tab, "fox", "Bruno")
-  expect refusals(tab).size == 1 and listed(tab)[0] == "The Fox"
+  enter_name(tab, "bear", "Bruno")
+  enter_name(tab, "fox", "Bruno")
+  expect refusals(tab).size == 1 and names_listed(tab)[0] == "The Fox"
   tab
 }
 
@@ -140,30 +128,31 @@ test "a name that was refused is given once it's free, by Enter, leaving the fie
   tab.type("Name the bear", "Teddy")
   if way == "Back to the table" { tab.click(way) } else { tab.press(way) }
   if way == "escape" or way == "Back to the table" { tab.click("Who's who") }
-  expect listed(tab) == ["Bruno", "The Mouse", "Teddy", "The Moth"] and refusals(tab).is_empty()
+  expect names_listed(tab) == ["Bruno", "The Mouse", "Teddy", "The Moth"]
+    and refusals(tab).is_empty()
   tab.reload()
   tab.click("Who's who")
-  expect listed(tab) == ["Bruno", "The Mouse", "Teddy", "The Moth"]
+  expect names_listed(tab) == ["Bruno", "The Mouse", "Teddy", "The Moth"]
 }
 
 test "Enter gives a name that another tab has freed" {
   set_time_limit(2m)
   (first, second) = (open_with_bruno_refused(), open_whos_who())
-  enter(second, "bear", "Teddy")
+  enter_name(second, "bear", "Teddy")
   first.press(each("enter", "shift+enter"))
   expect first.is_focused("Name the fox")
   for tab in [first, second] {
-    expect listed(tab) == ["Bruno", "The Mouse", "Teddy", "The Moth"]
+    expect names_listed(tab) == ["Bruno", "The Mouse", "Teddy", "The Moth"]
   }
 }
 
 test "a name that two are waiting for goes to the earlier, and the other's is gone on closing" {
   tab = open_whos_who()
   for (animal, name) in [("bear", "Bo"), ("moth", "Bo"), ("mouse", "Bo"), ("bear", "Cy")] {
-    enter(tab, animal, name)
+    enter_name(tab, animal, name)
   }
 
-  expect listed(tab) == ["The Fox", "Bo", "Cy", "The Moth"]
+  expect names_listed(tab) == ["The Fox", "Bo", "Cy", "The Moth"]
   expect refusals(tab) == [
     "That name belongs to someone or something else in Who's who. This puppet is still the Moth.",
   ]
@@ -180,11 +169,15 @@ test "after Enter or leaving a field, each field has either its puppet's name or
   names = ["Ann", "Bo", "Cy", ""]  // With so few, a puppet is often waiting for another's.
   for _ in 0..25 {
     (animal, name) = (animals[rng.below(4)], names[rng.below(4)])
-    if rng.below(4) == 0 { enter(other, animal, name) } else { tab.type("Name the {animal}", name) }
+    if rng.below(4) == 0 {
+      enter_name(other, animal, name)
+    } else {
+      tab.type("Name the {animal}", name)
+    }
 
     if tab.count(css("input:focus")) == 0 { tab.focus("Name the fox") }
     tab.press(["enter", "tab"][rng.below(2)])
-    for i, called in listed(tab) {
+    for i, called in names_listed(tab) {
       typed = tab.value("Name the {animals[i]}")
       is_given = called == typed or (typed.is_empty() and called.starts_with("The "))
       expect is_given == (tab.count(css("#refusal-{animals[i]}:not(:empty)")) == 0)
@@ -195,40 +188,16 @@ test "after Enter or leaving a field, each field has either its puppet's name or
 test "a tab that missed a name neither loses it nor gives it out again" {
   tab = open_whos_who()
   store_names(tab, `{"given": [["fox", "Rusty"]]}`, is_heard: false)
-  enter(tab, "bear", "Rusty")
-  expect refusals(tab).size == 1 and listed(tab) == ["Rusty", "The Mouse", "The Bear", "The Moth"]
+  enter_name(tab, "bear", "Rusty")
+  expect refusals(tab).size == 1
+    and names_listed(tab) == ["Rusty", "The Mouse", "The Bear", "The Moth"]
 }
 
-test "the puppets can be named when nothing can be saved" {
+test "the greeting keeps its speaker when a name is refused" {
   tab = open_tab("/")
-  tab.set_storage_full(true)
-  name_puppets(tab, [("fox", "Rusty"), ("bear", "Bruno")])
-  tab.click("Who's who")
-  expect listed(tab) == ["Rusty", "The Mouse", "Bruno", "The Moth"]
-}
-
-// Opens Who's who in a save that has these names, and the first four remarks of Friday's best play.
-fn open_with_saved(names: [(Str, Str)]) -> BrowserTab {
-  tab = open_after(:friday, best_play(:friday)[..4])
-  store_names(tab, names_save(names))
-  tab.reload()
-  expect tab.count(css(".speech.daughter")) == 4 and figures(tab) == ["4", "3", "5"]
-  tab.click("Who's who")
-  tab
-}
-
-test "a saved name that would be refused gives way to the old one, and the others stay" {
-  tab = open_with_saved([("fox", "Rusty"), ("mouse", "dad"), ("bear", "R2D2")])
-  expect listed(tab) == ["Rusty", "The Mouse", "The Bear", "The Moth"]
-}
-
-test "of two saved names that read the same the first stays, and Bare hands never does" {
-  tab = open_with_saved([
-    ("moth", "Bare hands"), ("bear", "jo jo"), ("mouse", "Hush"), ("fox", "Jo-Jo"),
-  ])
-  expect listed(tab) == ["Jo-Jo", "Hush", "The Bear", "The Moth"]
-
-  // The name that gave way doesn't come back by itself.
-  enter(tab, "fox", "Rusty")
-  expect listed(tab) == ["Rusty", "Hush", "The Bear", "The Moth"]
+  name_puppets(tab, [("moth", "Zoé")])
+  for refused in ["Bartholomew's", "R2D2", "[mother]"] {
+    name_puppets(tab, [("moth", refused)])
+    expect speakers(tab) == ["Zoé"]
+  }
 }

@@ -91,3 +91,14 @@ pub const best_friday_and_saturday: Weekend = [
 pub fn lost_after_friday(friday: Play) -> Weekend {
   [(:friday, friday), (:saturday, lost_saturday), (:sunday, lost_sunday)]
 }
+
+// Between them these have each ending, each goodbye, and both keepsakes.
+pub const varied_weekends: List<Weekend> = [
+  best_weekend,
+  lost_after_friday(best_play(:friday)),
+  [
+    (:friday, friday_with_hers_wasted),
+    (:saturday, best_play(:saturday)[..4] + [(:wound, :room)]),
+    (:sunday, stalling(11)),
+  ],
+]

@@ -1,9 +1,14 @@
+// That a name keeps its place in a sentence, whichever way it's written.
 import test_tabs { BrowserTab, css, open_tab, wait }
-import ./helpers { go_to, name_puppets, open_weekend, right_to_left_names, start_over }
+import ./helpers { go_to, name_puppets, open_after, open_weekend, screens_of, start_over }
 import ./story/night { Night }
-import ./story/plays { best_friday_and_saturday }
+import ./story/plays { best_friday_and_saturday, varied_weekends }
 
 with test_tabs
+
+const right_to_left_names: List<(Str, Str)> = [
+  ("fox", "שועל"), ("mouse", "فأر"), ("bear", "דובי"), ("moth", "עש קטן"),
+]
 
 // The real names above these words, as they're read off the screen: down, and from left to right.
 fn real_names_as_drawn(tab: BrowserTab, words: Str) -> List<Text> {
@@ -56,5 +61,39 @@ test "whichever way the names are written, every remark has them in the order th
         expect_reading_order(tab, ".rehearsal .counterpart")
       }
     }
+  }
+}
+
+fn sentences(tab: BrowserTab) -> Text { tab.texts(css("p, dt, dd, li, button")).join("\n") }
+
+// The page's own sentences have the names as plain text. There a right-to-left name would change
+// places with a name or a number that came next, unless there was an English word between them.
+fn expect_a_word_after_each_name(screen: Str) {
+  var marked = Text(screen)
+  for (_, name) in right_to_left_names { marked = marked.replace(name, "@") }
+  expect marked.has('@')
+  for line in marked.lines() {
+    var follows_a_name = false
+    for byte in line.bytes {
+      expect not (follows_a_name and byte is '@' | '0'..='9')
+      follows_a_name = byte == '@' or (follows_a_name and byte is not 'a'..='z' | 'A'..='Z')
+    }
+  }
+}
+
+test "no sentence of the page's own lets a right-to-left name change places" {
+  set_time_limit(2m)
+  for weekend in varied_weekends {
+    tab = open_weekend(weekend)
+    name_puppets(tab, right_to_left_names)
+    expect_a_word_after_each_name(screens_of(tab, () => sentences(tab)).join("\n"))
+    tab.close()
+  }
+
+  tab = open_after(:friday, [])
+  expect_a_word_after_each_name(sentences(tab))
+  for button in ["Ask the smaller puppet", "How to play"] {
+    tab.click(button)
+    expect_a_word_after_each_name(sentences(tab))
   }
 }
