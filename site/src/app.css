@@ -36,9 +36,6 @@ h1 { margin: 0; font-size: 1.5rem; font-style: italic; font-weight: 500 }
   h1 { font-size: 1.35rem }
   .day { display: flex; flex-direction: column; gap: 0.6rem }
   .desk { overflow: visible }
-
-  /* A page that's shorter than the window can't scroll, so only this keeps the toolbar in one place. */
-  #desk { flex-grow: 1 }
 }
 
 @media (max-width: 36rem) {

@@ -12,6 +12,7 @@ import ./monday { Farewell, Reckoning, Waiting }
 import ./music_box
 import ./night_tabs { NightTabs }
 import ./progress { Progress }
+import ./scrolling { EveningDesk }
 import ./stage/stage { Stage }
 import ./stage/street { Street }
 import ./toolbar { Toolbar }
@@ -71,11 +72,11 @@ view Evening() {
     <Stage/>
     <Transcript key={game.night.name}/>
   </div>
-  <div class="desk" id="desk">
+  <EveningDesk class="desk">
     <Meters/>
     if game.shown.ending() is some(ending) { <Curtain ending={ending}/> } else { <Composer/> }
     <Toolbar/>
-  </div>
+  </EveningDesk>
 }
 
 view Monday() {

@@ -10,6 +10,7 @@ import ./morning { morning_after }
 import ./music_box
 import ./progress { Progress }
 import ./remark { Move, Remark }
+import ./scrolling
 import ./standing { Exchange }
 import ./story/night { Night }
 import ./talk { Talk }
@@ -100,11 +101,7 @@ pub fn ask_the_mouse() {
     choose_voice(suggested.voice)
   }
 
-  show_whisper()
-}
-
-fn show_whisper() {
-  if @whisper is not none { Window.scroll_into_view("whisper") }
+  scrolling.show_any_hint()
 }
 
 // The move that's taken back is left chosen, ready to try in another voice, unless it needs a
@@ -145,7 +142,7 @@ action perform(exchange: Exchange) {
   give_floor_to(:daughter, @night.her_line(exchange.move))
   await sleep(her_speaking_time)
   give_floor_to(:father, @night.his_line(exchange))
-  show_whisper()  // His answer pushes down a hint that was asked for while she spoke.
+  scrolling.show_any_hint()  // His answer pushes down a hint that was asked for while she spoke.
   await sleep(his_speaking_time)
   @speaker = none
 }

@@ -1,6 +1,6 @@
 // Where the toolbar and the hint are in the window.
 import test_tabs { BrowserTab, css, role, wait }
-import ./helpers { figures, hint_shown, miss_save, name_puppets, open_after, open_weekend }
+import ./helpers { figures, go_to, hint_shown, miss_save, name_puppets, open_after, open_weekend }
 import ./story/plays { best_friday_and_saturday, best_play, lost_saturday, sunday_with_both }
 
 with test_tabs
@@ -121,6 +121,12 @@ test "a button stays put when the page shrinks to fit the window, and has no way
   scroll_to_the_top(tab)
   expect_to_stay_put(tab, "Take it back")
   expect remarks_left(tab) == 4
+
+  // It had to be shifted to stay there, and a visit to Monday ends that.
+  expect tab.attribute(css(".toolbar"), "style") != "top: 0px;"
+  go_to(tab, "monday")
+  go_to(tab, "friday")
+  expect tab.attribute(css(".toolbar"), "style") == "top: 0px;"
 }
 
 test "taking a remark back by a key leaves a phone looking at the stage" {

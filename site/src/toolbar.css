@@ -1,6 +1,5 @@
-.toolbar { position: relative; display: flex; flex-wrap: wrap; justify-content: center; gap: 0 0.25rem }
+.toolbar { display: flex; flex-wrap: wrap; justify-content: center; gap: 0 0.25rem }
 
-/* The scroll margin brings the toolbar into view along with a hint. */
-.whisper { display: flex; align-items: center; justify-content: center; gap: 0.5rem; scroll-margin: 0.5rem 0 6rem }
+.whisper { display: flex; align-items: center; justify-content: center; gap: 0.5rem }
 .whisper:empty { position: absolute }
 .whisper p { margin: 0; color: var(--pantry); font: italic 1rem / 1.2 var(--font-heading) }

@@ -1,10 +1,10 @@
-// The buttons that step outside the conversation.
-import browser
+// The buttons that step outside the conversation, and the hint above them.
 import icons { Icon }
 import ./game
 import ./hint { Hint }
 import ./remark { Move }
 import ./saved_names
+import ./scrolling { HintBox, SteadyButton, SteadyRow }
 import ./stage/portrait { VoicePortrait }
 import ./wording { manner }
 
@@ -23,70 +23,28 @@ fn whispered(hint: Hint) -> Text {
   }
 }
 
-fn toolbar_top() -> F64 { document.element("#toolbar").get_bounding_client_rect().top }
-
 pub view Toolbar() {
   live is_fresh = game.spoken.is_empty()
+  live is_won = game.shown.now.has_admitted_in(:room)
 
-  // The pixels that scrolling couldn't make up for, when the page shrank to fit the window.
-  var offset = 0.0
-
-  // Each button changes the height of what's above it, which would slide it from under the finger,
-  // and might put "Say it" there. It's the desk that scrolls in a wide window, and else the page.
-  action stay_put() {
-    overlap if running
-
-    top = toolbar_top()
-    if top >= F64(Window.size().1) { return }  // It was pressed by a key, from out of sight.
-    @offset = 0.0
-    await next_draw()
-    if game.day == :monday { return }  // Another tab had opened it, and the toolbar has gone.
-    for scroller in ["#desk", "html"] {
-      document.element(scroller).scroll_by(0, toolbar_top() - top)
-    }
-
-    @offset = top - toolbar_top()
-  }
-
-  <div class="whisper" id="whisper" role="status">
+  <HintBox class="whisper" role="status">
     if game.whisper is some(hint) {
       <VoicePortrait voice={:pantry}/>
       <p>{whispered(hint)}</p>
     }
-  </div>
-  <div class="toolbar" id="toolbar" style.top="{@offset}px">
-    <button
-      class="ghost small"
-      disabled={game.shown.now.has_admitted_in(:room)}
-      on.click={
-        stay_put()
-        game.ask_the_mouse()
-      }
-    >
+  </HintBox>
+  <SteadyRow class="toolbar">
+    <SteadyButton class="ghost small" disabled={@is_won} on.click={game.ask_the_mouse()}>
       <Icon name={icons.rat}/>
       "Ask the smaller puppet"
-    </button>
-    <button
-      class="ghost small"
-      disabled={@is_fresh}
-      on.click={
-        stay_put()
-        game.take_back()
-      }
-    >
+    </SteadyButton>
+    <SteadyButton class="ghost small" disabled={@is_fresh} on.click={game.take_back()}>
       <Icon name={icons.undo_2}/>
       "Take it back"
-    </button>
-    <button
-      class="ghost small"
-      disabled={@is_fresh}
-      on.click={
-        stay_put()
-        game.start_over()
-      }
-    >
+    </SteadyButton>
+    <SteadyButton class="ghost small" disabled={@is_fresh} on.click={game.start_over()}>
       <Icon name={icons.rotate_ccw}/>
       "Start over"
-    </button>
-  </div>
+    </SteadyButton>
+  </SteadyRow>
 }
