@@ -1,10 +1,9 @@
 import test_tabs { css, open_tab }
 import ./helpers { figures, last_words, open_after, open_weekend, outcome, say, say_all, speakers }
-import ./remark { Move, Remark }
 import ./story/night { Night }
 import ./story/plays {
   best_play, friday_up_to_the_bear, friday_with_hers_unsaid, friday_with_hers_wasted, lost_saturday,
-  stall, stalling, talk_after_trying,
+  stalling,
 }
 
 with test_tabs
@@ -64,17 +63,6 @@ test "the ending doesn't deny a slip that he made with bare hands" {
     and last_words(tab).contains("I couldn't give you the letter")
   say_all(tab, :saturday, stalling(8))
   expect outcome(tab) == ["Midnight", "He never said it outright. Nell kept her own to herself."]
-}
-
-// Any of his answers may be a slip, so the verdict can only speak of his answer to the question.
-test "however an evening ends without his admission, the verdict says only that" (
-  night: Night,
-  moves: List<Move>,
-) {
-  var talk = talk_after_trying(night.script().terms, moves)
-  while talk.ending() is none { expect talk.say(stall) }
-  expect verdict(talk, Names()).starts_with("He never said it outright. Nell ")
-    == not talk.exchanges.any(exchange => exchange.reply == :admitted)
 }
 
 test "each evening ends in its own words, and only his last admission is said to count" {

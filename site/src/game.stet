@@ -15,6 +15,7 @@ import ./standing { Exchange }
 import ./story/night { Night }
 import ./talk { Talk }
 import ./tune { tune }
+import ./wording
 
 const her_speaking_time = 1.5s
 const his_speaking_time = 2s
@@ -124,13 +125,8 @@ pub action start_over() {
   evening = seen.night
   is_lost = @unanswered is none and seen.is_lost()
   is_worthless = is_lost and seen.talk(evening).admissions_that_count() == 0
-  var detail = "Everything that was said on {evening.day} will be unsaid."
-  if seen.keepsake_at_stake() is some(keepsake) {
-    detail.add(" Nell will lose {keepsake.thing.room}.")
-  }
-
-  if is_worthless
-      or await dialog.confirm("Start {evening.day} over?", detail, accept: "Unsay it all") {
+  question = wording.start_over_question(evening, seen.keepsake_at_stake())
+  if is_worthless or await dialog.confirm(question.title, question.detail, accept: question.yes) {
     @saved.change(it => it.start_over(seen))
     settle()
   }

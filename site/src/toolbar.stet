@@ -6,22 +6,7 @@ import ./remark { Move }
 import ./saved_names
 import ./scrolling { HintBox, SteadyButton, SteadyRow }
 import ./stage/portrait { VoicePortrait }
-import ./wording { manner }
-
-fn suggestion(move: Move) -> Text {
-  "Psst. Try “{game.night.beat(move.remark).title}” {manner(:daughter, move.voice, saved_names.current)}."
-}
-
-fn remarks(count: Int) -> Text { count.with_noun("remark", "remarks") }
-
-fn whispered(hint: Hint) -> Text {
-  match hint {
-    :say(move) => suggestion(move)
-    :make_do(move, count) =>
-      "{suggestion(move)} The best ending is out of reach unless you take back {remarks(count)}."
-    :take_back(count) => "It can't be done from here. Take back {remarks(count)}."
-  }
-}
+import ./wording
 
 pub view Toolbar() {
   live is_fresh = game.spoken.is_empty()
@@ -30,7 +15,7 @@ pub view Toolbar() {
   <HintBox class="whisper" role="status">
     if game.whisper is some(hint) {
       <VoicePortrait voice={:pantry}/>
-      <p>{whispered(hint)}</p>
+      <p>{wording.whisper(hint, game.night, saved_names.current)}</p>
     }
   </HintBox>
   <SteadyRow class="toolbar">

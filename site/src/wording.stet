@@ -1,11 +1,16 @@
 // How the page puts the rules' answers into words.
 import ./cast { Figure, counterpart }
+import ./hint { Hint }
+import ./keepsake { Keepsake }
 import ./layer { Layer, outward }
 import ./line { capitalized, split_at_marks }
 import ./names { Names, Puppet, Refusal, bare_hands }
 import ./remark { Move }
 import ./spelling { max_name_length }
 import ./standing { Exchange, Standing }
+import ./story/night { Night }
+import ./story/script { Script }
+import ./talk { Ending, Talk }
 
 // This finishes a sentence such as "He answers…".
 pub fn manner(figure: Figure, layer: Layer, names: Names) -> Text {
@@ -97,6 +102,75 @@ pub fn direction(exchange: Exchange) -> Str? {
     :admitted => "admitting it, in the story"
     :walked_out => "leaving"
   }
+}
+
+pub fn whisper(hint: Hint, night: Night, names: Names) -> Text {
+  match hint {
+    :say(move) => suggestion(move, night, names)
+    :make_do(move, count) => "{suggestion(move, night, names)} "
+      + "The best ending is out of reach unless you take back {remarks(count)}."
+    :take_back(count) => "It can't be done from here. Take back {remarks(count)}."
+  }
+}
+
+fn suggestion(move: Move, night: Night, names: Names) -> Text {
+  "Psst. Try “{night.beat(move.remark).title}” {manner(:daughter, move.voice, names)}."
+}
+
+fn remarks(count: Int) -> Text { count.with_noun("remark", "remarks") }
+
+// What the player is asked before an evening is started over.
+pub data Question { title: Text, detail: Text, yes: Text }
+
+pub fn start_over_question(night: Night, at_stake: Keepsake?) -> Question {
+  var detail = "Everything that was said on {night.day} will be unsaid."
+  if at_stake is some(keepsake) { detail.add(" Nell will lose {keepsake.thing.room}.") }
+  Question { title: "Start {night.day} over?", detail, yes: "Unsay it all" }
+}
+
+pub table headline(ending: Ending) -> Str {
+  :both_admitted => "Four bare hands"
+  :he_admitted   => "He said it himself"
+  :walked_out    => "He has gone up to bed"
+  :midnight      => "Midnight"
+}
+
+pub fn closing_paragraphs(talk: Talk, ending: Ending, script: Script) -> List<Text> {
+  match ending {
+    :both_admitted => [script.epilogue, script.coda]
+    :he_admitted => [script.epilogue]
+    :walked_out => [
+      "He takes his puppets with him. Nell listens to the stairs, all fourteen of them, and the door.",
+    ]
+    :midnight => [
+      "The clock strikes, and he says that the boxes won't pack themselves. " + leftover(talk),
+    ]
+  }
+}
+
+fn leftover(talk: Talk) -> Str {
+  if talk.now.admitted_in is none {
+    "It's as it always was."
+  } else {
+    "It very nearly wasn't a story."
+  }
+}
+
+// Says what counts between the two of them, and what doesn't.
+pub fn verdict(talk: Talk, names: Names) -> Text {
+  his = match talk.now.admitted_in {
+    none => "He never said it outright."
+    :room => "His admission counts."
+    some(layer) => "He only admitted it {manner(:father, layer, names)}, so it doesn't count."
+  }
+
+  hers = match talk.confessed_in() {
+    none => "Nell kept her own to herself."
+    :room => "Nell made hers with bare hands, so it counts."
+    some(layer) => "Nell only made hers {manner(:daughter, layer, names)}, so it doesn't count."
+  }
+
+  "{his} {hers}"
 }
 
 table reason(refusal: Refusal) -> Text {

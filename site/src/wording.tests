@@ -2,6 +2,7 @@ import ./keepsake { Keepsakes }
 import ./layer { max_comfort }
 import ./remark { Remark }
 import ./standing { Needs }
+import ./story/plays { stall, talk_after_trying }
 
 // Advice that names none of her voices allows them all.
 fn voices_allowed_by(words: Str) -> List<Layer> {
@@ -56,4 +57,15 @@ test "in the narration, a name replaces just the words that are marked" {
     and names.rename(:moth, "Zoé")
     and names.rename(:mouse, "Hush")
   expect narrate(source, names) == "old Moth has Zoé, and the Fox's tiny Hush has better mice."
+}
+
+// Any of his answers may be a slip, so the verdict can only speak of his answer to the question.
+test "however an evening ends without his admission, the verdict says only that" (
+  night: Night,
+  moves: List<Move>,
+) {
+  var talk = talk_after_trying(night.script().terms, moves)
+  while talk.ending() is none { expect talk.say(stall) }
+  expect verdict(talk, Names()).starts_with("He never said it outright. Nell ")
+    == not talk.exchanges.any(exchange => exchange.reply == :admitted)
 }
