@@ -77,8 +77,8 @@ test "each evening ends in its own words, and only his last admission is said to
     expect tab.texts(css(".epilogue")) is [first, second]
       and first.starts_with(epilogue)
       and second.starts_with(coda)
-    expect tab.texts(css(".admission .speaker")) == ["The Moth", "The Bear", "Dad"]
-    expect tab.texts(css(".admission .direction"))
+    expect tab.texts(css(".highlighted .speaker")) == ["The Moth", "The Bear", "Dad"]
+    expect tab.texts(css(".highlighted .direction"))
       == ["admitting it, in the story", "admitting it, in the story", "admitting it, and it counts"]
     tab.close()
   }

@@ -59,7 +59,7 @@ test "the green book can be waved off, and is said once in each of its evenings"
   say(tab, book, "Bare hands")
   expect speakers(tab).last() == "Dad" and last_words(tab).starts_with("That's unsporting")
   expect figures(tab) == ["7", "3", "5"] and tab.is_visible("9 remarks until midnight")
-  expect tab.is_disabled(book) and tab.count(css(".saturday .hands, .admission")) == 0
+  expect tab.is_disabled(book) and tab.count(css(".saturday .hands, .highlighted")) == 0
   go_to(tab, "sunday")
   expect tab.is_enabled(book)
 }

@@ -127,7 +127,7 @@ test "the longest names fit on every day and in both leaflets, from 320 pixels u
   ])
   go_to(tab, "monday")
   expect tab.texts(css(".goodbye .speaker")) == [names[3]]
-  expect_to_fit(tab, ".reckoning, .quote, .cue, .comfort, .zones, .zone small, .farewell")
+  expect_to_fit(tab, ".reckoning, .speech, .cue, .comfort, .zones, .zone small, .farewell")
 
   for night in Night.all {
     go_to(tab, night.name)

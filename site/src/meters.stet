@@ -29,7 +29,7 @@ pub view Meters() {
   live next = game.forecast?.after else @now
 
   <section class="meters" aria-label="How things stand">
-    <Admission now={@now}/>
+    <AdmissionSteps now={@now}/>
     <ComfortGauge value={@now.comfort} next={@next.comfort}/>
     <Gauge
       label="Sunk in"
@@ -61,7 +61,7 @@ pub view ComfortGauge(value: Int, next: Int) {
   />
 }
 
-view Admission(now: Standing) {
+view AdmissionSteps(now: Standing) {
   <div class="heading">
     <h2>"Carry his admission outward"</h2>
     <span class="time">"{now.turns_left.with_noun("remark", "remarks")} until midnight"</span>

@@ -44,7 +44,7 @@ test "the steps and the advice follow the admission outward" {
   expect tab.texts(css(".advice")) == [
     "Ask the question through the Fox or with bare hands when it will leave his comfort at 4 to 6.",
   ]
-  expect tab.texts(css(".admission .direction")) == ["admitting it, in the story"]
+  expect tab.texts(css(".highlighted .direction")) == ["admitting it, in the story"]
 }
 
 test "the advice names the voices that may ask, once the Mouse would be waved off" {

@@ -29,23 +29,8 @@ p { margin: 0 }
 .reckoning h2 { grid-column: 1 / -1; margin-top: 0.4rem; font: 600 1rem var(--font-heading) }
 .reckoning h2 span { margin-inline-start: 0.4rem; color: var(--faint); font-style: italic; font-weight: 400 }
 
-.quote {
-  display: grid;
-  align-content: start;
-  gap: 0.2rem;
-  padding: 0.45rem 0.9rem 0.35rem;
-  border: 1px solid color-mix(in srgb, var(--layer) 30%, transparent);
-  border-radius: 14px;
-  background: color-mix(in srgb, var(--layer) 8%, var(--panel));
-  text-align: start;
-}
-
-.counts { border-color: var(--layer); background: color-mix(in srgb, var(--layer) 20%, var(--panel)) }
-.admission:not([data-layer]) { --layer: var(--faint); border-style: dashed; background: none }
-
-.cue { display: flex; align-items: center; justify-content: space-between; gap: 0.6rem; color: var(--layer) }
-.speaker { color: var(--layer); font-size: 0.7rem; letter-spacing: 0.08em; text-transform: uppercase }
-.mark { display: inline-flex; align-items: center; gap: 0.25rem; font-size: 0.8rem; font-weight: 600 }
+.admission :global(.cue) { flex-wrap: nowrap; align-items: center; justify-content: space-between }
+.mark { display: inline-flex; align-items: center; gap: 0.25rem; color: var(--layer); font-size: 0.8rem; font-weight: 600 }
 
 .comfort { display: grid; gap: 0.35rem; padding: 0.7rem 0.9rem; border-radius: var(--radius); background: var(--panel) }
 .comfort p { color: var(--faint); font-size: 0.8rem }

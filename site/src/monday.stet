@@ -6,8 +6,9 @@ import ./layer { Layer }
 import ./line { Telling }
 import ./meters { ComfortGauge }
 import ./morning { Admissions, Morning, all_admissions }
+import ./speech { Speech }
 import ./story/monday { goodbye, last_passage, parting }
-import ./words { Name, Narration, Words }
+import ./words { Narration }
 
 pub view Waiting() {
   <section class="waiting" aria-labelledby="waiting">
@@ -26,29 +27,31 @@ pub view Reckoning(evenings: [Admissions]) {
     for evening in evenings {
       night = evening.night
       <h2>{night.day} <span>{night.script().title}</span></h2>
-      <Admission speaker={:father} words={night.script().admission} made_in={evening.his}/>
-      <Admission speaker={:daughter} words={night.beat(:confession).says} made_in={evening.hers}/>
+      <Quotation speaker={:father} words={night.script().admission} made_in={evening.his}/>
+      <Quotation speaker={:daughter} words={night.beat(:confession).says} made_in={evening.hers}/>
     }
   </section>
 }
 
-view Admission(speaker: Figure, words: Telling, made_in: Layer?) {
-  <div class="quote admission" class.counts={made_in == :room} data-layer={made_in?.name}>
-    <div class="cue">
-      <b class="speaker"><Name figure={speaker} layer={made_in else :room}/></b>
-      <span class="mark">
-        match made_in {
-          none => "Never said"
-          :room => {
-            <Icon name={icons.hand}/>
-            "It counts"
-          }
-          :wood | :pantry => "Only a story"
+// An admission, in the shallowest layer in which it was made.
+view Quotation(speaker: Figure, words: Telling, made_in: Layer?) {
+  <Speech
+    class="admission"
+    speaker={speaker}
+    line={made_in.map(layer => words.told_in(layer))}
+    is_highlighted={made_in == :room}
+  >
+    <span class="mark">
+      match made_in {
+        none => "Never said"
+        :room => {
+          <Icon name={icons.hand}/>
+          "It counts"
         }
-      </span>
-    </div>
-    if made_in is some(layer) { <Words line={words.told_in(layer)}/> }
-  </div>
+        :wood | :pantry => "Only a story"
+      }
+    </span>
+  </Speech>
 }
 
 pub view Farewell(morning: Morning) {
@@ -61,10 +64,7 @@ pub view Farewell(morning: Morning) {
   <section class="farewell" data-layer={@layer.name} aria-labelledby="farewell">
     <h2 id="farewell">{parting(@layer).title}</h2>
     <p class="narration"><Narration source={parting(@layer).before}/></p>
-    <div class="quote goodbye">
-      <b class="speaker"><Name figure={:father} layer={@layer}/></b>
-      <Words line={goodbye.told_in(@layer)}/>
-    </div>
+    <Speech class="goodbye" speaker={:father} line={goodbye.told_in(@layer)}/>
     <p class="narration"><Narration source={parting(@layer).after}/></p>
     if morning.tally == all_admissions { <p class="narration last-passage">{last_passage}</p> }
     <p class="tally">

@@ -11,32 +11,10 @@
 
 .prologue { margin: 0; color: var(--faint); font: 1.05rem / 1.45 var(--font-heading) }
 
-.speech {
-  display: grid;
-  max-width: 88%;
-  padding: 0.45rem 0.9rem 0.35rem;
-  border: 1px solid color-mix(in srgb, var(--layer) 30%, transparent);
-  border-radius: 14px;
-  background: color-mix(in srgb, var(--layer) 8%, var(--panel));
-}
-
-.daughter { align-self: start; border-top-left-radius: 3px }
-.father { align-self: end; border-top-right-radius: 3px }
-
-.admission {
-  border-color: var(--layer);
-  background: color-mix(in srgb, var(--layer) 20%, var(--panel));
-}
-
-.cue { display: flex; flex-wrap: wrap; align-items: baseline; gap: 0 0.6rem; margin-bottom: 0.2rem }
+.speech { max-width: 88% }
+.speech.daughter { align-self: start; border-top-left-radius: 3px }
+.speech.father { align-self: end; border-top-right-radius: 3px }
 .direction { color: var(--faint); font-size: 0.78rem }
-
-.speaker {
-  color: var(--layer);
-  font-size: 0.7rem;
-  letter-spacing: 0.08em;
-  text-transform: uppercase;
-}
 
 @media (max-width: 56rem) {
   .transcript { height: 21rem }

@@ -29,7 +29,7 @@ test "each kind of reply has its own words and its own stage direction" {
     "going no further",
     "leaving",
   ]
-  expect tab.texts(css(".admission .direction")) == ["admitting it, in the story"]
+  expect tab.texts(css(".highlighted .direction")) == ["admitting it, in the story"]
 }
 
 test "he waves off Nell's own admission if it comes from deeper than he answers" {
