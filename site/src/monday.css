@@ -1,21 +1,3 @@
-.waiting, .farewell {
-  display: flex;
-  flex: 1;
-  flex-direction: column;
-  align-items: center;
-  justify-content: center;
-  gap: 0.8rem;
-  padding: 1.25rem 1.75rem;
-  border: 1px solid var(--edge);
-  border-radius: var(--radius);
-  background: var(--panel);
-  text-align: center;
-}
-
-h2 { margin: 0; font: italic 2rem / 1.1 var(--font-heading) }
-p { margin: 0 }
-.ways { display: flex; flex-wrap: wrap; justify-content: center; gap: 0.5rem }
-
 .reckoning {
   display: grid;
   grid-template-columns: 1fr 1fr;
@@ -26,16 +8,16 @@ p { margin: 0 }
   scrollbar-color: var(--edge) transparent;
 }
 
-.reckoning h2 { grid-column: 1 / -1; margin-top: 0.4rem; font: 600 1rem var(--font-heading) }
+.reckoning h2 { grid-column: 1 / -1; margin: 0.4rem 0 0; font: 600 1rem var(--font-heading) }
 .reckoning h2 span { margin-inline-start: 0.4rem; color: var(--faint); font-style: italic; font-weight: 400 }
 
 .admission :global(.cue) { flex-wrap: nowrap; align-items: center; justify-content: space-between }
 .mark { display: inline-flex; align-items: center; gap: 0.25rem; color: var(--layer); font-size: 0.8rem; font-weight: 600 }
 
 .comfort { display: grid; gap: 0.35rem; padding: 0.7rem 0.9rem; border-radius: var(--radius); background: var(--panel) }
-.comfort p { color: var(--faint); font-size: 0.8rem }
+.comfort p { margin: 0; color: var(--faint); font-size: 0.8rem }
 
-.farewell {
+.placard.farewell {
   border-color: var(--layer);
   background: radial-gradient(circle at top, color-mix(in srgb, var(--layer) 22%, var(--panel)), var(--panel) 75%);
 }
@@ -46,5 +28,5 @@ p { margin: 0 }
 
 @media (max-width: 36rem) {
   .reckoning { grid-template-columns: 1fr }
-  .farewell { padding-inline: 0.9rem }
+  .placard.farewell { padding-inline: 0.9rem }
 }

@@ -6,20 +6,20 @@ import ./layer { Layer }
 import ./line { Telling }
 import ./meters { ComfortGauge }
 import ./morning { Admissions, Morning, all_admissions }
+import ./placard { Placard, Ways }
 import ./speech { Speech }
 import ./story/monday { goodbye, last_passage, parting }
 import ./words { Narration }
 
 pub view Waiting() {
-  <section class="waiting" aria-labelledby="waiting">
-    <h2 id="waiting">"The van hasn't come yet"</h2>
+  <Placard class="waiting" title="The van hasn't come yet" title_id="waiting">
     <p>"It comes once every evening has ended, won or lost."</p>
-    <div class="ways">
+    <Ways>
       for night in game.unfinished {
         <button class="primary" on.click={game.open(:evening(night))}>"Go to {night.day}"</button>
       }
-    </div>
-  </section>
+    </Ways>
+  </Placard>
 }
 
 pub view Reckoning(evenings: [Admissions]) {
@@ -61,8 +61,12 @@ pub view Farewell(morning: Morning) {
     <ComfortGauge value={morning.comfort} next={morning.comfort}/>
     <p>"It's 1, plus 2 for each of his admissions that counts, and 1 for each of hers."</p>
   </section>
-  <section class="farewell" data-layer={@layer.name} aria-labelledby="farewell">
-    <h2 id="farewell">{parting(@layer).title}</h2>
+  <Placard
+    class="farewell"
+    data-layer={@layer.name}
+    title={parting(@layer).title}
+    title_id="farewell"
+  >
     <p class="narration"><Narration source={parting(@layer).before}/></p>
     <Speech class="goodbye" speaker={:father} line={goodbye.told_in(@layer)}/>
     <p class="narration"><Narration source={parting(@layer).after}/></p>
@@ -70,5 +74,5 @@ pub view Farewell(morning: Morning) {
     <p class="tally">
       "The end. Of the weekend's {all_admissions} admissions, {morning.tally} came without a puppet."
     </p>
-  </section>
+  </Placard>
 }
