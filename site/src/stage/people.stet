@@ -1,9 +1,17 @@
 // Nell and her father, from the table up. Both are drawn on the left, facing right.
+import ../layer { Layer }
 
 pub table Mood | brows: Str                          | mouth: Str         | gaze: Int {
   wretched     | "M-8 -14q12-1 20-9M30 -23q6 7 16 8" | "M10 44q11-8 21 0" | 4
   guarded      | "M-8 -18q10-3 20-1M30 -19q8-2 16 1" | "M10 42q11 0 21-1" | 1
   easy         | "M-8 -20q10-7 20-3M30 -23q8-4 16 2" | "M7 38q13 11 26-1" | 0
+}
+
+// His face shows how far into the fable he has had to go.
+pub table his_mood(layer: Layer) -> Mood {
+  :room   => :easy
+  :wood   => :guarded
+  :pantry => :wretched
 }
 
 pub view Nell(mood: Mood, is_talking: Bool) {

@@ -4,7 +4,7 @@ import ../layer { Layer, answering_layer }
 import ../saved_names
 import ../standing { Standing }
 import ../wording { manner }
-import ./people { Mood }
+import ./people { Mood, his_mood }
 import ./props { Props }
 import ./puppeteer { Pose, Puppeteer }
 import ./scenery
@@ -29,12 +29,6 @@ fn her_mood(now: Standing) -> Mood {
   if now.has_admitted_in(:room) { return :easy }
   if now.is_over() or now.nerve <= 1 { return :wretched }
   if now.has_admitted_in(:wood) { :easy } else { :guarded }
-}
-
-table his_mood(layer: Layer) -> Mood {
-  :room   => :easy
-  :wood   => :guarded
-  :pantry => :wretched
 }
 
 pub view Stage() {

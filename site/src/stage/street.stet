@@ -2,7 +2,7 @@
 import ../layer { Layer }
 import ../saved_names
 import ../wording { manner }
-import ./people { Mood }
+import ./people { his_mood }
 import ./props { Carton }
 import ./puppeteer { Pose, Puppeteer }
 
@@ -28,7 +28,7 @@ pub view Street(goodbye: Layer?) {
       <rect class="gloom" width="1200" height="560"/>
       <Wall/>
       if goodbye is some(layer) {
-        <Parting layer={layer}/>
+        <Goodbye layer={layer}/>
       } else {
         <Carton x={470} y={370} size={120}/>
         <Carton x={596} y={394} size={96}/>
@@ -43,14 +43,8 @@ fn description(goodbye: Layer?) -> Text {
   "The van has come, and Dad says goodbye {manner(:father, layer, saved_names.current)}."
 }
 
-table mood_at_parting(layer: Layer) -> Mood {
-  :room   => :easy
-  :wood   => :guarded
-  :pantry => :wretched
-}
-
-view Parting(layer: Layer) {
-  live mood = mood_at_parting(layer)
+view Goodbye(layer: Layer) {
+  live mood = his_mood(layer)  // At the end she feels as he does.
 
   if layer == :pantry { <Rain/> }
   <g transform="translate(1200 0) scale(-1 1)">
