@@ -1,4 +1,5 @@
-// Ask the Smaller Puppet. This file only lays the page out.
+// Ask the Smaller Puppet. This file lays the page out, and has the claims about the whole page,
+// which cover every handler only if they're at its top level.
 import icons { Icon }
 import widgets/dialog
 import widgets/tabs

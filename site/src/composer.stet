@@ -86,7 +86,7 @@ view RemarkCard(move: Move) {
     <span class="title">{@title}</span>
     <span class="effects" id="effects-{move.remark.name}">
       if not @is_held and keepsake_for(move.remark) is some(keepsake) {
-        "Win it on {keepsake.won_on.day}"
+        "Win it on {keepsake.won_on.weekday}"
       } else {
         <Effect icon={icons.heart} name="comfort" change={move.warmth()}/>
         <Effect icon={icons.anchor} name="sunk in" change={move.weight()}/>

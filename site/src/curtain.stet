@@ -21,7 +21,7 @@ pub view Curtain(ending: Ending) {
         <button class="primary" on.click={game.start_over()}>"Try the evening again"</button>
       }
       <button class.primary={@is_won} on.click={game.open(game.next_day)}>
-        "Go on to {game.next_day.title()}"
+        "Go on to {game.next_day.weekday()}"
       </button>
     </Ways>
   </Placard>

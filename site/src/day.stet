@@ -5,9 +5,9 @@ pub type Day = evening(Night) | monday
 
 pub const weekend: List<Day> = Night.all.map(night => Day.evening(night)) + [Day.monday]
 
-pub fn Day.title(self) -> Str {
+pub fn Day.weekday(self) -> Str {
   match self {
-    :evening(night) => night.day
+    :evening(night) => night.weekday
     :monday => "Monday"
   }
 }

@@ -1,4 +1,6 @@
-// The page's state, and everything that changes it.
+// The game as it's being played: the saved progress, what the player is in the middle of, and each
+// thing that they can do. The names have their own state in saved_names.stet, and the sound in
+// music_box.stet.
 import storage
 import widgets/dialog
 import ./cast { Figure }

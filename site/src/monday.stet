@@ -16,7 +16,9 @@ pub view Waiting() {
     <p>"It comes once every evening has ended, won or lost."</p>
     <Ways>
       for night in game.unfinished {
-        <button class="primary" on.click={game.open(:evening(night))}>"Go to {night.day}"</button>
+        <button class="primary" on.click={game.open(:evening(night))}>
+          "Go to {night.weekday}"
+        </button>
       }
     </Ways>
   </Placard>
@@ -26,7 +28,7 @@ pub view Reckoning(evenings: [Admissions]) {
   <section class="reckoning" aria-label="The six admissions" tabindex="0">
     for evening in evenings {
       night = evening.night
-      <h2>{night.day} <span>{night.script().title}</span></h2>
+      <h2>{night.weekday} <span>{night.script().title}</span></h2>
       <Quotation speaker={:father} words={night.script().admission} made_in={evening.his}/>
       <Quotation speaker={:daughter} words={night.beat(:confession).says} made_in={evening.hers}/>
     }

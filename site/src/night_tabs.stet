@@ -17,7 +17,7 @@ pub view NightTabs() {
     view label(day) {
       match day {
         :evening(night) => <NightLabel night={night}/>
-        :monday => <span class="night monday">{day.title()}</span>
+        :monday => <span class="night monday">{day.weekday()}</span>
       }
     }
   </tabs.Tabs>
@@ -27,7 +27,7 @@ view NightLabel(night: Night) {
   live count = game.shown_on(night).admissions_that_count()
 
   <span class="night {night.name}">
-    {night.day}
+    {night.weekday}
     <span class="subtitle">{night.script().title}</span>
     if @count > 0 {
       <span

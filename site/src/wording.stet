@@ -123,9 +123,9 @@ fn remarks(count: Int) -> Text { count.with_noun("remark", "remarks") }
 pub data Question { title: Text, detail: Text, yes: Text }
 
 pub fn start_over_question(night: Night, at_stake: Keepsake?) -> Question {
-  var detail = "Everything that was said on {night.day} will be unsaid."
+  var detail = "Everything that was said on {night.weekday} will be unsaid."
   if at_stake is some(keepsake) { detail.add(" Nell will lose {keepsake.thing.room}.") }
-  Question { title: "Start {night.day} over?", detail, yes: "Unsay it all" }
+  Question { title: "Start {night.weekday} over?", detail, yes: "Unsay it all" }
 }
 
 pub table headline(ending: Ending) -> Str {

@@ -10,7 +10,7 @@ import ./script { Beat, Script }
 import ./stock
 import ./sunday
 
-pub table Night | day: Str {
+pub table Night | weekday: Str {
   friday        | "Friday"
   saturday      | "Saturday"
   sunday        | "Sunday"
