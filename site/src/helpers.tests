@@ -48,6 +48,12 @@ pub fn open_weekend(weekend: Weekend) -> BrowserTab {
   open_save(json.encode(progress_after(weekend)))
 }
 
+pub fn open_monday(weekend: Weekend) -> BrowserTab {
+  tab = open_weekend(weekend)
+  tab.click("Go on to Monday")
+  tab
+}
+
 pub fn open_save(save: Str) -> BrowserTab {
   tab = open_tab("/")
   store_save(tab, save)
@@ -63,6 +69,13 @@ pub fn say(tab: BrowserTab, title: Str, voice: Str) {
   tab.click(voice)
   tab.click(css(".say"))
   wait(5s)
+}
+
+// Chooses a remark and a voice, and reads what that would do.
+pub fn forecast_of(tab: BrowserTab, title: Str, voice: Str) -> Text {
+  tab.click(title)
+  tab.click(voice)
+  tab.texts(css(".forecast")).join("")
 }
 
 table button_for(voice: Layer) -> Str {
@@ -118,19 +131,6 @@ pub fn hint_shown(tab: BrowserTab) -> Text? {
 
 // The ending's headline and its verdict, once there is one.
 pub fn outcome(tab: BrowserTab) -> List<Text> { tab.texts(css("#ending, .verdict")) }
-
-// Chooses a remark and a voice, and reads what that would do.
-pub fn forecast_of(tab: BrowserTab, title: Str, voice: Str) -> Text {
-  tab.click(title)
-  tab.click(voice)
-  tab.texts(css(".forecast")).join("")
-}
-
-pub fn open_monday(weekend: Weekend) -> BrowserTab {
-  tab = open_weekend(weekend)
-  tab.click("Go on to Monday")
-  tab
-}
 
 // Each day as it ended, and each evening with its last remark taken back and ready to say again.
 pub fn screens_of(tab: BrowserTab, shown: fn() -> Text) -> List<Text> {
