@@ -9,9 +9,11 @@ pub table Keepsake | remark: Remark | thing: Figure | won_on: Night {
   letter           | :envelope      | :letter       | :saturday
 }
 
-pub fn keepsake_for(remark: Remark) -> Keepsake? {
-  Keepsake.all.first_where(keepsake => keepsake.remark == remark)
-}
+// This is worked out beforehand, since the search asks about every move that it tries.
+const by_remark: List<Keepsake?> =
+  Remark.all.map(remark => Keepsake.all.first_where(keepsake => keepsake.remark == remark))
+
+pub fn keepsake_for(remark: Remark) -> Keepsake? { by_remark[Int(remark)] }
 
 type Bits = Int where 0 <= it < 1 << Keepsake.all.size
 
